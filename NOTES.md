@@ -1,0 +1,21 @@
+# Notes
+
+## Open questions
+- **How much should a contradiction hold back?** Nobody can tell from the log which reading is the
+  wrong one, so no figure is given for a window that overlaps the contradictory readings, or any
+  reading that's chained to them by overlaps. If the boards are never all swept at the same time,
+  that chain is the whole log, until the forecaster corrects a reading or strikes it out.
+- **Does snow settle?** The spec doesn't say, so depths are taken to add up: a board that's left for
+  two days holds what two daily boards would. The tolerance has to allow for settling and wind.
+- **Is a day without lift hours a shut day?** It's taken to be one. So hours that were left out by
+  mistake make the overnight window start too early. The report shows where each window starts.
+
+## Rules that must always hold
+1. The advertised figure never exceeds what the readings prove.
+2. The bounds are whole millimeters, and they are the least and the most that could have fallen:
+   the truth is never outside them, and they're no wider than the readings force them to be.
+3. Adding a consistent reading never widens the bounds.
+4. Contradictory readings are named, and no figure rests on them. Readings that agree are never
+   called contradictory.
+5. When the lifts stay shut all day, snow since closing counts from the last real closing.
+6. A reading counts just the snow since its own board was last swept.
