@@ -5,7 +5,11 @@
 pub data Limit { from: Size, to: Size, rise: Int }
 
 // Limits that can all be met, with levels that meet them.
-pub type System { pub readonly limits: List<Limit>, pub readonly levels: List<Int> }
+pub type System {
+  pub readonly limits: List<Limit>,
+  pub readonly levels: List<Int>,
+  outgoing: List<List<Limit>>,  // The limits again, listed by their `from`.
+}
 
 // Each cycle lists the positions of limits that lead around a loop and add up to less than 0, so
 // that no levels can meet them. There's at least one cycle, and no two share a node.
@@ -18,10 +22,10 @@ pub fn System.solve(node_count: Size, take limits: List<Limit>) -> System fails 
   order = sweep_order(limits)
   var levels = List.filled(node_count, 0)
   var lowered_by: List<Size?> = List.filled(node_count, none)
-  while not limits.all(limit => levels[limit.to] - levels[limit.from] <= limit.rise) {
+  while not limits.all(limit => slack(limit, levels) >= 0) {
     for position in order {
       limit = limits[position]
-      if levels[limit.to] - levels[limit.from] > limit.rise {
+      if slack(limit, levels) < 0 {
         levels[limit.to] = levels[limit.from] + limit.rise
         lowered_by[limit.to] = position
       }
@@ -31,7 +35,53 @@ pub fn System.solve(node_count: Size, take limits: List<Limit>) -> System fails 
     if not cycles.is_empty() { fail Unsolvable { cycles } }
   }
 
-  System { limits, levels }
+  outgoing = list_by_origin(node_count, limits)
+  System { limits, levels, outgoing }
+}
+
+// Returns the most that `to` can be above `from` with every limit met, or none if there's no most.
+//
+// That's the length of the shortest path between them. A rise may be negative, but a limit's slack
+// at the known levels never is, so this is Dijkstra's search on the slacks.
+pub fn System.greatest_rise(self, from: Size, to: Size) -> Int? {
+  require from < @levels.size and to < @levels.size
+
+  // How far each node can be raised while `from` stays where it is.
+  var room: List<Int?> = List.filled(@levels.size, none)
+  var waiting = Heap<Visit>()
+  room[from] = 0
+  waiting.push(Visit { node: from, room: 0 }, has_less_room)
+  while waiting.pop(has_less_room) is some(visit) {
+    is_stale = room[visit.node] != visit.room
+    if is_stale or is_at_most(room[to], visit.room) { continue }
+    for limit in @outgoing[visit.node] {
+      offered = visit.room + slack(limit, @levels)
+      if not is_at_most(room[limit.to], offered) {
+        room[limit.to] = offered
+        waiting.push(Visit { node: limit.to, room: offered }, has_less_room)
+      }
+    }
+  }
+
+  @levels[to] - @levels[from] + try room[to]
+}
+
+data Visit { node: Size, room: Int }
+
+fn has_less_room(a: Visit, b: Visit) -> Bool { a.room < b.room }
+
+// None stands for a room without limit.
+fn is_at_most(room: Int?, bound: Int) -> Bool { room is some(known) and known <= bound }
+
+// How much further the levels could move apart. It's negative if they break the limit.
+fn slack(limit: Limit, levels: [Int]) -> Int {
+  limit.rise - (levels[limit.to] - levels[limit.from])
+}
+
+fn list_by_origin(node_count: Size, limits: [Limit]) -> List<List<Limit>> {
+  var outgoing = List.filled(node_count, List<Limit>())
+  for limit in limits { outgoing[limit.from].push(limit) }
+  outgoing
 }
 
 // Orders the limits as a sweep down the nodes and then back up. One pass then follows a chain of

@@ -39,3 +39,34 @@ test "separate loops are found together" {
   limits = limits_of([(0, 1, 2), (1, 0, -3), (2, 3, 0), (3, 2, -1)])
   expect System.solve(4, limits) fails Unsolvable { cycles: [[1, 0], [3, 2]] }
 }
+
+// The shortest of all the paths that have at most `steps` limits.
+fn shortest_path(limits: [Limit], from: Int, to: Int, steps: Int) -> Int? {
+  var lengths: List<Int> = if from == to { [0] } else { [] }
+  for limit in limits {
+    if steps > 0
+        and limit.from == from
+        and limit.to != from
+        and shortest_path(limits, limit.to, to, steps - 1) is some(rest) {
+      lengths.push(limit.rise + rest)
+    }
+  }
+
+  lengths.min()
+}
+
+test "the greatest rise is the length of the shortest path" (
+  drawn: List<(Node, Node, Rise)>,
+  from: Node,
+  to: Node,
+) {
+  limits = limits_of(drawn)
+  system = System.solve(node_count, limits) catch _ { return }
+  expect system.greatest_rise(from, to) == shortest_path(limits, from, to, node_count - 1)
+}
+
+test "a detour can be shorter, and a node that no path reaches can rise without limit" {
+  system = System.solve(3, limits_of([(0, 1, 5), (0, 2, 7), (2, 1, -4)]))
+  expect system.greatest_rise(0, 1) == 3
+  expect system.greatest_rise(1, 0) is none
+}
