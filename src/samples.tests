@@ -1,0 +1,10 @@
+// Short ways to write readings in tests, with times as hours.
+import ./readings { Reading, Span }
+
+pub fn hour(count: Int) -> Moment { Moment.from_seconds(count * 3600) }
+
+pub fn hours(from: Int, to: Int) -> Span { Span { from: hour(from), to: hour(to) } }
+
+pub fn reading(from: Int, to: Int, depth: Int, tolerance: Int = 0) -> Reading {
+  Reading { span: hours(from, to), depth, tolerance }
+}

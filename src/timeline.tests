@@ -1,0 +1,46 @@
+import ./samples { hours, reading }
+
+fn bounds_of(take readings: List<Reading>, from: Int, to: Int) -> (Int, Int?) {
+  bounds = Timeline.new(readings).bounds(hours(from, to))
+  (bounds.least, bounds.most)
+}
+
+test "a window that matches a reading gets its tolerance, but never less than 0" {
+  expect bounds_of([reading(0, 10, 100, 5)], 0, 10) == (95, 105)
+  expect bounds_of([reading(0, 10, 2, 5)], 0, 10) == (0, 7)
+}
+
+test "a reading that the window cuts may have fallen on either side" {
+  readings: List<Reading> = [reading(0, 10, 100), reading(10, 20, 30), reading(20, 30, 7)]
+  expect bounds_of(readings, 5, 25) == (30, 137)
+  expect bounds_of(readings, 10, 25) == (30, 37)
+  expect bounds_of(readings, 2, 8) == (0, 100)
+}
+
+test "one board's reading is subtracted from another's" {
+  expect bounds_of([reading(0, 24, 200, 5), reading(0, 10, 60, 5)], 10, 24) == (130, 150)
+}
+
+test "two overlapping readings inside a third prove snow in their overlap" {
+  expect bounds_of([reading(0, 6, 70), reading(4, 10, 60), reading(0, 10, 100)], 4, 6) == (30, 30)
+}
+
+test "there's no most for a time that nothing measured" {
+  expect bounds_of([], 0, 5) == (0, none)
+  expect bounds_of([reading(0, 4, 10), reading(5, 9, 20)], 0, 9) == (30, none)
+  expect bounds_of([reading(0, 4, 10)], -1, 4) == (10, none)
+  expect bounds_of([reading(0, 4, 10)], 0, 5) == (10, none)
+}
+
+test "nothing falls in an empty window" {
+  at = each(-1, 0, 2, 4)
+  expect bounds_of([reading(0, 4, 10)], at, at) == (0, 0)
+}
+
+test "a part can't be deeper than the whole" {
+  expect Timeline.new([reading(0, 10, 50, 5), reading(2, 4, 61, 5)]) fails Inconsistent {
+    contradictions: [Contradiction { deep: [1], shallow: [0] }],
+  }
+
+  expect bounds_of([reading(0, 10, 50, 5), reading(2, 4, 60, 5)], 0, 10) == (55, 55)
+}
