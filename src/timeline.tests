@@ -1,3 +1,4 @@
+import ./model { Drawn, hour_count }
 import ./samples { hours, reading }
 
 fn bounds_of(take readings: List<Reading>, from: Int, to: Int) -> (Int, Int?) {
@@ -43,4 +44,30 @@ test "a part can't be deeper than the whole" {
   }
 
   expect bounds_of([reading(0, 10, 50, 5), reading(2, 4, 60, 5)], 0, 10) == (55, 55)
+}
+
+// Adds the readings one at a time, and leaves out each that contradicts those before it.
+test "every window's bounds match the model's, and never widen" (drawn: [Drawn; 6]) {
+  var readings = List<Reading>(), weathers = model.possible_weathers([])
+  for added in drawn {
+    with_added = readings + [added.reading()]
+    if not weathers.any(weather => added.allows(weather)) {
+      expect Timeline.new(with_added) fails Inconsistent { .. }
+      continue
+    }
+
+    weathers.retain(weather => added.allows(weather))
+    for from in 0..=hour_count {
+      for to in from..=hour_count {
+        (least, most) = bounds_of(with_added, from, to)
+        expect (least, most) == model.least_and_most(weathers, from, to)
+
+        (old_least, old_most) = bounds_of(readings, from, to)
+        expect least >= old_least
+        if old_most is some(before) { expect most is some(after) and after <= before }
+      }
+    }
+
+    readings = with_added
+  }
 }
