@@ -14,6 +14,8 @@ pub data Bounds { least: Int, most: Int? }
 // of the deep ones, and yet the deep ones need more snow than the shallow ones allow.
 pub data Contradiction { deep: List<Size>, shallow: List<Size> }
 
+pub fn Contradiction.positions(self) -> List<Size> { @deep + @shallow }
+
 // There's at least one contradiction, and no two share a reading.
 pub data Inconsistent { contradictions: List<Contradiction> }
 

@@ -1,0 +1,73 @@
+import ./model { Drawn }
+import ./samples { hours, reading }
+
+test "only the readings that a contradiction needs are named, but their whole chain is in doubt" {
+  readings = [
+    reading(0, 10, 30),
+    reading(10, 20, 50),
+    reading(10, 30, 100, 5),
+    reading(20, 30, 60),
+    reading(25, 40, 15),
+    reading(40, 50, 10),
+  ]
+  contradictions: List<Contradiction> = [Contradiction { deep: [1, 3], shallow: [2] }]
+  expect find(readings) == [Dispute { span: hours(10, 40), contradictions }]
+}
+
+test "separate mistakes in one chain are all named" {
+  readings = [
+    reading(0, 100, 100, 100),
+    reading(50, 60, 10),
+    reading(50, 60, 40),
+    reading(0, 10, 30),
+    reading(0, 10, 20),
+  ]
+  expect find(readings).flat_map(dispute => dispute.contradictions)
+    == [Contradiction { deep: [3], shallow: [4] }, Contradiction { deep: [2], shallow: [1] }]
+}
+
+test "readings whose tolerances just touch agree" {
+  expect find([reading(0, 10, 20, 5), reading(0, 10, 30, 5)]).is_empty()
+  expect find([reading(0, 10, 20, 5), reading(0, 10, 31, 5)]).size == 1
+}
+
+fn agree(drawn: [Drawn], positions: [Size]) -> Bool {
+  not model.possible_weathers(positions.map(at => drawn[at])).is_empty()
+}
+
+fn cover_count(drawn: [Drawn], positions: [Size], hour: Int) -> Int {
+  positions.count(at => drawn[at].from <= hour < drawn[at].to)
+}
+
+test "each contradiction is real and has no spare reading, and the rest agree" (drawn: [Drawn; 6]) {
+  var unnamed: List<Size> = [0, 1, 2, 3, 4, 5]
+  for dispute in find(drawn.map(one => one.reading())) {
+    for found in dispute.contradictions {
+      named = found.deep + found.shallow
+      expect not agree(drawn, named)
+      for spare in named { expect agree(drawn, named.filter(at => at != spare)) }
+
+      expect found.deep.sum(at => drawn[at].depth - drawn[at].tolerance)
+        > found.shallow.sum(at => drawn[at].depth + drawn[at].tolerance)
+      for hour in 0..model.hour_count {
+        expect cover_count(drawn, found.deep, hour) <= cover_count(drawn, found.shallow, hour)
+      }
+
+      expect named.all(at => unnamed.has(at))
+      unnamed.retain(at => not named.has(at))
+    }
+  }
+
+  expect agree(drawn, unnamed)
+}
+
+fn named_readings(readings: [Reading]) -> List<Reading> {
+  find(readings)
+    .flat_map(dispute => dispute.contradictions)
+    .flat_map(found => found.positions().map(at => readings[at]))
+}
+
+test "the order of the readings doesn't change which are named" (drawn: List<Drawn>) {
+  readings = drawn.map(one => one.reading())
+  expect named_readings(readings) == named_readings(readings.reversed())
+}
