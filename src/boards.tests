@@ -1,0 +1,31 @@
+import ./samples { hour, reading }
+
+fn swept(board: Str, at: Int) -> Sweep { Sweep { board, at: hour(at) } }
+
+fn measured(board: Str, at: Int, depth: Int) -> Measurement {
+  Measurement { board, at: hour(at), depth, tolerance: 2 }
+}
+
+test "a measurement counts from its own board's last sweep, in whatever order they're listed" {
+  sweeps = [swept("a", 20), swept("b", 5), swept("a", 0), swept("a", 40)]
+  measurements = [measured("a", 30, 7), measured("b", 30, 50), measured("a", 10, 20)]
+  expect to_readings(sweeps, measurements)
+    == [reading(20, 30, 7, 2), reading(5, 30, 50, 2), reading(0, 10, 20, 2)]
+}
+
+test "measuring a board doesn't clear it" {
+  expect to_readings([swept("a", 0)], [measured("a", 5, 10), measured("a", 9, 30)])
+    == [reading(0, 5, 10, 2), reading(0, 9, 30, 2)]
+}
+
+test "a board is measured before it's swept at the same moment" {
+  expect to_readings([swept("a", 0), swept("a", 5)], [measured("a", 5, 10)])
+    == [reading(0, 5, 10, 2)]
+}
+
+test "a measurement needs an earlier sweep of its board" {
+  unswept = each(measured("b", 9, 10), measured("a", 5, 10), measured("a", 4, 10))
+  expect to_readings([swept("a", 5)], [measured("a", 6, 1), unswept]) fails NeverSwept {
+    position: 1,
+  }
+}
