@@ -1,0 +1,40 @@
+import ./samples { hour, hours }
+
+fn day(number: Int) -> Date { Date.from_day_number(number) }
+
+fn closing_before(at: Int, lift_hours: [Span], shut_days: [Date]) -> Moment? {
+  Lifts(lift_hours, shut_days, Zone.new_utc()).last_closing(hour(at))
+}
+
+test "the last closing is the latest one that isn't in the future" {
+  timetable = [hours(33, 40), hours(9, 16), hours(57, 64)]
+  expect closing_before(15, timetable, []) is none
+  expect closing_before(each(16, 30, 35), timetable, []) == hour(16)
+  expect closing_before(each(40, 54), timetable, []) == hour(40)
+}
+
+test "shut days have no closing, whatever the timetable says" {
+  timetable = [hours(9, 16), hours(33, 40), hours(57, 64)]
+  expect closing_before(78, timetable, [day(2)]) == hour(40)
+  expect closing_before(78, timetable, [day(2), day(1)]) == hour(16)
+  expect closing_before(78, timetable, [day(0), day(1), day(2)]) is none
+}
+
+test "a day with no hours, or hours of no length, has no closing" {
+  expect closing_before(78, [hours(9, 16), hours(33, 33)], []) == hour(16)
+}
+
+test "it isn't a closing while another lift runs on" {
+  expect closing_before(18, [hours(9, 16), hours(each(12, 16), 21)], []) is none
+  expect closing_before(30, [hours(9, 21), hours(10, 16)], []) == hour(21)
+}
+
+test "a shut day is a date in the resort's zone" {
+  tokyo = zone.parse_posix("JST-9") else panic("that's a zone")
+  lifts = Lifts([hours(-1, 7), hours(23, 31)], [day(1)], tokyo)
+  expect lifts.last_closing(hour(45)) == hour(7)
+}
+
+test "night skiing past midnight still closes on a shut day" {
+  expect closing_before(40, [hours(18, 25)], [day(1)]) == hour(25)
+}
