@@ -1,0 +1,69 @@
+// The library's front door: from a plot's records to figures that can be published.
+
+pub module
+
+import time { Date }
+import zone { Zone }
+import ./boards { Measurement, NeverSwept, Sweep }
+import ./lifts { Lifts }
+import ./plot { Bounds, Plot }
+import ./readings { Span }
+
+pub type Window =
+  | overnight(Moment)  // From the last real closing up to this moment.
+  | daily(Moment)      // From the same clock time on the day before up to this moment.
+  | storm(Span)
+
+// What the forecaster supplies. No list has to be in order of time.
+pub data Records {
+  resort: Zone,
+  sweeps: List<Sweep> = [],
+  measurements: List<Measurement> = [],
+  lift_hours: List<Span> = [],
+  shut_days: List<Date> = [],
+}
+
+pub type Figure =
+  | bounded(Span, Bounds)
+  | disputed(Span)  // The window overlaps readings that can't all be right.
+  | no_closing      // The window is an overnight one, and the lifts hadn't closed by then.
+
+// The millimeters that the resort may advertise, or none if it may give no figure.
+pub fn Figure.advertised(self) -> Int? {
+  match self {
+    :bounded(_, bounds) => bounds.least
+    :disputed(_) | :no_closing => none
+  }
+}
+
+// The plot's readings are in the order of the measurements, so a position in one of its disputes
+// is that of a measurement too.
+pub type Season { pub readonly plot: Plot, pub readonly lifts: Lifts, pub readonly resort: Zone }
+
+pub fn Season.new(records: Records) -> Season fails NeverSwept {
+  Season {
+    plot: Plot(boards.to_readings(records.sweeps, records.measurements)),
+    lifts: Lifts(records.lift_hours, records.shut_days, records.resort),
+    resort: records.resort,
+  }
+}
+
+pub fn Season.figure(self, window: Window) -> Figure {
+  span = @span_of(window) else return :no_closing
+  bounds = @plot.bounds(span) else return :disputed(span)
+  :bounded(span, bounds)
+}
+
+fn Season.span_of(self, window: Window) -> Span? {
+  match window {
+    :overnight(at) => Span { from: try @lifts.last_closing(at), to: at }
+    :daily(at) => Span { from: day_before(at, @resort), to: at }
+    :storm(span) => span
+  }
+}
+
+// Goes by the clock, so that daily windows neither overlap nor leave a gap when the clocks change.
+fn day_before(at: Moment, resort: Zone) -> Moment {
+  clock_change = resort.offset_at(at).seconds - resort.offset_at(at - 24h).seconds
+  at - 24h + Duration.from_seconds(clock_change)
+}

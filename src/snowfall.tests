@@ -1,0 +1,53 @@
+import tzdata
+import ./samples { hour, hours }
+
+// One board, measured and swept at each visit.
+fn records_of(visits: [(Int, Int)]) -> Records {
+  var records = Records { resort: Zone.new_utc(), sweeps: [Sweep { board: "new", at: hour(0) }] }
+  for (at, depth) in visits {
+    records.measurements.push(Measurement { board: "new", at: hour(at), depth, tolerance: 5 })
+    records.sweeps.push(Sweep { board: "new", at: hour(at) })
+  }
+
+  records
+}
+
+test "snow that may have fallen before the lifts closed isn't advertised" {
+  records = Records { ..records_of([(14, 10), (18, 80), (30, 120)]), lift_hours: [hours(9, 16)] }
+  figure = Season(records).figure(:overnight(hour(30)))
+  expect figure == :bounded(hours(16, 30), Bounds { least: 115, most: 210 })
+  expect figure.advertised() == 115
+}
+
+test "after a shut day, snow since closing counts from the last real closing" {
+  records = Records {
+    ..records_of([(16, 10), (40, 300), (54, 50)]),
+    lift_hours: [hours(9, 16), hours(33, 40)],
+    shut_days: [Date.from_day_number(1)],
+  }
+
+  expect Season(records).figure(:overnight(hour(54)))
+    == :bounded(hours(16, 54), Bounds { least: 340, most: 360 })
+}
+
+test "nothing is advertised without a closing, or from disputed readings" {
+  var records = records_of([(10, 100)])
+  records.measurements.push(Measurement { board: "new", at: hour(5), depth: 200, tolerance: 5 })
+  season = Season(records)
+  expect season.figure(:overnight(hour(10))) == :no_closing
+  expect season.figure(:storm(hours(0, 10))) == :disputed(hours(0, 10))
+  expect season.figure(each(:overnight(hour(10)), :daily(hour(10)))).advertised() is none
+}
+
+fn hours_in_day_before(timestamp: Str) -> Int {
+  denver = tzdata.load("America/Denver") else panic("that's a zone")
+  at = time.parse(timestamp) else panic("that's a timestamp")
+  (at - day_before(at, denver)).seconds() / 3600
+}
+
+test "a daily window starts at the same clock time on the day before" {
+  expect hours_in_day_before("2027-01-07T06:00:00-07:00") == 24
+  expect hours_in_day_before("2027-03-14T06:00:00-06:00") == 23
+  expect hours_in_day_before("2027-03-15T06:00:00-06:00") == 24
+  expect hours_in_day_before("2026-11-01T06:00:00-07:00") == 25
+}
