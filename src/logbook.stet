@@ -1,0 +1,113 @@
+// Reads the command's input, which has one entry on each line. README.md describes the format.
+import time { Date }
+import tzdata
+import zone { Zone }
+import ./boards { Measurement, Sweep }
+import ./readings { Millimeters, Span }
+import ./snowfall { Records, Window }
+
+pub data Logbook {
+  records: Records,
+  windows: List<Window> = [],
+  measurement_lines: List<Int> = [],  // The line number of each of the records' measurements.
+}
+
+pub data BadLine { number: Int, message: Text }
+
+// What's wrong with an entry, before its line is known.
+data Mistake { message: Text }
+
+const zone_comes_first = "the first entry has to name the time zone, as in: zone America/Denver"
+
+pub fn parse(text: Str) -> Logbook fails BadLine {
+  var found: Logbook? = none
+  for index, line in text.trim_prefix("\u{feff}").lines() {
+    (entry, _) = line.cut('#')
+    words = entry.words().list()
+    if words.is_empty() { continue }
+    number = index + 1
+    {
+      if edit found is some(logbook) {
+        logbook.add(words, number)
+      } else {
+        found = Logbook { records: Records { resort: parse_zone(words) } }
+      }
+    } catch mistake {
+      fail BadLine { number, message: mistake.message }
+    }
+  }
+
+  found else fail BadLine { number: 1, message: zone_comes_first }
+}
+
+fn parse_zone(words: [Str]) -> Zone fails Mistake {
+  ["zone", name] = words else fail Mistake { message: zone_comes_first }
+  tzdata.load(name) else fail Mistake { message: "there's no time zone called {name}" }
+}
+
+fn Logbook.add(edit self, words: [Str], line_number: Int) fails Mistake {
+  resort = @records.resort
+  match words {
+    ["sweep", board, at] => @records.sweeps.push(Sweep { board, at: parse_time(at, resort) })
+    ["read", board, at, depth, tolerance] => {
+      @records.measurements.push(Measurement {
+        board,
+        at: parse_time(at, resort),
+        depth: parse_millimeters(depth),
+        tolerance: parse_millimeters(tolerance),
+      })
+
+      @measurement_lines.push(line_number)
+    }
+    ["lifts", open, close] => @records.lift_hours.push(parse_span(open, close, resort))
+    ["shut", date] => @records.shut_days.push(parse_date(date))
+    ["overnight", at] => @windows.push(:overnight(parse_time(at, resort)))
+    ["daily", at] => @windows.push(:daily(parse_time(at, resort)))
+    ["storm", from, to] => @windows.push(:storm(parse_span(from, to, resort)))
+    else => fail Mistake { message: usage(words[0]) }
+  }
+}
+
+table usage(keyword: Str) -> Str {
+  "zone"      => "the time zone has been named already"
+  "sweep"     => "expected: sweep BOARD TIME"
+  "read"      => "expected: read BOARD TIME DEPTH TOLERANCE"
+  "lifts"     => "expected: lifts OPEN CLOSE"
+  "shut"      => "expected: shut DATE"
+  "overnight" => "expected: overnight TIME"
+  "daily"     => "expected: daily TIME"
+  "storm"     => "expected: storm FROM TO"
+  else        => "expected sweep, read, lifts, shut, overnight, daily or storm"
+}
+
+fn parse_millimeters(word: Str) -> Millimeters fails Mistake {
+  if word.to_int() is some(number) and Millimeters.of(number) is some(amount) { return amount }
+  limit = readings.max_millimeters.with_commas()
+  fail Mistake { message: "{word} isn't a whole number of millimeters from 0 to {limit}" }
+}
+
+fn parse_date(word: Str) -> Date fails Mistake {
+  Date.parse(word) else fail Mistake { message: "{word} isn't a date such as 2027-01-05" }
+}
+
+fn parse_span(from_word: Str, to_word: Str, resort: Zone) -> Span fails Mistake {
+  from = parse_time(from_word, resort)
+  to = parse_time(to_word, resort)
+  if to < from { fail Mistake { message: "{to_word} is before {from_word}" } }
+  Span { from, to }
+}
+
+// A bare date is refused, since it could mean either end of the day.
+fn parse_time(word: Str, resort: Zone) -> Moment fails Mistake {
+  parsed = (if word.has('T') { zone.parse_iso8601(word) } else { none })
+    else fail Mistake { message: "{word} isn't a time such as 2027-01-05T06:00" }
+
+  match parsed.moment_in(resort) {
+    :unique(moment) => moment
+    :skipped(_, _) => fail Mistake { message: "the clocks skip {word}" }
+    :ambiguous(earlier, later) => {
+      offsets = "{resort.format("%:z", earlier)} or {resort.format("%:z", later)}"
+      fail Mistake { message: "the clocks show {word} twice, so add {offsets}" }
+    }
+  }
+}

@@ -1,0 +1,67 @@
+import ./samples { hour, hours }
+
+test "every kind of entry is read, in the resort's time" {
+  logbook = parse("""
+    # Comments and blank lines count as lines.
+    zone Asia/Tokyo
+
+    sweep new 1970-01-01T09:00
+      read   new 1970-01-01T06:00Z 120 5  # Windy.
+    lifts 1970-01-01T10:00 1970-01-01T16:00
+    shut 1970-01-02
+    overnight 1970-01-02T06:00
+    daily 1970-01-02T07:00:00
+    storm 1970-01-01T09:00 1970-01-01T24:00
+    """)
+
+  records = logbook.records
+  expect records.sweeps == [Sweep { board: "new", at: hour(0) }]
+  expect records.measurements
+    == [Measurement { board: "new", at: hour(6), depth: 120, tolerance: 5 }]
+  expect logbook.measurement_lines == [5]
+  expect records.lift_hours == [hours(1, 7)]
+  expect records.shut_days == [Date.from_day_number(1)]
+  expect logbook.windows == [:overnight(hour(21)), :daily(hour(22)), :storm(hours(0, 15))]
+}
+
+test "a file from Windows is read" {
+  expect parse("\u{feff}zone UTC\r\ndaily 1970-01-02T00:00\r\n").windows == [:daily(hour(24))]
+}
+
+fn complaint(text: Str) -> Text {
+  _ = parse(text) catch bad { return "{bad.number}: {bad.message}" }
+  "none"
+}
+
+fn entry_complaint(entry: Str) -> Text { complaint("zone America/Denver\n{entry}") }
+
+test "the zone is named first, and once" {
+  expect complaint(each("", "daily 2027-01-05T06:00", "zone")) == "1: {zone_comes_first}"
+  expect complaint("zone Mars/Olympus") == "1: there's no time zone called Mars/Olympus"
+  expect entry_complaint("zone UTC") == "2: the time zone has been named already"
+}
+
+test "a malformed entry is refused" {
+  expect entry_complaint("read a 2027-01-05T06:00 5")
+    == "2: expected: read BOARD TIME DEPTH TOLERANCE"
+  expect entry_complaint("snow")
+    == "2: expected sweep, read, lifts, shut, overnight, daily or storm"
+  expect entry_complaint("shut 2027-02-30") == "2: 2027-02-30 isn't a date such as 2027-01-05"
+  expect entry_complaint("daily 2027-01-05")
+    == "2: 2027-01-05 isn't a time such as 2027-01-05T06:00"
+  expect entry_complaint("storm 2027-01-05T06:00 2027-01-05T05:00")
+    == "2: 2027-01-05T05:00 is before 2027-01-05T06:00"
+}
+
+test "a depth is a whole number of millimeters" {
+  word = each("-1", "2.5", "1000000001", "99999999999999999999", "trace")
+  expect entry_complaint("read a 2027-01-05T06:00 {word} 0")
+    == "2: {word} isn't a whole number of millimeters from 0 to 1,000,000,000"
+}
+
+test "a time is never guessed when the clocks change" {
+  expect entry_complaint("daily 2027-03-14T02:30") == "2: the clocks skip 2027-03-14T02:30"
+  expect entry_complaint("daily 2026-11-01T01:30")
+    == "2: the clocks show 2026-11-01T01:30 twice, so add -06:00 or -07:00"
+  expect entry_complaint("daily 2026-11-01T01:30-07:00") == "none"
+}
