@@ -1,0 +1,81 @@
+// Writes the command's output: a table of figures, and then any disputes.
+import printf
+import unicode
+import zone { Zone }
+import ./disputes { Contradiction }
+import ./logbook { Logbook }
+import ./readings { Reading, Span }
+import ./snowfall { Figure, Season, Window }
+
+pub fn write(logbook: Logbook, season: Season) -> Text {
+  var rows: List<List<Text>> = [["window", "from", "to", "advertise", "could have fallen"]]
+  for window in logbook.windows { rows.push(row(window, season.figure(window), season.resort)) }
+
+  var report = unicode.format_table(rows, [:left, :left, :left, :right, :left])
+  for dispute in season.plot.disputes {
+    report.add("\nNo figure can use the readings {span_text(dispute.span, season.resort)}.\n")
+    for contradiction in dispute.contradictions {
+      report.add(explain(contradiction, logbook, season))
+    }
+  }
+
+  report
+}
+
+fn row(window: Window, figure: Figure, resort: Zone) -> List<Text> {
+  (kind, to) = match window {
+    :overnight(at) => ("overnight", at)
+    :daily(at) => ("daily", at)
+    :storm(span) => ("storm", span.to)
+  }
+
+  from = match figure {
+    :bounded(span, _) | :disputed(span) => time_text(span.from, resort)
+    :no_closing => "-"
+  }
+
+  advertised = if figure.advertised() is some(amount) { "{amount} mm" } else { "-" }
+  [kind, from, time_text(to, resort), advertised, bounds_text(figure)]
+}
+
+fn bounds_text(figure: Figure) -> Text {
+  match figure {
+    :bounded(_, bounds) => match bounds.most {
+      some(most) => "{bounds.least} to {most} mm"
+      none => "{bounds.least} mm or more"
+    }
+    :disputed(_) => "unknown: the readings contradict each other"
+    :no_closing => "unknown: the lifts hadn't closed yet"
+  }
+}
+
+fn explain(contradiction: Contradiction, logbook: Logbook, season: Season) -> Text {
+  all = season.plot.readings
+  needed = contradiction.deep.sum(position => all[position].least())
+  allowed = contradiction.shallow.sum(position => all[position].most())
+
+  var text = "  At least {needed} mm fell according to\n"
+  for position in contradiction.deep { text.add(cite(position, all[position], logbook)) }
+  text.add("  but there's room for at most {allowed} mm in\n")
+  for position in contradiction.shallow { text.add(cite(position, all[position], logbook)) }
+  text
+}
+
+fn cite(position: Size, reading: Reading, logbook: Logbook) -> Text {
+  line = logbook.measurement_lines[position]
+  board = printf.replace_control_chars(logbook.records.measurements[position].board)
+  span = span_text(reading.span, logbook.records.resort)
+  "    line {line}: board {board}, {reading.depth} ± {reading.tolerance} mm {span}\n"
+}
+
+fn span_text(span: Span, resort: Zone) -> Text {
+  "from {time_text(span.from, resort)} to {time_text(span.to, resort)}"
+}
+
+// Writes a time as the logbook would: with seconds or an offset only if it needs them.
+fn time_text(at: Moment, resort: Zone) -> Text {
+  local = resort.to_local(at)
+  seconds = if local.time.second == 0 and at == at.round_down(1s) { "" } else { ":%S%.f" }
+  offset = if resort.to_moment(local) is :ambiguous(_, _) { "%:z" } else { "" }
+  resort.format("%Y-%m-%dT%H:%M{seconds}{offset}", at)
+}
