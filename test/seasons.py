@@ -1,0 +1,110 @@
+#!/usr/bin/env python3
+"""Runs the built program on long logbooks, made by measuring a snowfall that the test knows.
+
+The argument is the number of days, which is two years by default.
+"""
+import itertools
+import os
+import random
+import re
+import subprocess
+import sys
+import time
+from datetime import datetime, timedelta
+
+DAYS = int(sys.argv[1]) if len(sys.argv) > 1 else 730
+STEPS_PER_DAY = 24 * 6
+START = datetime(2026, 1, 1)
+STEP = timedelta(minutes=10)
+SWEEP_CHANCES = {"new": 0.7, "day": 0.15, "storm": 0.03}
+
+rng = random.Random(1)
+
+
+def stamp(step):
+    return (START + step * STEP).isoformat(timespec="minutes")
+
+
+def step_of(text):
+    return (datetime.fromisoformat(text) - START) // STEP
+
+
+def weather():
+    is_snowing = False
+    for _ in range(DAYS * STEPS_PER_DAY):
+        is_snowing ^= rng.random() < 0.01
+        yield rng.randrange(5) if is_snowing else 0
+
+
+fallen = [0, *itertools.accumulate(weather())]
+
+
+def logbook():
+    """The boards are visited at different times, so the readings form one long chain."""
+    lines = ["zone UTC"]
+    for board, sweep_chance in SWEEP_CHANCES.items():
+        swept = at = 0
+        lines.append(f"sweep {board} {stamp(0)}")
+        while (at := at + rng.randint(1, 36)) < len(fallen):
+            tolerance = rng.choice([0, 2, 5, 10])
+            depth = max(0, fallen[at] - fallen[swept] + rng.randint(-tolerance, tolerance))
+            lines.append(f"read {board} {stamp(at)} {depth} {tolerance}")
+            if rng.random() < sweep_chance:
+                lines.append(f"sweep {board} {stamp(at)}")
+                swept = at
+    for day in range(1, DAYS):
+        morning = day * STEPS_PER_DAY + 36
+        evening = morning - 84
+        lines.append(f"lifts {stamp(evening - 42)} {stamp(evening)}")
+        lines.append(f"overnight {stamp(morning)}")
+        lines.append(f"daily {stamp(morning)}")
+    return lines
+
+
+def run(name, lines, exit_code):
+    began = time.monotonic()
+    done = subprocess.run(
+        [os.environ["PROGRAM"]], input="\n".join(lines), capture_output=True, encoding="utf-8"
+    )
+    assert done.returncode == exit_code, (name, done.returncode, done.stderr)
+    readings = sum(line.startswith("read") for line in lines)
+    print(f"{name}: {readings} readings in {time.monotonic() - began:.2f} s")
+    return done.stdout
+
+
+def checked_bounds(report):
+    bounds = []
+    for row in report.splitlines()[1:]:
+        _, start, end, advertised, _, least, word, most, *_ = row.split()
+        most = int(most) if word == "to" else float("inf")
+        truth = fallen[step_of(end)] - fallen[step_of(start)]
+        assert int(advertised) == int(least) <= truth <= most, (row, truth)
+        bounds.append((int(least), most))
+    assert len(bounds) == 2 * (DAYS - 1)
+    return bounds
+
+
+lines = logbook()
+every_board = checked_bounds(run("three boards", lines, 0))
+two_boards = checked_bounds(run("two boards", [x for x in lines if " day " not in x], 0))
+assert every_board != two_boards
+for (least, most), (old_least, old_most) in zip(every_board, two_boards):
+    assert old_least <= least and most <= old_most
+
+# Each contradiction has to name one of the mistakes, since all the other readings are true.
+mistakes = set(rng.sample([at for at, x in enumerate(lines) if x.startswith("read")], DAYS // 7))
+for at in mistakes:
+    *head, depth, tolerance = lines[at].split()
+    lines[at] = " ".join([*head, str(int(depth) + 1000), tolerance])
+contradictions = run("a mistake a week", lines, 1).split("At least")[1:]
+assert len(contradictions) > 0.9 * len(mistakes)
+for text in contradictions:
+    assert mistakes & {int(number) - 1 for number in re.findall(r"line (\d+)", text)}, text
+
+# A board that's left for half a year is wrong, so the contradiction needs every reading.
+visits = range(0, min(DAYS, 180) * STEPS_PER_DAY, 18)
+lines = ["zone UTC", f"sweep season {stamp(0)}"]
+lines += [f"sweep new {stamp(at)}" for at in visits]
+lines += [f"read new {stamp(at + 18)} 3 1" for at in visits]
+lines.append(f"read season {stamp(visits[-1] + 18)} {4 * len(visits) + 1} 0")
+assert run("one long contradiction", lines, 1).count("    line ") == len(visits) + 1
