@@ -1,14 +1,47 @@
 // Solves systems of difference constraints: limits on how far one level may be above another.
 // It knows nothing of snow. Levels are numbered from 0, and are called nodes.
+part proofs/differences
 
 // Says that `levels[to] - levels[from] <= rise`.
 pub data Limit { from: Size, to: Size, rise: Int }
+
+// Any levels at all, and any number, however large.
+pub spec data Levels { values: List<Int> }
+pub spec data Goal { value: Int }
+
+pub spec fn meets(levels: [Int], limit: Limit) -> Bool {
+  limit.from < levels.size
+    and limit.to < levels.size
+    and levels[limit.to] - levels[limit.from] <= limit.rise
+}
 
 // Limits that can all be met, with levels that meet them.
 pub type System {
   pub readonly limits: List<Limit>,
   pub readonly levels: List<Int>,
   outgoing: List<List<Limit>>,  // The limits again, listed by their `from`.
+}
+  claim @outgoing.size == @levels.size
+  claim every limit in @limits { meets(@levels, limit) }
+  claim is_listed_by_origin(@outgoing, @limits)
+
+pub spec fn System.allows(self, levels: [Int]) -> Bool {
+  levels.size == @levels.size and every limit in @limits { meets(levels, limit) }
+}
+
+pub spec fn System.can_rise(self, from: Int, to: Int, rise: Int) -> Bool {
+  0 <= from < @levels.size and 0 <= to < @levels.size and any other: Levels {
+    @allows(other.values) and other.values[to] - other.values[from] >= rise
+  }
+}
+
+spec fn is_listed_by_origin(outgoing: [List<Limit>], limits: [Limit]) -> Bool {
+  (every limit in limits {
+    limit.from < outgoing.size and outgoing[limit.from].has(limit)
+  })
+    and every node, listed in outgoing {
+      every limit in listed { limit.from == node and limits.has(limit) }
+    }
 }
 
 // Each cycle lists the positions of limits that lead around a loop and add up to less than 0, so
@@ -18,6 +51,10 @@ pub data Unsolvable { cycles: List<List<Size>> }
 // Finds levels that meet all the limits, by the method of Bellman and Ford.
 pub fn System.solve(node_count: Size, take limits: List<Limit>) -> System fails Unsolvable {
   require limits.all(limit => limit.from < node_count and limit.to < node_count)
+
+  claim if succeeds {
+    result.limits == old limits and result.levels.size == node_count
+  }
 
   order = sweep_order(limits)
   var levels = List.filled(node_count, 0)
@@ -46,21 +83,61 @@ pub fn System.solve(node_count: Size, take limits: List<Limit>) -> System fails 
 pub fn System.greatest_rise(self, from: Size, to: Size) -> Int? {
   require from < @levels.size and to < @levels.size
 
+  claim every other: Levels {
+    if @allows(other.values) and result is some(most) {
+      other.values[to] - other.values[from] <= most
+    }
+  }
+
+  claim every goal: Goal {
+    if not (result is some(most) and most < goal.value) { @can_rise(from, to, goal.value) }
+  }
+
   // How far each node can be raised while `from` stays where it is.
   var room: List<Int?> = List.filled(@levels.size, none)
   var waiting = Heap<Visit>()
   room[from] = 0
   waiting.push(Visit { node: from, room: 0 }, has_less_room)
   while waiting.pop(has_less_room) is some(visit) {
+    invariant room.size == @levels.size and is_at_most(room[from], 0)
+    invariant @bounds_every_solution(room, from)
+    invariant every queued in waiting.items() { queued.node < room.size }
+    invariant every limit in @limits {
+      is_followed(limit, @levels, room, to) or is_waiting(limit.from, room, waiting.items())
+    }
+
     is_stale = room[visit.node] != visit.room
     if is_stale or is_at_most(room[to], visit.room) { continue }
-    for limit in @outgoing[visit.node] {
+    for done, limit in @outgoing[visit.node] {
+      invariant room.size == @levels.size
+        and is_at_most(room[from], 0)
+        and room[visit.node] == visit.room
+      invariant @bounds_every_solution(room, from)
+      invariant every queued in waiting.items() { queued.node < room.size }
+      invariant every other in @limits {
+        other.from == visit.node
+          or is_followed(other, @levels, room, to)
+          or is_waiting(other.from, room, waiting.items())
+      }
+
+      invariant every earlier in @outgoing[visit.node][..done] {
+        is_followed(earlier, @levels, room, to)
+      }
+
       offered = visit.room + slack(limit, @levels)
       if not is_at_most(room[limit.to], offered) {
         room[limit.to] = offered
         waiting.push(Visit { node: limit.to, room: offered }, has_less_room)
       }
     }
+  }
+
+  prove every goal: Goal {
+    if not (room[to] is some(known) and @levels[to] - @levels[from] + known < goal.value) {
+      @can_rise(from, to, goal.value)
+    }
+  } by {
+    raising_reaches(self, room, from, to, goal.value)
   }
 
   @levels[to] - @levels[from] + try room[to]
@@ -79,8 +156,15 @@ fn slack(limit: Limit, levels: [Int]) -> Int {
 }
 
 fn list_by_origin(node_count: Size, limits: [Limit]) -> List<List<Limit>> {
+  claim result.size == node_count and is_listed_by_origin(result, limits)
+
   var outgoing = List.filled(node_count, List<Limit>())
-  for limit in limits { outgoing[limit.from].push(limit) }
+  for done, limit in limits {
+    invariant outgoing.size == node_count and is_listed_by_origin(outgoing, limits[..done])
+
+    outgoing[limit.from].push(limit)
+  }
+
   outgoing
 }
 
