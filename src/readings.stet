@@ -21,3 +21,31 @@ pub data Reading { span: Span, depth: Millimeters, tolerance: Millimeters }
 pub fn Reading.least(self) -> Int { max(@depth - @tolerance, 0) }
 
 pub fn Reading.most(self) -> Int { @depth + @tolerance }
+
+// The rest defines the words of the claims. A Weather is any way at all that snow could fall: any
+// number of falls, each of some millimeters at some microsecond.
+pub spec data Fall { at: Int, depth: Int }
+pub spec data Weather { falls: List<Fall> }
+
+pub spec fn Weather.fallen_before(self, time: Int) -> Int {
+  @falls.sum(fall => if fall.at < time { fall.depth } else { 0 })
+}
+
+pub spec fn Weather.snow_in(self, span: Span) -> Int {
+  @fallen_before(span.to.micros()) - @fallen_before(span.from.micros())
+}
+
+// Snow only adds up, and each reading is within its tolerance of what fell.
+pub spec fn Weather.fits(self, readings: [Reading]) -> Bool {
+  (every fall in @falls { fall.depth >= 0 }) and every reading in readings {
+    -reading.tolerance <= @snow_in(reading.span) - reading.depth <= reading.tolerance
+  }
+}
+
+pub spec fn could_be_as_little(readings: [Reading], window: Span, amount: Int) -> Bool {
+  any weather: Weather { weather.fits(readings) and weather.snow_in(window) <= amount }
+}
+
+pub spec fn could_be_as_much(readings: [Reading], window: Span, amount: Int) -> Bool {
+  any weather: Weather { weather.fits(readings) and weather.snow_in(window) >= amount }
+}

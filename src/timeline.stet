@@ -3,12 +3,34 @@
 // Each moment at which a reading starts or ends is a node, whose level is all the snow that had
 // fallen by then. A reading limits the difference of two levels both ways, and no level is below
 // the one before it. Nothing is assumed about when the snow fell between two nodes.
-import ./differences { Limit, System }
-import ./readings { Reading, Span }
+part proofs/timeline
+
+import ./differences { Goal, Levels, Limit, System }
+import ./readings { Fall, Reading, Span, Weather, could_be_as_little, could_be_as_much }
 
 // The least and the most that could have fallen, in millimeters. There's no most if a part of the
 // window is outside every reading.
 pub data Bounds { least: Int, most: Int? }
+
+pub spec fn Bounds.reaches(self, amount: Int) -> Bool {
+  if @most is some(most) { amount <= most } else { true }
+}
+
+// Whatever the weather was, the snow in the window is within the bounds.
+pub spec fn Bounds.are_safe(self, readings: [Reading], window: Span) -> Bool {
+  every weather: Weather {
+    if weather.fits(readings) {
+      @least <= weather.snow_in(window) and @reaches(weather.snow_in(window))
+    }
+  }
+}
+
+// No narrower bounds would be safe.
+pub spec fn Bounds.are_tight(self, readings: [Reading], window: Span) -> Bool {
+  could_be_as_little(readings, window, @least) and every goal: Goal {
+    if @reaches(goal.value) { could_be_as_much(readings, window, goal.value) }
+  }
+}
 
 // Readings that can't all be right, by their positions. The spans of the shallow ones cover those
 // of the deep ones, and yet the deep ones need more snow than the shallow ones allow.
@@ -24,8 +46,12 @@ pub type Timeline {
   times: List<Int>,  // Each node's time, in microseconds.
   system: System,
 }
+  claim are_nodes(@times), @system.levels.size == @times.size
+  claim are_limits_of(@system.limits, @readings, @times)
 
 pub fn Timeline.new(take readings: List<Reading>) -> Timeline fails Inconsistent {
+  claim if succeeds { result.readings == old readings }
+
   times = node_times(readings)
   system = System.solve(times.size, limits_of(readings, times)) catch unsolvable {
     contradictions = unsolvable.cycles.map(cycle => contradiction_of(cycle, readings.size))
@@ -36,28 +62,106 @@ pub fn Timeline.new(take readings: List<Reading>) -> Timeline fails Inconsistent
 }
 
 pub fn Timeline.bounds(self, window: Span) -> Bounds {
+  claim result.are_safe(@readings, window)
+  claim result.are_tight(@readings, window)
+
   Bounds { least: @least(window), most: @most(window) }
 }
 
 // Snow that may have fallen outside the window doesn't count, so this uses the nodes inside it.
 fn Timeline.least(self, window: Span) -> Int {
+  claim every weather: Weather {
+    if weather.fits(@readings) { result <= weather.snow_in(window) }
+  }
+
+  claim could_be_as_little(@readings, window, result)
+
   first = node_at_or_after(@times, window.from)
   last = node_at_or_before(@times, window.to)
-  if last <= first { return 0 }
+  if last <= first {
+    proof snow_can_miss(self, @system.levels, window, first, last)
+    prove every weather: Weather {
+      if weather.fits(@readings) { 0 <= weather.snow_in(window) }
+    } by {
+      snow_adds_up(weather, window.from.micros(), window.to.micros())
+    }
+
+    return 0
+  }
+
   drop = @system.greatest_rise(last, first) else panic("no level is above a later one")
+  prove every weather: Weather {
+    if weather.fits(@readings) { -drop <= weather.snow_in(window) }
+  } by {
+    weather_gives_levels(self, weather)
+    snow_adds_up(weather, window.from.micros(), @times[first])
+    snow_adds_up(weather, @times[last], window.to.micros())
+  }
+
+  prove @system.can_rise(last, first, Goal { value: drop }.value)
+  prove every other: Levels {
+    if @system.allows(other.values) and other.values[first] - other.values[last] >= drop {
+      could_be_as_little(@readings, window, -drop)
+    }
+  } by {
+    snow_can_miss(self, other.values, window, first, last)
+  }
+
   -drop
 }
 
 // Snow that may have fallen inside the window counts, so this uses the nodes around it.
 fn Timeline.most(self, window: Span) -> Int? {
-  if window.is_empty() { return 0 }
-  @system.greatest_rise(node_at_or_before(@times, window.from), node_at_or_after(@times, window.to))
+  claim every weather: Weather {
+    if weather.fits(@readings) and result is some(most) { weather.snow_in(window) <= most }
+  }
+
+  claim every goal: Goal {
+    if not (result is some(most) and most < goal.value) {
+      could_be_as_much(@readings, window, goal.value)
+    }
+  }
+
+  if window.is_empty() {
+    proof levels_give_weather(self, @system.levels, @times[..@times.size - 1])
+    return 0
+  }
+
+  first = node_at_or_before(@times, window.from)
+  last = node_at_or_after(@times, window.to)
+  rise = @system.greatest_rise(first, last)
+  prove every weather: Weather {
+    if weather.fits(@readings) and rise is some(most) { weather.snow_in(window) <= most }
+  } by {
+    weather_gives_levels(self, weather)
+    snow_adds_up(weather, @times[first], window.from.micros())
+    snow_adds_up(weather, window.to.micros(), @times[last])
+  }
+
+  prove every goal: Goal {
+    if @system.can_rise(first, last, goal.value) { could_be_as_much(@readings, window, goal.value) }
+  } by {
+    prove every other: Levels {
+      if @system.allows(other.values) and other.values[last] - other.values[first] >= goal.value {
+        could_be_as_much(@readings, window, goal.value)
+      }
+    } by {
+      snow_can_hit(self, other.values, window, first, last, goal.value)
+    }
+  }
+
+  rise
 }
 
 // The first and last nodes are beyond every Moment, so that any window has nodes around it.
 fn node_times(readings: [Reading]) -> List<Int> {
+  claim are_nodes(result), every reading in readings { has_ends(result, reading) }
+
   var times: List<Int> = [Int.min_value(), Int.max_value()]
-  for reading in readings {
+  for done, reading in readings {
+    invariant times.has(Int.min_value()) and times.has(Int.max_value())
+    invariant every earlier in readings[..done] { has_ends(times, earlier) }
+
     times.push(reading.span.from.micros())
     times.push(reading.span.to.micros())
   }
@@ -68,22 +172,34 @@ fn node_times(readings: [Reading]) -> List<Int> {
 }
 
 fn node_at_or_after(times: [Int], moment: Moment) -> Size {
+  proved require are_nodes(times)
+  claim 0 < result < times.size and times[result - 1] < moment.micros() <= times[result]
+
   times.partition_point(time => time < moment.micros())
 }
 
 fn node_at_or_before(times: [Int], moment: Moment) -> Size {
+  proved require are_nodes(times)
+  claim result < times.size - 1 and times[result] <= moment.micros() < times[result + 1]
+
   times.partition_point(time => time <= moment.micros()) - 1
 }
 
 // Lists each reading's most, then each reading's least, and then the limits that keep the levels
 // from falling. `contradiction_of` relies on that order.
 fn limits_of(readings: [Reading], times: [Int]) -> List<Limit> {
+  proved require are_nodes(times), every reading in readings { has_ends(times, reading) }
+  claim are_limits_of(result, readings, times)
+
   readings.map(reading => upper_limit(reading, times))
     + readings.map(reading => lower_limit(reading, times))
     + List.filled_by(times.size - 1, node => Limit { from: node + 1, to: node, rise: 0 })
 }
 
 fn upper_limit(reading: Reading, times: [Int]) -> Limit {
+  proved require are_nodes(times), has_ends(times, reading)
+  claim is_upper_limit(result, reading, times)
+
   Limit {
     from: node_at_or_after(times, reading.span.from),
     to: node_at_or_after(times, reading.span.to),
@@ -92,6 +208,9 @@ fn upper_limit(reading: Reading, times: [Int]) -> Limit {
 }
 
 fn lower_limit(reading: Reading, times: [Int]) -> Limit {
+  proved require are_nodes(times), has_ends(times, reading)
+  claim is_lower_limit(result, reading, times)
+
   Limit {
     from: node_at_or_after(times, reading.span.to),
     to: node_at_or_after(times, reading.span.from),

@@ -1,0 +1,166 @@
+// Why limits on levels say exactly what the readings do: any weather that fits the readings gives
+// levels that meet the limits, and any such levels come from some weather that fits.
+part of timeline
+
+spec fn are_nodes(times: [Int]) -> Bool {
+  times.size >= 2
+    and times[0] == Int.min_value()
+    and times[times.size - 1] == Int.max_value()
+    and every later in 0..times.size {
+      every earlier in 0..later { times[earlier] < times[later] }
+    }
+}
+
+spec fn has_ends(times: [Int], reading: Reading) -> Bool {
+  times.has(reading.span.from.micros()) and times.has(reading.span.to.micros())
+}
+
+spec fn joins(limit: Limit, times: [Int], from: Moment, to: Moment) -> Bool {
+  limit.from < times.size
+    and limit.to < times.size
+    and times[limit.from] == from.micros()
+    and times[limit.to] == to.micros()
+}
+
+spec fn is_upper_limit(limit: Limit, reading: Reading, times: [Int]) -> Bool {
+  joins(limit, times, reading.span.from, reading.span.to)
+    and limit.rise == reading.depth + reading.tolerance
+}
+
+spec fn is_lower_limit(limit: Limit, reading: Reading, times: [Int]) -> Bool {
+  joins(limit, times, reading.span.to, reading.span.from)
+    and limit.rise == min(reading.tolerance - reading.depth, 0)
+}
+
+spec fn is_step_limit(limit: Limit, node: Int) -> Bool {
+  limit.from == node + 1 and limit.to == node and limit.rise == 0
+}
+
+spec fn are_limits_of(limits: [Limit], readings: [Reading], times: [Int]) -> Bool {
+  count = readings.size
+  times.size >= 1 and limits.size == 2 * count + times.size - 1 and every at, limit in limits {
+    if at < count {
+      is_upper_limit(limit, readings[at], times)
+    } else if at < 2 * count {
+      is_lower_limit(limit, readings[at - count], times)
+    } else {
+      is_step_limit(limit, at - 2 * count)
+    }
+  }
+}
+
+proof fn snow_adds_up(weather: Weather, earlier: Int, later: Int) {
+  require earlier <= later, every fall in weather.falls { fall.depth >= 0 }
+  claim weather.fallen_before(earlier) <= weather.fallen_before(later)
+}
+
+spec fn levels_of(weather: Weather, times: [Int]) -> Levels {
+  Levels { values: times.map(time => weather.fallen_before(time)) }
+}
+
+proof fn weather_gives_levels(timeline: Timeline, weather: Weather) {
+  require weather.fits(timeline.readings)
+  claim timeline.system.allows(levels_of(weather, timeline.times).values)
+
+  times = timeline.times
+  prove every limit in timeline.system.limits {
+    differences.meets(levels_of(weather, times).values, limit)
+  } by {
+    if limit.to <= limit.from { snow_adds_up(weather, times[limit.to], times[limit.from]) }
+  }
+}
+
+// All the snow between each node and the next falls at one time, which `places` gives.
+spec fn weather_of(levels: [Int], places: [Int]) -> Weather {
+  count = max(min(places.size, levels.size - 1), 0)
+  Weather {
+    falls: range_list(0, count)
+      .map(node => Fall { at: places[node], depth: levels[node + 1] - levels[node] }),
+  }
+}
+
+spec fn are_places(places: [Int], times: [Int]) -> Bool {
+  places.size == times.size - 1
+    and every node, place in places { times[node] <= place < times[node + 1] }
+}
+
+proof fn falls_add_up_to_level(levels: [Int], places: [Int], time: Int, node: Int) {
+  require places.size < levels.size, 0 <= node <= places.size
+  require every at, place in places { (place < time) == (at < node) }
+  claim weather_of(levels, places).fallen_before(time) == levels[node] - levels[0]
+
+  if places.size > 0 {
+    last = places.size - 1
+    falls_add_up_to_level(levels, places[..last], time, min(node, last))
+    prove weather_of(levels, places).falls
+      == weather_of(levels, places[..last]).falls
+        + [Fall { at: places[last], depth: levels[last + 1] - levels[last] }]
+  }
+}
+
+proof fn levels_give_weather(timeline: Timeline, levels: [Int], places: [Int]) {
+  require timeline.system.allows(levels), are_places(places, timeline.times)
+  claim weather_of(levels, places).fits(timeline.readings)
+
+  weather = weather_of(levels, places)
+  limits = timeline.system.limits
+  count = timeline.readings.size
+  prove every node, time in timeline.times {
+    weather.fallen_before(time) == levels[node] - levels[0]
+  } by {
+    falls_add_up_to_level(levels, places, time, node)
+  }
+
+  prove every node in 0..places.size { levels[node] <= levels[node + 1] } by {
+    prove is_step_limit(limits[2 * count + node], node)
+  }
+
+  prove every at, reading in timeline.readings {
+    -reading.tolerance <= weather.snow_in(reading.span) - reading.depth <= reading.tolerance
+  } by {
+    prove is_upper_limit(limits[at], reading, timeline.times)
+    prove is_lower_limit(limits[count + at], reading, timeline.times)
+  }
+}
+
+// Where the window cuts between two nodes, their snow can all fall outside it.
+proof fn snow_can_miss(timeline: Timeline, levels: [Int], window: Span, first: Int, last: Int) {
+  require timeline.system.allows(levels)
+  require 0 < first < timeline.times.size,
+    timeline.times[first - 1] < window.from.micros() <= timeline.times[first]
+  require 0 <= last < timeline.times.size - 1,
+    timeline.times[last] <= window.to.micros() < timeline.times[last + 1]
+  claim could_be_as_little(timeline.readings, window, levels[max(first, last)] - levels[first])
+
+  times = timeline.times
+  places = range_list(0, times.size - 1)
+    .map(node => if node < first { times[node] } else { times[node + 1] - 1 })
+  levels_give_weather(timeline, levels, places)
+  falls_add_up_to_level(levels, places, window.from.micros(), first)
+  falls_add_up_to_level(levels, places, window.to.micros(), max(first, last))
+}
+
+// It can also all fall inside it.
+proof fn snow_can_hit(
+  timeline: Timeline,
+  levels: [Int],
+  window: Span,
+  first: Int,
+  last: Int,
+  amount: Int,
+) {
+  require timeline.system.allows(levels), window.from < window.to
+  require 0 <= first < timeline.times.size - 1,
+    timeline.times[first] <= window.from.micros() < timeline.times[first + 1]
+  require 0 < last < timeline.times.size,
+    timeline.times[last - 1] < window.to.micros() <= timeline.times[last]
+  require amount <= levels[last] - levels[first]
+  claim could_be_as_much(timeline.readings, window, amount)
+
+  times = timeline.times
+  places = range_list(0, times.size - 1)
+    .map(node => if node == first { window.from.micros() } else { times[node] })
+  levels_give_weather(timeline, levels, places)
+  falls_add_up_to_level(levels, places, window.from.micros(), first)
+  falls_add_up_to_level(levels, places, window.to.micros(), last)
+}
