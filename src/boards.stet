@@ -12,12 +12,44 @@ pub data Measurement { board: Text, at: Moment, depth: Millimeters, tolerance: M
 // The measurement at this position has no earlier sweep, so there's no telling when its snow fell.
 pub data NeverSwept { position: Size }
 
+pub spec fn is_last_sweep(sweeps: [Sweep], measurement: Measurement, at: Moment) -> Bool {
+  at < measurement.at
+    and (any sweep in sweeps { sweep.board == measurement.board and sweep.at == at })
+    and not any sweep in sweeps {
+      sweep.board == measurement.board and at < sweep.at < measurement.at
+    }
+}
+
+pub spec fn was_swept(sweeps: [Sweep], measurement: Measurement) -> Bool {
+  any sweep in sweeps {
+    sweep.board == measurement.board and sweep.at < measurement.at
+  }
+}
+
+pub spec fn are_readings_of(
+  found: [Reading],
+  sweeps: [Sweep],
+  measurements: [Measurement],
+) -> Bool {
+  found.size == measurements.size and every position, measurement in measurements {
+    is_last_sweep(sweeps, measurement, found[position].span.from)
+      and found[position].span.to == measurement.at
+      and found[position].depth == measurement.depth
+      and found[position].tolerance == measurement.tolerance
+  }
+}
+
 // Returns a reading for each measurement, in the same order. Neither list has to be sorted. A board
 // that's measured and swept at the same moment was measured first.
 pub fn to_readings(sweeps: [Sweep], measurements: [Measurement]) -> List<Reading> fails NeverSwept {
+  claim succeeds == every measurement in measurements { was_swept(sweeps, measurement) }
+  claim if succeeds { are_readings_of(result, sweeps, measurements) }
+
   in_order = sweeps.sorted_by(sweep => sweep.at)
   var found = List<Reading>()
   for position, measurement in measurements {
+    invariant are_readings_of(found, sweeps, measurements[..position])
+
     swept = last_sweep(in_order, measurement) else fail NeverSwept { position }
     span = Span { from: swept, to: measurement.at }
     found.push(Reading { span, depth: measurement.depth, tolerance: measurement.tolerance })
@@ -26,8 +58,17 @@ pub fn to_readings(sweeps: [Sweep], measurements: [Measurement]) -> List<Reading
   found
 }
 
-// The sweeps have to be in order of time.
 fn last_sweep(sweeps: [Sweep], measurement: Measurement) -> Moment? {
+  proved require every later in 0..sweeps.size {
+    every earlier in 0..later { sweeps[earlier].at <= sweeps[later].at }
+  }
+
+  claim if result is some(at) {
+    is_last_sweep(sweeps, measurement, at)
+  } else {
+    not was_swept(sweeps, measurement)
+  }
+
   earlier = sweeps[..sweeps.partition_point(sweep => sweep.at < measurement.at)]
   earlier.last_where(sweep => sweep.board == measurement.board)?.at
 }

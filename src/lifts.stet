@@ -10,10 +10,36 @@ pub type Lifts {
   pub readonly runs: List<Span>,  // When the lifts really ran.
   closings: List<Moment>,
 }
+  claim every at: Moment { @closings.has(at) == @is_real_closing(at) }
+
+// A lift stopped then, and no other ran on.
+pub spec fn Lifts.is_real_closing(self, at: Moment) -> Bool {
+  (any run in @runs { run.to == at }) and every run in @runs { run.to <= at or at < run.from }
+}
+
+pub spec fn Lifts.is_last_closing(self, closing: Moment, at: Moment) -> Bool {
+  closing <= at and @is_real_closing(closing) and every later: Moment {
+    if closing < later <= at { not @is_real_closing(later) }
+  }
+}
+
+pub spec fn Lifts.never_closed_by(self, at: Moment) -> Bool {
+  every earlier: Moment {
+    if earlier <= at { not @is_real_closing(earlier) }
+  }
+}
 
 // The hours may be in any order, and may overlap, as those of several lifts do. A shut day cancels
 // the hours that begin on that date in the resort's zone.
 pub fn Lifts.new(hours: [Span], shut_days: [Date], resort: Zone) -> Lifts {
+  claim every run in result.runs {
+    hours.has(run) and run.from < run.to and not shut_days.has(resort.to_local(run.from).date)
+  }
+
+  claim every span in hours {
+    result.runs.has(span) or span.from == span.to or shut_days.has(resort.to_local(span.from).date)
+  }
+
   runs = hours.filter(span => {
     not span.is_empty() and not shut_days.has(resort.to_local(span.from).date)
   })
@@ -24,6 +50,8 @@ pub fn Lifts.new(hours: [Span], shut_days: [Date], resort: Zone) -> Lifts {
 
 // Returns the last time that every lift had just stopped, at or before `at`.
 pub fn Lifts.last_closing(self, at: Moment) -> Moment? {
+  claim if result is some(closing) { @is_last_closing(closing, at) } else { @never_closed_by(at) }
+
   @closings.filter(closing => closing <= at).max()
 }
 

@@ -7,7 +7,7 @@ import zone { Zone }
 import ./boards { Measurement, NeverSwept, Sweep }
 import ./lifts { Lifts }
 import ./plot { Bounds, Plot }
-import ./readings { Span }
+import ./readings { Span, Weather }
 
 pub type Window =
   | overnight(Moment)  // From the last real closing up to this moment.
@@ -41,6 +41,14 @@ pub fn Figure.advertised(self) -> Int? {
 pub type Season { pub readonly plot: Plot, pub readonly lifts: Lifts, pub readonly resort: Zone }
 
 pub fn Season.new(records: Records) -> Season fails NeverSwept {
+  claim if succeeds {
+    boards.are_readings_of(result.plot.readings, records.sweeps, records.measurements)
+  }
+
+  claim if succeeds {
+    result.lifts.runs == Lifts(records.lift_hours, records.shut_days, records.resort).runs
+  }
+
   Season {
     plot: Plot(boards.to_readings(records.sweeps, records.measurements)),
     lifts: Lifts(records.lift_hours, records.shut_days, records.resort),
@@ -49,9 +57,31 @@ pub fn Season.new(records: Records) -> Season fails NeverSwept {
 }
 
 pub fn Season.figure(self, window: Window) -> Figure {
+  claim match result {
+    :bounded(span, bounds) => @is_span_of(span, window) and @plot.bounds(span) == bounds
+    :disputed(span) => @is_span_of(span, window) and @plot.bounds(span) is none
+    :no_closing => window is :overnight(at) and @lifts.never_closed_by(at)
+  }
+
+  // The resort never advertises snow that might not have fallen.
+  claim if result.advertised() is some(advertised) {
+    result is :bounded(span, _) and every weather: Weather {
+      if weather.fits(@plot.trusted()) { advertised <= weather.snow_in(span) }
+    }
+  }
+
   span = @span_of(window) else return :no_closing
   bounds = @plot.bounds(span) else return :disputed(span)
   :bounded(span, bounds)
+}
+
+// Where a daily window starts is left to the tests.
+pub spec fn Season.is_span_of(self, span: Span, window: Window) -> Bool {
+  match window {
+    :overnight(at) => span.to == at and @lifts.is_last_closing(span.from, at)
+    :daily(at) => span.to == at
+    :storm(given) => span == given
+  }
 }
 
 fn Season.span_of(self, window: Window) -> Span? {

@@ -16,6 +16,10 @@ pub spec fn Bounds.reaches(self, amount: Int) -> Bool {
   if @most is some(most) { amount <= most } else { true }
 }
 
+pub spec fn Bounds.is_within(self, wider: Bounds) -> Bool {
+  @least >= wider.least and if wider.most is some(limit) { @most is some(most) and most <= limit }
+}
+
 // Whatever the weather was, the snow in the window is within the bounds.
 pub spec fn Bounds.are_safe(self, readings: [Reading], window: Span) -> Bool {
   every weather: Weather {
