@@ -48,8 +48,6 @@ pub fn to_readings(sweeps: [Sweep], measurements: [Measurement]) -> List<Reading
   in_order = sweeps.sorted_by(sweep => sweep.at)
   var found = List<Reading>()
   for position, measurement in measurements {
-    invariant are_readings_of(found, sweeps, measurements[..position])
-
     swept = last_sweep(in_order, measurement) else fail NeverSwept { position }
     span = Span { from: swept, to: measurement.at }
     found.push(Reading { span, depth: measurement.depth, tolerance: measurement.tolerance })

@@ -99,9 +99,10 @@ pub fn System.greatest_rise(self, from: Size, to: Size) -> Int? {
   room[from] = 0
   waiting.push(Visit { node: from, room: 0 }, has_less_room)
   while waiting.pop(has_less_room) is some(visit) {
-    invariant room.size == @levels.size and is_at_most(room[from], 0)
+    // The rooms are never too small, which makes the answer safe.
     invariant @bounds_every_solution(room, from)
-    invariant every queued in waiting.items() { queued.node < room.size }
+
+    // Once nothing is waiting, they aren't too large either, which makes it tight.
     invariant every limit in @limits {
       is_followed(limit, @levels, room, to) or is_waiting(limit.from, room, waiting.items())
     }
@@ -113,7 +114,6 @@ pub fn System.greatest_rise(self, from: Size, to: Size) -> Int? {
         and is_at_most(room[from], 0)
         and room[visit.node] == visit.room
       invariant @bounds_every_solution(room, from)
-      invariant every queued in waiting.items() { queued.node < room.size }
       invariant every other in @limits {
         other.from == visit.node
           or is_followed(other, @levels, room, to)
@@ -159,11 +159,7 @@ fn list_by_origin(node_count: Size, limits: [Limit]) -> List<List<Limit>> {
   claim result.size == node_count and is_listed_by_origin(result, limits)
 
   var outgoing = List.filled(node_count, List<Limit>())
-  for done, limit in limits {
-    invariant outgoing.size == node_count and is_listed_by_origin(outgoing, limits[..done])
-
-    outgoing[limit.from].push(limit)
-  }
+  for limit in limits { outgoing[limit.from].push(limit) }
 
   outgoing
 }

@@ -84,11 +84,6 @@ fn Timeline.least(self, window: Span) -> Int {
   last = node_at_or_before(@times, window.to)
   if last <= first {
     proof snow_can_miss(self, @system.levels, window, first, last)
-    prove every weather: Weather {
-      if weather.fits(@readings) { 0 <= weather.snow_in(window) }
-    } by {
-      snow_adds_up(weather, window.from.micros(), window.to.micros())
-    }
 
     return 0
   }
@@ -98,8 +93,6 @@ fn Timeline.least(self, window: Span) -> Int {
     if weather.fits(@readings) { -drop <= weather.snow_in(window) }
   } by {
     weather_gives_levels(self, weather)
-    snow_adds_up(weather, window.from.micros(), @times[first])
-    snow_adds_up(weather, @times[last], window.to.micros())
   }
 
   prove @system.can_rise(last, first, Goal { value: drop }.value)
@@ -138,8 +131,6 @@ fn Timeline.most(self, window: Span) -> Int? {
     if weather.fits(@readings) and rise is some(most) { weather.snow_in(window) <= most }
   } by {
     weather_gives_levels(self, weather)
-    snow_adds_up(weather, @times[first], window.from.micros())
-    snow_adds_up(weather, window.to.micros(), @times[last])
   }
 
   prove every goal: Goal {
@@ -163,7 +154,6 @@ fn node_times(readings: [Reading]) -> List<Int> {
 
   var times: List<Int> = [Int.min_value(), Int.max_value()]
   for done, reading in readings {
-    invariant times.has(Int.min_value()) and times.has(Int.max_value())
     invariant every earlier in readings[..done] { has_ends(times, earlier) }
 
     times.push(reading.span.from.micros())

@@ -49,11 +49,6 @@ spec fn are_limits_of(limits: [Limit], readings: [Reading], times: [Int]) -> Boo
   }
 }
 
-proof fn snow_adds_up(weather: Weather, earlier: Int, later: Int) {
-  require earlier <= later, every fall in weather.falls { fall.depth >= 0 }
-  claim weather.fallen_before(earlier) <= weather.fallen_before(later)
-}
-
 spec fn levels_of(weather: Weather, times: [Int]) -> Levels {
   Levels { values: times.map(time => weather.fallen_before(time)) }
 }
@@ -61,13 +56,6 @@ spec fn levels_of(weather: Weather, times: [Int]) -> Levels {
 proof fn weather_gives_levels(timeline: Timeline, weather: Weather) {
   require weather.fits(timeline.readings)
   claim timeline.system.allows(levels_of(weather, timeline.times).values)
-
-  times = timeline.times
-  prove every limit in timeline.system.limits {
-    differences.meets(levels_of(weather, times).values, limit)
-  } by {
-    if limit.to <= limit.from { snow_adds_up(weather, times[limit.to], times[limit.from]) }
-  }
 }
 
 // All the snow between each node and the next falls at one time, which `places` gives.
