@@ -35,6 +35,20 @@ pub spec fn System.can_rise(self, from: Int, to: Int, rise: Int) -> Bool {
   }
 }
 
+// No solution rises by more, and some solution reaches any goal that isn't more.
+pub spec fn System.is_greatest_rise(self, from: Int, to: Int, rise: Int?) -> Bool {
+  0 <= from < @levels.size
+    and 0 <= to < @levels.size
+    and (every other: Levels {
+      if @allows(other.values) and rise is some(most) {
+        other.values[to] - other.values[from] <= most
+      }
+    })
+    and every goal: Goal {
+      if not (rise is some(most) and most < goal.value) { @can_rise(from, to, goal.value) }
+    }
+}
+
 spec fn is_listed_by_origin(outgoing: [List<Limit>], limits: [Limit]) -> Bool {
   (every limit in limits {
     limit.from < outgoing.size and outgoing[limit.from].has(limit)
@@ -83,15 +97,7 @@ pub fn System.solve(node_count: Size, take limits: List<Limit>) -> System fails 
 pub fn System.greatest_rise(self, from: Size, to: Size) -> Int? {
   require from < @levels.size and to < @levels.size
 
-  claim every other: Levels {
-    if @allows(other.values) and result is some(most) {
-      other.values[to] - other.values[from] <= most
-    }
-  }
-
-  claim every goal: Goal {
-    if not (result is some(most) and most < goal.value) { @can_rise(from, to, goal.value) }
-  }
+  claim @is_greatest_rise(from, to, result)
 
   // How far each node can be raised while `from` stays where it is.
   var room: List<Int?> = List.filled(@levels.size, none)

@@ -84,26 +84,11 @@ fn Timeline.least(self, window: Span) -> Int {
   last = node_at_or_before(@times, window.to)
   if last <= first {
     proof snow_can_miss(self, @system.levels, window, first, last)
-
     return 0
   }
 
   drop = @system.greatest_rise(last, first) else panic("no level is above a later one")
-  prove every weather: Weather {
-    if weather.fits(@readings) { -drop <= weather.snow_in(window) }
-  } by {
-    weather_gives_levels(self, weather)
-  }
-
-  prove @system.can_rise(last, first, Goal { value: drop }.value)
-  prove every other: Levels {
-    if @system.allows(other.values) and other.values[first] - other.values[last] >= drop {
-      could_be_as_little(@readings, window, -drop)
-    }
-  } by {
-    snow_can_miss(self, other.values, window, first, last)
-  }
-
+  proof drop_gives_least(self, window, first, last, drop)
   -drop
 }
 
@@ -127,24 +112,7 @@ fn Timeline.most(self, window: Span) -> Int? {
   first = node_at_or_before(@times, window.from)
   last = node_at_or_after(@times, window.to)
   rise = @system.greatest_rise(first, last)
-  prove every weather: Weather {
-    if weather.fits(@readings) and rise is some(most) { weather.snow_in(window) <= most }
-  } by {
-    weather_gives_levels(self, weather)
-  }
-
-  prove every goal: Goal {
-    if @system.can_rise(first, last, goal.value) { could_be_as_much(@readings, window, goal.value) }
-  } by {
-    prove every other: Levels {
-      if @system.allows(other.values) and other.values[last] - other.values[first] >= goal.value {
-        could_be_as_much(@readings, window, goal.value)
-      }
-    } by {
-      snow_can_hit(self, other.values, window, first, last, goal.value)
-    }
-  }
-
+  proof rise_gives_most(self, window, first, last, rise)
   rise
 }
 

@@ -111,13 +111,26 @@ proof fn levels_give_weather(timeline: Timeline, levels: [Int], places: [Int]) {
   }
 }
 
+// `first` and `last` are the nearest nodes to the window's ends, going inward.
+spec fn are_inside(times: [Int], window: Span, first: Int, last: Int) -> Bool {
+  0 < first < times.size
+    and times[first - 1] < window.from.micros() <= times[first]
+    and 0 <= last < times.size - 1
+    and times[last] <= window.to.micros() < times[last + 1]
+}
+
+// The same, going outward.
+spec fn are_around(times: [Int], window: Span, first: Int, last: Int) -> Bool {
+  0 <= first < times.size - 1
+    and times[first] <= window.from.micros() < times[first + 1]
+    and 0 < last < times.size
+    and times[last - 1] < window.to.micros() <= times[last]
+}
+
 // Where the window cuts between two nodes, their snow can all fall outside it.
 proof fn snow_can_miss(timeline: Timeline, levels: [Int], window: Span, first: Int, last: Int) {
   require timeline.system.allows(levels)
-  require 0 < first < timeline.times.size,
-    timeline.times[first - 1] < window.from.micros() <= timeline.times[first]
-  require 0 <= last < timeline.times.size - 1,
-    timeline.times[last] <= window.to.micros() < timeline.times[last + 1]
+  require are_inside(timeline.times, window, first, last)
   claim could_be_as_little(timeline.readings, window, levels[max(first, last)] - levels[first])
 
   times = timeline.times
@@ -138,10 +151,7 @@ proof fn snow_can_hit(
   amount: Int,
 ) {
   require timeline.system.allows(levels), window.from < window.to
-  require 0 <= first < timeline.times.size - 1,
-    timeline.times[first] <= window.from.micros() < timeline.times[first + 1]
-  require 0 < last < timeline.times.size,
-    timeline.times[last - 1] < window.to.micros() <= timeline.times[last]
+  require are_around(timeline.times, window, first, last)
   require amount <= levels[last] - levels[first]
   claim could_be_as_much(timeline.readings, window, amount)
 
@@ -151,4 +161,50 @@ proof fn snow_can_hit(
   levels_give_weather(timeline, levels, places)
   falls_add_up_to_level(levels, places, window.from.micros(), first)
   falls_add_up_to_level(levels, places, window.to.micros(), last)
+}
+
+proof fn drop_gives_least(timeline: Timeline, window: Span, first: Int, last: Int, drop: Int) {
+  require are_inside(timeline.times, window, first, last), first < last
+  require timeline.system.is_greatest_rise(last, first, drop)
+  claim every weather: Weather {
+    if weather.fits(timeline.readings) { -drop <= weather.snow_in(window) }
+  } by {
+    weather_gives_levels(timeline, weather)
+  }
+
+  claim could_be_as_little(timeline.readings, window, -drop)
+
+  prove timeline.system.can_rise(last, first, Goal { value: drop }.value)
+  prove every other: Levels {
+    if timeline.system.allows(other.values) and other.values[first] - other.values[last] >= drop {
+      could_be_as_little(timeline.readings, window, -drop)
+    }
+  } by {
+    snow_can_miss(timeline, other.values, window, first, last)
+  }
+}
+
+proof fn rise_gives_most(timeline: Timeline, window: Span, first: Int, last: Int, rise: Int?) {
+  require are_around(timeline.times, window, first, last), window.from < window.to
+  require timeline.system.is_greatest_rise(first, last, rise)
+  claim every weather: Weather {
+    if weather.fits(timeline.readings) and rise is some(most) { weather.snow_in(window) <= most }
+  } by {
+    weather_gives_levels(timeline, weather)
+  }
+
+  claim every goal: Goal {
+    if timeline.system.can_rise(first, last, goal.value) {
+      could_be_as_much(timeline.readings, window, goal.value)
+    }
+  } by {
+    prove every other: Levels {
+      if timeline.system.allows(other.values)
+          and other.values[last] - other.values[first] >= goal.value {
+        could_be_as_much(timeline.readings, window, goal.value)
+      }
+    } by {
+      snow_can_hit(timeline, other.values, window, first, last, goal.value)
+    }
+  }
 }
