@@ -38,3 +38,19 @@ test "any bounds that are given are exact, whichever reading is believed" (drawn
     }
   }
 }
+
+test "a reading that's added beside a dispute narrows bounds or holds them back" (
+  drawn: [Drawn; 4],
+  added: Drawn,
+) {
+  before = Plot(drawn.map(one => one.reading()))
+  after = Plot(before.readings + [added.reading()])
+  for from in 0..=hour_count {
+    for to in from..=hour_count {
+      narrow = after.bounds(hours(from, to)) else continue
+      wide = before.bounds(hours(from, to)) else panic("adding a reading settled a dispute")
+      expect narrow.least >= wide.least
+      if wide.most is some(limit) { expect narrow.most is some(most) and most <= limit }
+    }
+  }
+}
