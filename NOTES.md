@@ -4,7 +4,8 @@
 - **How much should a contradiction hold back?** Nobody can tell from the log which reading is the
   wrong one, so no figure is given for a window that overlaps the contradictory readings, or any
   reading that's chained to them by overlaps. If the boards are never all swept at the same time,
-  that chain is the whole log, until the forecaster corrects a reading or strikes it out.
+  that chain is the whole log, until the forecaster corrects a reading or strikes it out. A
+  sound reading that links a window to such a chain gets that window held back too.
 - **Does snow settle?** The spec doesn't say, so depths are taken to add up: a board that's left for
   two days holds what two daily boards would. The tolerance has to allow for settling and wind.
 - **Is a day without lift hours a shut day?** It's taken to be one. So hours that were left out by
@@ -19,3 +20,19 @@
    called contradictory.
 5. When the lifts stay shut all day, snow since closing counts from the last real closing.
 6. A reading counts just the snow since its own board was last swept.
+
+## Other rules
+- A board that's read and swept at the same moment was read first, whichever line comes first.
+- A reading with no earlier sweep of its board is refused, and so is the whole logbook.
+- A depth or a tolerance is from 0 to 1,000,000,000 mm. A fraction is refused and not rounded.
+- Readings whose tolerances just touch agree.
+- No reading is named in two contradictions, and enough are named that the rest agree. So mending
+  one contradiction can bring another to light. The order of the lines doesn't change which are
+  named, except among readings with the same span, depth and tolerance.
+- A window of no length has exactly 0 mm, even in a dispute. So does an overnight window that ends
+  at the very moment of closing.
+- An overnight window that ends while the lifts are running still starts at the closing before.
+- A stop in the middle of the day is a closing, if no lift runs on. Hours of no length are no run.
+- A daily window is 23 or 25 hours long when the clocks change.
+- A local time that the clocks skip is refused, and one that they show twice needs its offset. A
+  date with no time of day is refused where a time is expected.
