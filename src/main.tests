@@ -59,6 +59,35 @@ test "contradictory readings are named, and other windows still get figures" wit
   })
 }
 
+test "a contradiction's totals add up every reading on each side" with scenarios {
+  input = """
+    zone UTC
+    sweep a 2027-01-01T00:00
+    sweep b 2027-01-01T00:00
+    read a 2027-01-01T10:00 40 5
+    sweep a 2027-01-01T10:00
+    read b 2027-01-01T14:00 41 2
+    sweep b 2027-01-01T14:00
+    read a 2027-01-02T00:00 80 3
+    read b 2027-01-02T00:00 50 4
+    """
+
+  explanation = """
+    No figure can use the readings from 2027-01-01T00:00 to 2027-01-02T00:00.
+      At least 112 mm fell according to
+        line 4: board a, 40 ± 5 mm from 2027-01-01T00:00 to 2027-01-01T10:00
+        line 8: board a, 80 ± 3 mm from 2027-01-01T10:00 to 2027-01-02T00:00
+      but there's room for at most 97 mm in
+        line 6: board b, 41 ± 2 mm from 2027-01-01T00:00 to 2027-01-01T14:00
+        line 9: board b, 50 ± 4 mm from 2027-01-01T14:00 to 2027-01-02T00:00
+
+    """
+
+  with_tool(() => {
+    expect run_command("", input: input).stdout.cut_text("\n\n").1 == explanation
+  })
+}
+
 test "seconds and offsets are printed where they're needed" with scenarios {
   input = "zone America/Denver\nstorm 2026-11-01T01:30-07:00 2026-11-01T06:00:15.5"
   with_tool(() => {

@@ -10,6 +10,7 @@ import re
 import subprocess
 import sys
 import time
+from collections import Counter
 from datetime import datetime, timedelta
 
 DAYS = int(sys.argv[1]) if len(sys.argv) > 1 else 730
@@ -17,6 +18,7 @@ STEPS_PER_DAY = 24 * 6
 START = datetime(2026, 1, 1)
 STEP = timedelta(minutes=10)
 SWEEP_CHANCES = {"new": 0.7, "day": 0.15, "storm": 0.03}
+CITATION = re.compile(r"line (\d+): board (\w+), (\d+) ± (\d+) mm from (\S+) to (\S+)")
 
 rng = random.Random(1)
 
@@ -84,6 +86,28 @@ def checked_bounds(report):
     return bounds
 
 
+def checked_side(text, lines, sign):
+    """Returns one side's total, and how many of its readings cover each step."""
+    total, cover = 0, Counter()
+    for number, board, depth, tolerance, start, end in CITATION.findall(text):
+        assert lines[int(number) - 1] == f"read {board} {end} {depth} {tolerance}", text
+        total += int(depth) + sign * int(tolerance)
+        cover.update(range(step_of(start), step_of(end)))
+    assert total == int(re.search(r"(\d+) mm", text)[1]), text
+    return total, cover
+
+
+def checked_contradictions(report, lines):
+    """Checks each explanation as a forecaster would, against the logbook and by adding it up."""
+    contradictions = report.split("At least")[1:]
+    for text in contradictions:
+        deep, shallow = text.split("at most")
+        needed, deep_cover = checked_side(deep, lines, -1)
+        allowed, shallow_cover = checked_side(shallow, lines, +1)
+        assert needed > allowed and not deep_cover - shallow_cover, text
+    return contradictions
+
+
 lines = logbook()
 every_board = checked_bounds(run("three boards", lines, 0))
 two_boards = checked_bounds(run("two boards", [x for x in lines if " day " not in x], 0))
@@ -96,7 +120,7 @@ mistakes = set(rng.sample([at for at, x in enumerate(lines) if x.startswith("rea
 for at in mistakes:
     *head, depth, tolerance = lines[at].split()
     lines[at] = " ".join([*head, str(int(depth) + 1000), tolerance])
-contradictions = run("a mistake a week", lines, 1).split("At least")[1:]
+contradictions = checked_contradictions(run("a mistake a week", lines, 1), lines)
 assert len(contradictions) > 0.9 * len(mistakes)
 for text in contradictions:
     assert mistakes & {int(number) - 1 for number in re.findall(r"line (\d+)", text)}, text
@@ -107,4 +131,10 @@ lines = ["zone UTC", f"sweep season {stamp(0)}"]
 lines += [f"sweep new {stamp(at)}" for at in visits]
 lines += [f"read new {stamp(at + 18)} 3 1" for at in visits]
 lines.append(f"read season {stamp(visits[-1] + 18)} {4 * len(visits) + 1} 0")
-assert run("one long contradiction", lines, 1).count("    line ") == len(visits) + 1
+[text] = checked_contradictions(run("one long contradiction", lines, 1), lines)
+assert text.count("    line ") == len(visits) + 1
+
+# The same, with the long board too shallow, so that the many readings are on the other side.
+lines[-1] = f"read season {stamp(visits[-1] + 18)} {2 * len(visits) - 1} 0"
+[text] = checked_contradictions(run("one long contradiction, reversed", lines, 1), lines)
+assert text.count("    line ") == len(visits) + 1
