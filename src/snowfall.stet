@@ -5,6 +5,7 @@ pub module
 import time { Date }
 import zone { Zone }
 import ./boards { Measurement, NeverSwept, Sweep }
+import ./days
 import ./lifts { Lifts }
 import ./plot { Bounds, Plot }
 import ./readings { Span, Weather }
@@ -49,6 +50,8 @@ pub fn Season.new(records: Records) -> Season fails NeverSwept {
     result.lifts.runs == Lifts(records.lift_hours, records.shut_days, records.resort).runs
   }
 
+  claim if succeeds { identical(result.resort, records.resort) }
+
   Season {
     plot: Plot(boards.to_readings(records.sweeps, records.measurements)),
     lifts: Lifts(records.lift_hours, records.shut_days, records.resort),
@@ -75,11 +78,11 @@ pub fn Season.figure(self, window: Window) -> Figure {
   :bounded(span, bounds)
 }
 
-// Where a daily window starts is left to the tests.
 pub spec fn Season.is_span_of(self, span: Span, window: Window) -> Bool {
   match window {
     :overnight(at) => span.to == at and @lifts.is_last_closing(span.from, at)
     :daily(at) => span.to == at
+      and if days.has_ordinary_clocks(@resort, at) { days.is_day_before(span.from, at, @resort) }
     :storm(given) => span == given
   }
 }
@@ -87,13 +90,7 @@ pub spec fn Season.is_span_of(self, span: Span, window: Window) -> Bool {
 fn Season.span_of(self, window: Window) -> Span? {
   match window {
     :overnight(at) => Span { from: try @lifts.last_closing(at), to: at }
-    :daily(at) => Span { from: day_before(at, @resort), to: at }
+    :daily(at) => Span { from: days.day_before(at, @resort), to: at }
     :storm(span) => span
   }
-}
-
-// Goes by the clock, so that daily windows neither overlap nor leave a gap when the clocks change.
-fn day_before(at: Moment, resort: Zone) -> Moment {
-  clock_change = resort.offset_at(at).seconds - resort.offset_at(at - 24h).seconds
-  at - 24h + Duration.from_seconds(clock_change)
 }

@@ -39,15 +39,32 @@ test "nothing is advertised without a closing, or from disputed readings" {
   expect season.figure(each(:overnight(hour(10)), :daily(hour(10)))).advertised() is none
 }
 
-fn hours_in_day_before(timestamp: Str) -> Int {
-  denver = tzdata.load("America/Denver") else panic("that's a zone")
-  at = time.parse(timestamp) else panic("that's a timestamp")
-  (at - day_before(at, denver)).seconds() / 3600
+fn moment(timestamp: Str) -> Moment { time.parse(timestamp) else panic("that's a timestamp") }
+
+// A season in Denver with exactly 1 mm of snow in each of the 48 hours before `end`.
+fn steady_snow_before(end: Moment) -> Season {
+  var records = Records { resort: tzdata.load("America/Denver") else panic("that's a zone") }
+  for count in 0..48 {
+    at = end - 1h * count
+    records.sweeps.push(Sweep { board: "new", at: at - 1h })
+    records.measurements.push(Measurement { board: "new", at, depth: 1, tolerance: 0 })
+  }
+
+  Season(records)
 }
 
-test "a daily window starts at the same clock time on the day before" {
-  expect hours_in_day_before("2027-01-07T06:00:00-07:00") == 24
-  expect hours_in_day_before("2027-03-14T06:00:00-06:00") == 23
-  expect hours_in_day_before("2027-03-15T06:00:00-06:00") == 24
-  expect hours_in_day_before("2026-11-01T06:00:00-07:00") == 25
+test "a daily figure has just the snow since the same clock time on the day before" {
+  (from, to, hour_count) = each(
+    ("2027-01-06T06:00:00-07:00", "2027-01-07T06:00:00-07:00", 24),
+    ("2027-03-13T06:00:00-07:00", "2027-03-14T06:00:00-06:00", 23),
+    ("2027-03-14T06:00:00-06:00", "2027-03-15T06:00:00-06:00", 24),
+    ("2026-10-31T06:00:00-06:00", "2026-11-01T06:00:00-07:00", 25),
+    // The clocks skipped 02:00 on the day before, and showed 01:00 twice.
+    ("2027-03-14T03:00:00-06:00", "2027-03-15T02:00:00-06:00", 23),
+    ("2026-11-01T01:00:00-07:00", "2026-11-02T01:00:00-07:00", 24),
+  )
+
+  span = Span { from: moment(from), to: moment(to) }
+  expect steady_snow_before(span.to).figure(:daily(span.to))
+    == :bounded(span, Bounds { least: hour_count, most: hour_count })
 }
