@@ -1,6 +1,6 @@
 // Solves systems of difference constraints: limits on how far one level may be above another.
 // It knows nothing of snow. Levels are numbered from 0, and are called nodes.
-part proofs/differences
+part proofs/differences, proofs/cycles
 
 // Says that `levels[to] - levels[from] <= rise`.
 pub data Limit { from: Size, to: Size, rise: Int }
@@ -62,6 +62,28 @@ spec fn is_listed_by_origin(outgoing: [List<Limit>], limits: [Limit]) -> Bool {
 // that no levels can meet them. There's at least one cycle, and no two share a node.
 pub data Unsolvable { cycles: List<List<Size>> }
 
+pub spec fn limit_at(limits: [Limit], position: Int) -> Limit {
+  limits.get(position) else Limit { from: 0, to: 0, rise: 0 }
+}
+
+// Leads backward: each limit starts where the next one ends.
+pub spec fn is_path(path: [Size], limits: [Limit]) -> Bool {
+  path.size > 0
+    and (every position in path { position < limits.size })
+    and every at in 1..path.size {
+      limit_at(limits, path[at - 1]).from == limit_at(limits, path[at]).to
+    }
+}
+
+pub spec fn is_loop(cycle: [Size], limits: [Limit]) -> Bool {
+  is_path(cycle, limits)
+    and limit_at(limits, cycle[cycle.size - 1]).from == limit_at(limits, cycle[0]).to
+}
+
+pub spec fn total_rise(path: [Size], limits: [Limit]) -> Int {
+  path.sum(position => limit_at(limits, position).rise)
+}
+
 // Finds levels that meet all the limits, by the method of Bellman and Ford.
 pub fn System.solve(node_count: Size, take limits: List<Limit>) -> System fails Unsolvable {
   require limits.all(limit => limit.from < node_count and limit.to < node_count)
@@ -70,19 +92,35 @@ pub fn System.solve(node_count: Size, take limits: List<Limit>) -> System fails 
     result.limits == old limits and result.levels.size == node_count
   }
 
+  claim if fails Unsolvable { cycles } {
+    cycles.size > 0 and every cycle in cycles {
+      is_loop(cycle, old limits) and total_rise(cycle, old limits) < 0
+    }
+  }
+
   order = sweep_order(limits)
   var levels = List.filled(node_count, 0)
   var lowered_by: List<Size?> = List.filled(node_count, none)
+  spec var history = History { turn: 1, lowered_in: range_list(0, node_count).map(_ => 0) }
   while not limits.all(limit => slack(limit, levels) >= 0) {
+    invariant history.explains(limits, levels, lowered_by)
+
     for position in order {
+      invariant history.explains(limits, levels, lowered_by)
+
       limit = limits[position]
       if slack(limit, levels) < 0 {
         levels[limit.to] = levels[limit.from] + limit.rise
         lowered_by[limit.to] = position
+        spec history = history.after_lowering(limit.to)
       }
     }
 
     cycles = find_cycles(limits, lowered_by)
+    prove every cycle in cycles { total_rise(cycle, limits) < 0 } by {
+      lowering_path_falls(history, limits, levels, lowered_by, cycle)
+    }
+
     if not cycles.is_empty() { fail Unsolvable { cycles } }
   }
 
@@ -185,6 +223,11 @@ fn sweep_order(limits: [Limit]) -> List<Size> {
 // Follows each node back through the limits that last lowered it, and returns the loops. The limits
 // of such a loop always add up to less than 0.
 fn find_cycles(limits: [Limit], lowered_by: [Size?]) -> List<List<Size>> {
+  proved require lead_to_their_nodes(limits, lowered_by)
+  claim every cycle in result {
+    is_loop(cycle, limits) and all_lowered(cycle, limits, lowered_by)
+  }
+
   var cycles = List<List<Size>>()
   var reached_from: List<Size?> = List.filled(lowered_by.size, none)
   for start in 0..lowered_by.size {
@@ -201,8 +244,20 @@ fn find_cycles(limits: [Limit], lowered_by: [Size?]) -> List<List<Size>> {
 }
 
 fn cycle_through(start: Size, limits: [Limit], lowered_by: [Size?]) -> List<Size> {
+  proved require lead_to_their_nodes(limits, lowered_by)
+  claim is_loop(result, limits) and all_lowered(result, limits, lowered_by)
+
   var cycle = List<Size>(), node = start
   loop {
+    invariant all_lowered(cycle, limits, lowered_by)
+    invariant if cycle.is_empty() {
+      node == start
+    } else {
+      is_path(cycle, limits)
+        and limit_at(limits, cycle[0]).to == start
+        and limit_at(limits, cycle[cycle.size - 1]).from == node
+    }
+
     position = lowered_by[node] else panic("every node of a loop has been lowered")
     cycle.push(position)
     node = limits[position].from
