@@ -35,11 +35,20 @@ pub spec fn Weather.snow_in(self, span: Span) -> Int {
   @fallen_before(span.to.micros()) - @fallen_before(span.from.micros())
 }
 
+pub spec fn Weather.only_adds(self) -> Bool {
+  every fall in @falls { fall.depth >= 0 }
+}
+
 // Snow only adds up, and each reading is within its tolerance of what fell.
 pub spec fn Weather.fits(self, readings: [Reading]) -> Bool {
-  (every fall in @falls { fall.depth >= 0 }) and every reading in readings {
+  @only_adds() and every reading in readings {
     -reading.tolerance <= @snow_in(reading.span) - reading.depth <= reading.tolerance
   }
+}
+
+// The readings are consistent: they could all be right.
+pub spec fn agree(readings: [Reading]) -> Bool {
+  any weather: Weather { weather.fits(readings) }
 }
 
 pub spec fn could_be_as_little(readings: [Reading], window: Span, amount: Int) -> Bool {
@@ -48,4 +57,52 @@ pub spec fn could_be_as_little(readings: [Reading], window: Span, amount: Int) -
 
 pub spec fn could_be_as_much(readings: [Reading], window: Span, amount: Int) -> Bool {
   any weather: Weather { weather.fits(readings) and weather.snow_in(window) >= amount }
+}
+
+pub spec fn are_positions(positions: [Size], readings: [Reading]) -> Bool {
+  every position in positions { position < readings.size }
+}
+
+pub spec fn picked(readings: [Reading], positions: [Size]) -> [Reading] {
+  require are_positions(positions, readings)
+
+  positions.map(position => readings[position])
+}
+
+pub spec fn total_least(readings: [Reading]) -> Int {
+  readings.sum(reading => max(reading.depth - reading.tolerance, 0))
+}
+
+pub spec fn total_most(readings: [Reading]) -> Int {
+  readings.sum(reading => reading.depth + reading.tolerance)
+}
+
+pub spec fn Weather.total_snow(self, readings: [Reading]) -> Int {
+  readings.sum(reading => @snow_in(reading.span))
+}
+
+// The deep readings need more snow than the shallow ones allow, and yet in any weather the shallow
+// ones get at least as much.
+pub spec fn contradict(deep: [Reading], shallow: [Reading]) -> Bool {
+  total_least(deep) > total_most(shallow) and every weather: Weather {
+    if weather.only_adds() { weather.total_snow(deep) <= weather.total_snow(shallow) }
+  }
+}
+
+pub proof fn contradiction_rules_out(deep: [Reading], shallow: [Reading], readings: [Reading]) {
+  require contradict(deep, shallow)
+  require every reading in deep { readings.has(reading) }
+  require every reading in shallow { readings.has(reading) }
+  claim not agree(readings)
+
+  prove every weather: Weather { not weather.fits(readings) } by {
+    totals_bound_snow(weather, deep)
+    totals_bound_snow(weather, shallow)
+  }
+}
+
+proof fn totals_bound_snow(weather: Weather, readings: [Reading]) {
+  claim if weather.fits(readings) {
+    total_least(readings) <= weather.total_snow(readings) <= total_most(readings)
+  }
 }

@@ -51,8 +51,8 @@ fn bounds_text(figure: Figure) -> Text {
 
 fn explain(contradiction: Contradiction, logbook: Logbook, season: Season) -> Text {
   all = season.plot.readings
-  needed = contradiction.deep.sum(position => all[position].least())
-  allowed = contradiction.shallow.sum(position => all[position].most())
+  needed = contradiction.needed(all)
+  allowed = contradiction.allowed(all)
 
   var text = "  At least {needed} mm fell according to\n"
   for position in contradiction.deep { text.add(cite(position, all[position], logbook)) }

@@ -3,10 +3,13 @@
 // Each moment at which a reading starts or ends is a node, whose level is all the snow that had
 // fallen by then. A reading limits the difference of two levels both ways, and no level is below
 // the one before it. Nothing is assumed about when the snow fell between two nodes.
-part proofs/timeline
+part proofs/timeline, proofs/contradictions
 
-import ./differences { Goal, Levels, Limit, System }
-import ./readings { Fall, Reading, Span, Weather, could_be_as_little, could_be_as_much }
+import ./differences { Goal, Levels, Limit, System, is_loop, is_path, limit_at, total_rise }
+import ./readings {
+  Fall, Reading, Span, Weather, agree, are_positions, contradict, could_be_as_little,
+  could_be_as_much, picked, total_least, total_most,
+}
 
 // The least and the most that could have fallen, in millimeters. There's no most if a part of the
 // window is outside every reading.
@@ -42,6 +45,26 @@ pub data Contradiction { deep: List<Size>, shallow: List<Size> }
 
 pub fn Contradiction.positions(self) -> List<Size> { @deep + @shallow }
 
+// The least snow that the deep readings add up to.
+pub fn Contradiction.needed(self, readings: [Reading]) -> Int {
+  claim if are_positions(@deep, readings) { result == total_least(picked(readings, @deep)) }
+
+  @deep.sum(position => readings[position].least())
+}
+
+// The most snow that the shallow readings add up to.
+pub fn Contradiction.allowed(self, readings: [Reading]) -> Int {
+  claim if are_positions(@shallow, readings) { result == total_most(picked(readings, @shallow)) }
+
+  @shallow.sum(position => readings[position].most())
+}
+
+pub spec fn Contradiction.is_real(self, readings: [Reading]) -> Bool {
+  are_positions(@deep, readings)
+    and are_positions(@shallow, readings)
+    and contradict(picked(readings, @deep), picked(readings, @shallow))
+}
+
 // There's at least one contradiction, and no two share a reading.
 pub data Inconsistent { contradictions: List<Contradiction> }
 
@@ -54,15 +77,32 @@ pub type Timeline {
   claim are_limits_of(@system.limits, @readings, @times)
 
 pub fn Timeline.new(take readings: List<Reading>) -> Timeline fails Inconsistent {
+  claim succeeds == agree(old readings)
   claim if succeeds { result.readings == old readings }
+  claim if fails Inconsistent { contradictions } {
+    contradictions.size > 0 and every found in contradictions { found.is_real(old readings) }
+  }
 
   times = node_times(readings)
-  system = System.solve(times.size, limits_of(readings, times)) catch unsolvable {
+  limits = limits_of(readings, times)
+  spec given = limits
+  system = System.solve(times.size, limits) catch unsolvable {
     contradictions = unsolvable.cycles.map(cycle => contradiction_of(cycle, readings.size))
+    prove every at, found in contradictions { found.is_real(readings) } by {
+      loop_is_contradiction(unsolvable.cycles[at], found, given, readings, times)
+    }
+
+    proof real_contradiction_rules_out(contradictions[0], readings)
     fail Inconsistent { contradictions }
   }
 
-  Timeline { readings, times, system }
+  timeline = Timeline { readings, times, system }
+  proof levels_give_weather(
+    timeline,
+    timeline.system.levels,
+    timeline.times[..timeline.times.size - 1],
+  )
+  timeline
 }
 
 pub fn Timeline.bounds(self, window: Span) -> Bounds {
@@ -181,6 +221,9 @@ fn lower_limit(reading: Reading, times: [Int]) -> Limit {
 }
 
 fn contradiction_of(cycle: [Size], reading_count: Size) -> Contradiction {
+  claim result.deep == deep_of(cycle.sorted(), reading_count)
+  claim result.shallow == shallow_of(cycle.sorted(), reading_count)
+
   var deep = List<Size>(), shallow = List<Size>()
   for position in cycle.sorted() {
     if position < reading_count {
