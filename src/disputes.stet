@@ -2,7 +2,9 @@
 
 pub module
 
-import ./readings { Reading, Span }
+part proofs/disputes
+
+import ./readings { Reading, Span, agree, are_positions, fewer_agree, picked }
 import ./timeline { Timeline }
 
 pub type Contradiction = timeline.Contradiction
@@ -29,6 +31,8 @@ data Chain { span: Span, positions: List<Size> }
 
 // Splits the readings at each moment that none of them crosses.
 fn chains(readings: [Reading]) -> List<Chain> {
+  claim every chain in result { are_positions(chain.positions, readings) }
+
   var found = List<Chain>()
   for position in in_fixed_order(readings, List.filled_by(readings.size, position => position)) {
     span = readings[position].span
@@ -45,6 +49,8 @@ fn chains(readings: [Reading]) -> List<Chain> {
 
 // Sorts by time, and breaks every tie, so that the order of the log doesn't decide who is named.
 fn in_fixed_order(readings: [Reading], positions: [Size]) -> List<Size> {
+  claim is_permutation(result, positions)
+
   positions.sorted_by(position => {
     reading = readings[position]
     (reading.span.from, reading.span.to, reading.depth, reading.tolerance)
@@ -52,25 +58,71 @@ fn in_fixed_order(readings: [Reading], positions: [Size]) -> List<Size> {
 }
 
 fn name_contradictions(readings: [Reading], chain: [Size]) -> List<Contradiction> {
+  proved require are_positions(chain, readings)
+  claim every found in result {
+    found.is_real(readings) and found.is_minimal(readings) and is_among(found, chain)
+  }
+
+  claim agree(picked(readings, left_unnamed(chain, result)))
+
   var named = List<Contradiction>(), unnamed = copy chain
   loop {
+    invariant every found in named {
+      found.is_real(readings) and found.is_minimal(readings) and is_among(found, chain)
+    }
+
+    invariant every position in unnamed { chain.has(position) }
+    invariant every position in chain {
+      unnamed.has(position) or any found in named { found.names(position) }
+    }
+
     found = contradictions_among(readings, unnamed).map(rough => smallest_within(readings, rough))
     if found.is_empty() { break }
+
+    // The proof takes a long search without this step.
+    prove every one in found { is_among(one, unnamed) }
+
     taken = Set.of(found.flat_map(contradiction => contradiction.positions()))
     unnamed.retain(position => not taken.has(position))
     named.append(found)
   }
 
-  named.sorted_by(contradiction => readings[contradiction.deep[0]].span.from)
+  in_order = named.sorted_by(contradiction => readings[contradiction.deep[0]].span.from)
+  proof fewer_positions_agree(readings, unnamed, left_unnamed(chain, in_order))
+  in_order
 }
 
 // Leaves out each reading that the others contradict one another without.
 fn smallest_within(readings: [Reading], rough: Contradiction) -> Contradiction {
+  proved require rough.is_real(readings)
+  claim result.is_real(readings) and result.is_minimal(readings)
+  claim is_among(result, rough.deep + rough.shallow)
+
   var smallest = copy rough
-  for suspect in in_fixed_order(readings, rough.positions()) {
+  suspects = in_fixed_order(readings, rough.positions())
+  for done, suspect in suspects {
+    invariant smallest.is_real(readings) and is_among(smallest, rough.deep + rough.shallow)
+    invariant every earlier in suspects[..done] {
+      if smallest.names(earlier) { smallest.needs(earlier, readings) }
+    }
+
     if not smallest.positions().has(suspect) { continue }
     others = in_fixed_order(readings, smallest.positions().filter(position => position != suspect))
-    if contradictions_among(readings, others).first() is some(smaller) { smallest = smaller }
+    if contradictions_among(readings, others).first() is some(smaller) {
+      prove every earlier in suspects[..done] {
+        if smaller.names(earlier) { smaller.needs(earlier, readings) }
+      } by {
+        still_needs(smallest, smaller, earlier, readings)
+      }
+
+      smallest = smaller
+    } else {
+      proof fewer_positions_agree(
+        readings,
+        others,
+        (smallest.deep + smallest.shallow).filter(position => position != suspect),
+      )
+    }
   }
 
   smallest
@@ -78,12 +130,29 @@ fn smallest_within(readings: [Reading], rough: Contradiction) -> Contradiction {
 
 // Returns some of the contradictions among the chosen readings, or none if they all agree.
 fn contradictions_among(readings: [Reading], chosen: [Size]) -> List<Contradiction> {
+  proved require are_positions(chosen, readings)
+  claim result.is_empty() == agree(picked(readings, chosen))
+  claim every found in result { found.is_real(readings) and is_among(found, chosen) }
+
   _ = Timeline.new(chosen.map(position => readings[position])) catch inconsistent {
-    return inconsistent.contradictions.map(found => Contradiction {
-      deep: found.deep.map(at => chosen[at]),
-      shallow: found.shallow.map(at => chosen[at]),
-    })
+    all = inconsistent.contradictions.map(found => renumbered(found, chosen))
+    prove every at, found in all { found.is_real(readings) and is_among(found, chosen) } by {
+      among_chosen = inconsistent.contradictions[at]
+      prove picked(readings, found.deep) == picked(picked(readings, chosen), among_chosen.deep)
+      prove picked(readings, found.shallow)
+        == picked(picked(readings, chosen), among_chosen.shallow)
+    }
+
+    return all
   }
 
   []
+}
+
+// Turns positions among the chosen readings into positions among them all.
+fn renumbered(found: Contradiction, chosen: [Size]) -> Contradiction {
+  Contradiction {
+    deep: found.deep.map(at => chosen[at]),
+    shallow: found.shallow.map(at => chosen[at]),
+  }
 }

@@ -31,7 +31,7 @@ test "readings whose tolerances just touch agree" {
   expect find([reading(0, 10, 20, 5), reading(0, 10, 31, 5)]).size == 1
 }
 
-fn agree(drawn: [Drawn], positions: [Size]) -> Bool {
+fn agree_in_model(drawn: [Drawn], positions: [Size]) -> Bool {
   not model.possible_weathers(positions.map(at => drawn[at])).is_empty()
 }
 
@@ -44,8 +44,10 @@ test "each contradiction is real and has no spare reading, and the rest agree" (
   for dispute in find(drawn.map(one => one.reading())) {
     for found in dispute.contradictions {
       named = found.deep + found.shallow
-      expect not agree(drawn, named)
-      for spare in named { expect agree(drawn, named.filter(at => at != spare)) }
+      expect not agree_in_model(drawn, named)
+      for spare in named {
+        expect agree_in_model(drawn, named.filter(at => at != spare))
+      }
 
       expect found.deep.sum(at => drawn[at].depth - drawn[at].tolerance)
         > found.shallow.sum(at => drawn[at].depth + drawn[at].tolerance)
@@ -58,7 +60,7 @@ test "each contradiction is real and has no spare reading, and the rest agree" (
     }
   }
 
-  expect agree(drawn, unnamed)
+  expect agree_in_model(drawn, unnamed)
 }
 
 fn named_readings(readings: [Reading]) -> List<Reading> {

@@ -89,6 +89,15 @@ pub spec fn contradict(deep: [Reading], shallow: [Reading]) -> Bool {
   }
 }
 
+pub proof fn fewer_agree(more: [Reading], fewer: [Reading]) {
+  require every reading in fewer { more.has(reading) }
+  claim if agree(more) { agree(fewer) }
+
+  prove every weather: Weather {
+    if weather.fits(more) { weather.fits(fewer) }
+  }
+}
+
 pub proof fn contradiction_rules_out(deep: [Reading], shallow: [Reading], readings: [Reading]) {
   require contradict(deep, shallow)
   require every reading in deep { readings.has(reading) }

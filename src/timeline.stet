@@ -65,6 +65,20 @@ pub spec fn Contradiction.is_real(self, readings: [Reading]) -> Bool {
     and contradict(picked(readings, @deep), picked(readings, @shallow))
 }
 
+pub spec fn Contradiction.names(self, position: Int) -> Bool {
+  any named in @deep + @shallow { named == position }
+}
+
+// Without any one of its readings, the others agree.
+pub spec fn Contradiction.is_minimal(self, readings: [Reading]) -> Bool {
+  every spare in @deep + @shallow { @needs(spare, readings) }
+}
+
+pub spec fn Contradiction.needs(self, spare: Int, readings: [Reading]) -> Bool {
+  others = (@deep + @shallow).filter(position => position != spare)
+  are_positions(others, readings) and agree(picked(readings, others))
+}
+
 // There's at least one contradiction, and no two share a reading.
 pub data Inconsistent { contradictions: List<Contradiction> }
 
