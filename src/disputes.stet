@@ -2,9 +2,9 @@
 
 pub module
 
-part proofs/disputes
+part proofs/chains, proofs/disputes
 
-import ./readings { Reading, Span, agree, are_positions, fewer_agree, picked }
+import ./readings { Reading, Span, agree, are_positions, fewer_agree, picked, share_time }
 import ./timeline { Timeline }
 
 pub type Contradiction = timeline.Contradiction
@@ -16,10 +16,41 @@ pub type Contradiction = timeline.Contradiction
 // that they name, the rest of the chain agrees.
 pub data Dispute { span: Span, contradictions: List<Contradiction> }
 
+pub spec fn Dispute.is_justified(self, readings: [Reading]) -> Bool {
+  is_whole_chain(@span, readings) and @contradictions.size > 0 and every found in @contradictions {
+    found.is_real(readings)
+      and found.is_minimal(readings)
+      and every position in found.deep + found.shallow {
+        position < readings.size and readings[position].span.is_inside(@span)
+      }
+  }
+}
+
+// No reading crosses either end of the span, and some reading crosses each moment between them.
+pub spec fn is_whole_chain(span: Span, readings: [Reading]) -> Bool {
+  is_unbroken(span, readings) and every reading in readings {
+    reading.span.is_inside(span) or not share_time(span, reading.span)
+  }
+}
+
+pub spec fn is_unbroken(span: Span, readings: [Reading]) -> Bool {
+  span.from < span.to and every moment: Moment {
+    if span.from < moment < span.to {
+      any reading in readings { reading.span.from < moment < reading.span.to }
+    }
+  }
+}
+
 // Returns the disputes in order of time.
 pub fn find(readings: [Reading]) -> List<Dispute> {
+  claim every dispute in result { dispute.is_justified(readings) }
+
   var disputes = List<Dispute>()
-  for chain in chains(readings) {
+  all_chains = chains(readings)
+  for done, chain in all_chains {
+    invariant every dispute in disputes { dispute.is_justified(readings) }
+
+    proof chain_is_whole(all_chains, done, readings)
     contradictions = name_contradictions(readings, chain.positions)
     if not contradictions.is_empty() { disputes.push(Dispute { span: chain.span, contradictions }) }
   }
@@ -31,10 +62,18 @@ data Chain { span: Span, positions: List<Size> }
 
 // Splits the readings at each moment that none of them crosses.
 fn chains(readings: [Reading]) -> List<Chain> {
-  claim every chain in result { are_positions(chain.positions, readings) }
+  claim are_chains(result, readings)
+  claim every position in 0..readings.size { is_in_a_chain(position, result) }
 
   var found = List<Chain>()
-  for position in in_fixed_order(readings, List.filled_by(readings.size, position => position)) {
+  order = in_fixed_order(readings, List.filled_by(readings.size, position => position))
+  for done, position in order {
+    invariant are_chains(found, readings)
+    invariant every earlier in order[..done] { is_in_a_chain(earlier, found) }
+    invariant if found.last() is some(last) {
+      every later in order[done..] { last.span.from <= readings[later].span.from }
+    }
+
     span = readings[position].span
     if edit found.last() is some(chain) and chain.span.overlaps(span) {
       chain.span = Span { from: chain.span.from, to: max(chain.span.to, span.to) }
@@ -49,7 +88,13 @@ fn chains(readings: [Reading]) -> List<Chain> {
 
 // Sorts by time, and breaks every tie, so that the order of the log doesn't decide who is named.
 fn in_fixed_order(readings: [Reading], positions: [Size]) -> List<Size> {
-  claim is_permutation(result, positions)
+  proved require are_positions(positions, readings)
+  claim is_permutation(result, positions), are_positions(result, readings)
+  claim every later in 0..result.size {
+    every earlier in 0..later {
+      readings[result[earlier]].span.from <= readings[result[later]].span.from
+    }
+  }
 
   positions.sorted_by(position => {
     reading = readings[position]

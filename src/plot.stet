@@ -4,7 +4,7 @@ pub module
 
 import ./differences { Goal }
 import ./disputes { Dispute }
-import ./readings { Reading, Span, Weather }
+import ./readings { Reading, Span, Weather, share_time }
 import ./timeline { Timeline }
 
 pub type Bounds = timeline.Bounds
@@ -19,10 +19,6 @@ pub type Plot {
 // The readings outside every dispute. If there's no dispute, that's all of them.
 pub spec fn Plot.trusted(self) -> [Reading] {
   @readings.filter(reading => not @disputes.any(dispute => share_time(dispute.span, reading.span)))
-}
-
-spec fn share_time(a: Span, b: Span) -> Bool {
-  a.from < a.to and b.from < b.to and a.from < b.to and b.from < a.to
 }
 
 pub fn Plot.new(take readings: List<Reading>) -> Plot {

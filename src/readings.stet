@@ -27,6 +27,12 @@ pub fn Reading.most(self) -> Int { @depth + @tolerance }
 pub spec data Fall { at: Int, depth: Int }
 pub spec data Weather { falls: List<Fall> }
 
+pub spec fn share_time(a: Span, b: Span) -> Bool {
+  a.from < a.to and b.from < b.to and a.from < b.to and b.from < a.to
+}
+
+pub spec fn Span.is_inside(self, outer: Span) -> Bool { outer.from <= @from and @to <= outer.to }
+
 pub spec fn Weather.fallen_before(self, time: Int) -> Int {
   @falls.sum(fall => if fall.at < time { fall.depth } else { 0 })
 }
