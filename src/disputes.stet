@@ -4,7 +4,9 @@ pub module
 
 part proofs/chains, proofs/disputes
 
-import ./readings { Reading, Span, agree, are_positions, fewer_agree, picked, share_time }
+import ./readings {
+  Reading, Span, Weather, agree, agree_apart, are_positions, fewer_agree, picked, share_time,
+}
 import ./timeline { Timeline }
 
 pub type Contradiction = timeline.Contradiction
@@ -41,19 +43,50 @@ pub spec fn is_unbroken(span: Span, readings: [Reading]) -> Bool {
   }
 }
 
+pub spec fn is_named(position: Int, disputes: [Dispute]) -> Bool {
+  any dispute in disputes {
+    any found in dispute.contradictions { found.names(position) }
+  }
+}
+
+// The readings that no contradiction names could all be right.
+pub spec fn the_rest_agree(readings: [Reading], disputes: [Dispute]) -> Bool {
+  any weather: Weather {
+    weather.only_adds() and every position, reading in readings {
+      is_named(position, disputes) or weather.allows(reading)
+    }
+  }
+}
+
 // Returns the disputes in order of time.
 pub fn find(readings: [Reading]) -> List<Dispute> {
   claim every dispute in result { dispute.is_justified(readings) }
+  claim the_rest_agree(readings, result)
 
   var disputes = List<Dispute>()
   all_chains = chains(readings)
+  spec var believed: [Reading] = []
+  prove Weather { falls: [] }.fits(believed)
   for done, chain in all_chains {
     invariant every dispute in disputes { dispute.is_justified(readings) }
+    invariant agree(believed)
+    invariant every reading in believed {
+      every later in all_chains[done..] { reading.span.to <= later.span.from }
+    }
+
+    invariant every earlier in all_chains[..done] {
+      earlier.is_named_or_believed(readings, disputes, believed)
+    }
 
     proof chain_is_whole(all_chains, done, readings)
     contradictions = name_contradictions(readings, chain.positions)
+    spec unnamed = picked(readings, left_unnamed(chain.positions, contradictions))
+    proof agree_apart(believed, unnamed, chain.span)
+    spec believed = believed + unnamed
     if not contradictions.is_empty() { disputes.push(Dispute { span: chain.span, contradictions }) }
   }
+
+  proof believed_are_the_rest(all_chains, readings, disputes, believed)
 
   disputes
 }

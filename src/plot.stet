@@ -2,9 +2,11 @@
 
 pub module
 
+part proofs/plot
+
 import ./differences { Goal }
-import ./disputes { Dispute }
-import ./readings { Reading, Span, Weather, share_time }
+import ./disputes { Dispute, is_named, the_rest_agree }
+import ./readings { Reading, Span, Weather, agree, contradiction_rules_out, picked, share_time }
 import ./timeline { Timeline }
 
 pub type Bounds = timeline.Bounds
@@ -15,6 +17,14 @@ pub type Plot {
   undisputed: Timeline,
 }
   claim @undisputed.readings == @trusted()
+  // There's a dispute just when the readings can't all be right.
+  claim @disputes.is_empty() == agree(@readings)
+  claim every dispute in @disputes { dispute.is_justified(@readings) }
+  claim the_rest_agree(@readings, @disputes)
+  // No figure rests on a reading that's named.
+  claim every position, reading in @readings {
+    if is_named(position, @disputes) { not @trusted().has(reading) }
+  }
 
 // The readings outside every dispute. If there's no dispute, that's all of them.
 pub spec fn Plot.trusted(self) -> [Reading] {
@@ -25,11 +35,9 @@ pub fn Plot.new(take readings: List<Reading>) -> Plot {
   claim result.readings == old readings
 
   found = disputes.find(readings)
-  undisputed = Timeline.new(
-    readings.filter(reading => not is_disputed(found, reading.span))
-  ) catch _ {
-    panic("chains that each agree also agree together")
-  }
+  trusted = readings.filter(reading => not is_disputed(found, reading.span))
+  proof disputes_are_exact(readings, found, trusted)
+  undisputed = Timeline.new(trusted) catch _ { panic("chains that each agree also agree together") }
 
   Plot { readings, disputes: found, undisputed }
 }

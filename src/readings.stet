@@ -2,6 +2,8 @@
 
 pub module
 
+part proofs/patching
+
 // A thousand kilometers. The limit is only there to keep sums of depths from overflowing.
 pub const max_millimeters = 1_000_000_000
 
@@ -45,11 +47,13 @@ pub spec fn Weather.only_adds(self) -> Bool {
   every fall in @falls { fall.depth >= 0 }
 }
 
+pub spec fn Weather.allows(self, reading: Reading) -> Bool {
+  -reading.tolerance <= @snow_in(reading.span) - reading.depth <= reading.tolerance
+}
+
 // Snow only adds up, and each reading is within its tolerance of what fell.
 pub spec fn Weather.fits(self, readings: [Reading]) -> Bool {
-  @only_adds() and every reading in readings {
-    -reading.tolerance <= @snow_in(reading.span) - reading.depth <= reading.tolerance
-  }
+  @only_adds() and every reading in readings { @allows(reading) }
 }
 
 // The readings are consistent: they could all be right.

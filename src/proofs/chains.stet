@@ -1,4 +1,5 @@
-// Why a dispute's span is just one chain of overlapping readings.
+// Why a dispute's span is just one chain of overlapping readings, and why chains can be judged one
+// at a time.
 part of disputes
 
 spec fn Chain.holds_its_readings(self, readings: [Reading]) -> Bool {
@@ -26,6 +27,35 @@ proof fn chain_is_whole(found: [Chain], at: Int, readings: [Reading]) {
 
   prove every position, reading in readings {
     reading.span.is_inside(found[at].span) or not share_time(found[at].span, reading.span)
+  } by {
+    prove is_in_a_chain(position, found)
+  }
+}
+
+spec fn Chain.is_named_or_believed(
+  self,
+  readings: [Reading],
+  disputes: [Dispute],
+  believed: [Reading],
+) -> Bool {
+  every position in @positions {
+    position < readings.size and (is_named(position, disputes) or believed.has(readings[position]))
+  }
+}
+
+proof fn believed_are_the_rest(
+  found: [Chain],
+  readings: [Reading],
+  disputes: [Dispute],
+  believed: [Reading],
+) {
+  require every position in 0..readings.size { is_in_a_chain(position, found) }
+  require every chain in found { chain.is_named_or_believed(readings, disputes, believed) }
+  require agree(believed)
+  claim the_rest_agree(readings, disputes)
+
+  prove every position, reading in readings {
+    is_named(position, disputes) or believed.has(reading)
   } by {
     prove is_in_a_chain(position, found)
   }
