@@ -6,7 +6,10 @@ part proofs/plot
 
 import ./differences { Goal }
 import ./disputes { Dispute, is_named, the_rest_agree }
-import ./readings { Reading, Span, Weather, agree, contradiction_rules_out, picked, share_time }
+import ./readings {
+  Reading, Span, Weather, agree, contradiction_rules_out, could_be_as_much, fewer_agree,
+  patched_snow, picked, share_time,
+}
 import ./timeline { Timeline }
 
 pub type Bounds = timeline.Bounds
@@ -16,7 +19,7 @@ pub type Plot {
   pub readonly disputes: List<Dispute>,
   undisputed: Timeline,
 }
-  claim @undisputed.readings == @trusted()
+  claim @undisputed.readings == @trusted(), agree(@trusted())
   // There's a dispute just when the readings can't all be right.
   claim @disputes.is_empty() == agree(@readings)
   claim every dispute in @disputes { dispute.is_justified(@readings) }
@@ -28,7 +31,11 @@ pub type Plot {
 
 // The readings outside every dispute. If there's no dispute, that's all of them.
 pub spec fn Plot.trusted(self) -> [Reading] {
-  @readings.filter(reading => not @disputes.any(dispute => share_time(dispute.span, reading.span)))
+  @readings.filter(reading => not overlaps_any(@disputes, reading.span))
+}
+
+pub spec fn overlaps_any(found: [Dispute], span: Span) -> Bool {
+  found.any(dispute => share_time(dispute.span, span))
 }
 
 pub fn Plot.new(take readings: List<Reading>) -> Plot {
@@ -44,7 +51,7 @@ pub fn Plot.new(take readings: List<Reading>) -> Plot {
 
 // Returns none if the window overlaps a dispute.
 pub fn Plot.bounds(self, window: Span) -> Bounds? {
-  claim (result is none) == @disputes.any(dispute => share_time(dispute.span, window))
+  claim (result is none) == overlaps_any(@disputes, window)
   claim if result is some(bounds) {
     bounds.are_safe(@trusted(), window) and bounds.are_tight(@trusted(), window)
   }
@@ -53,40 +60,36 @@ pub fn Plot.bounds(self, window: Span) -> Bounds? {
   @undisputed.bounds(window)
 }
 
-// Adding readings never widens a window's bounds, so long as there's no dispute afterward.
-pub proof fn more_readings_never_widen(before: Plot, after: Plot, window: Span) {
-  require every reading in before.readings { after.readings.has(reading) }
-  require after.disputes.is_empty()
-
-  claim if after.bounds(window) returns bounds { bounds is not none }
-  claim if before.bounds(window) is some(wide) and after.bounds(window) is some(narrow) {
-    narrow.is_within(wide)
-  }
-
-  if before.bounds(window) is some(wide) and after.bounds(window) is some(narrow) {
-    tight_is_within_safe(narrow, after.trusted(), wide, before.trusted(), window)
-  }
+// `more` has the plot's readings and some new ones, which agree with the trusted readings and
+// overlap no dispute. If there's no dispute, this just says that all of `more` could be right.
+pub spec fn Plot.is_consistent_with(self, more: [Reading]) -> Bool {
+  agree(more.filter(reading => not overlaps_any(@disputes, reading.span)))
+    and every reading in more {
+      @readings.has(reading) or not overlaps_any(@disputes, reading.span)
+    }
 }
 
-// Any weather that fits more readings fits fewer too.
-proof fn tight_is_within_safe(
-  narrow: Bounds,
-  more: [Reading],
-  wide: Bounds,
-  fewer: [Reading],
-  window: Span,
-) {
-  require every reading in fewer { more.has(reading) }
-  require narrow.are_tight(more, window), wide.are_safe(fewer, window)
-  claim narrow.is_within(wide)
+pub proof fn more_readings_never_widen(before: Plot, after: Plot, window: Span) {
+  require every reading in before.readings { after.readings.has(reading) }
 
-  prove every weather: Weather {
-    if weather.fits(more) { weather.fits(fewer) }
+  // Whatever is added, any bounds that are given afterward are within those given before.
+  claim if before.bounds(window) returns earlier and after.bounds(window) returns some(narrow) {
+    earlier is some(wide) and narrow.is_within(wide)
   }
 
-  if wide.most is some(most) {
-    goal = Goal { value: most + 1 }
-    prove if narrow.reaches(goal.value) { readings.could_be_as_much(more, window, goal.value) }
+  // Consistent readings take no bounds away.
+  claim if before.bounds(window) returns some(_) and after.bounds(window) returns later {
+    if before.is_consistent_with(after.readings) { later is not none }
+  }
+
+  // If all the readings could be right, every window has bounds.
+  claim if after.bounds(window) returns later and agree(after.readings) { later is not none }
+
+  disputes_remain(before, after, window)
+  consistent_readings_add_no_dispute(before, after, window)
+  if before.bounds(window) is some(wide) and after.bounds(window) is some(narrow) {
+    bounds_stay_safe(wide, before, after, window)
+    tight_is_within_safe(narrow, wide, after.trusted(), window)
   }
 }
 

@@ -54,3 +54,10 @@ test "a reading that's added beside a dispute narrows bounds or holds them back"
     }
   }
 }
+
+test "a sound reading beside a dispute keeps its window's bounds, unless it overlaps the dispute" {
+  readings: List<Reading> = [reading(0, 10, 30, 10), reading(10, 20, 100), reading(10, 20, 20)]
+  expect Plot(readings + [reading(0, 10, 35, 10)]).bounds(hours(0, 10))
+    == Bounds { least: 25, most: 40 }
+  expect Plot(readings + [reading(0, 11, 35, 10)]).bounds(hours(0, 10)) is none
+}
