@@ -2,13 +2,15 @@
 
 pub module
 
+part proofs/snowfall
+
 import time { Date }
 import zone { Zone }
 import ./boards { Measurement, NeverSwept, Sweep }
 import ./days
 import ./lifts { Lifts }
-import ./plot { Bounds, Plot }
-import ./readings { Span, Weather }
+import ./plot { Bounds, Plot, more_readings_never_widen }
+import ./readings { Reading, Span, Weather, agree, could_be_as_little }
 
 pub type Window =
   | overnight(Moment)  // From the last real closing up to this moment.
@@ -42,6 +44,9 @@ pub fn Figure.advertised(self) -> Int? {
 pub type Season { pub readonly plot: Plot, pub readonly lifts: Lifts, pub readonly resort: Zone }
 
 pub fn Season.new(records: Records) -> Season fails NeverSwept {
+  claim succeeds
+    == every measurement in records.measurements { boards.was_swept(records.sweeps, measurement) }
+
   claim if succeeds {
     boards.are_readings_of(result.plot.readings, records.sweeps, records.measurements)
   }
@@ -73,6 +78,12 @@ pub fn Season.figure(self, window: Window) -> Figure {
     }
   }
 
+  // Nor does it hold back snow that's proved.
+  claim if result is :bounded(span, _) {
+    result.advertised() is some(advertised)
+      and could_be_as_little(@plot.trusted(), span, advertised)
+  }
+
   span = @span_of(window) else return :no_closing
   bounds = @plot.bounds(span) else return :disputed(span)
   :bounded(span, bounds)
@@ -92,5 +103,46 @@ fn Season.span_of(self, window: Window) -> Span? {
     :overnight(at) => Span { from: try @lifts.last_closing(at), to: at }
     :daily(at) => Span { from: days.day_before(at, @resort), to: at }
     :storm(span) => span
+  }
+}
+
+// These records are the earlier ones with measurements added, anywhere in the list. Sweeps may be
+// added too, if each earlier measurement still counts from the same one.
+pub spec fn Records.adds_to(self, earlier: Records) -> Bool {
+  identical(@resort, earlier.resort)
+    and @lift_hours == earlier.lift_hours
+    and @shut_days == earlier.shut_days
+    and every measurement in earlier.measurements {
+      @measurements.has(measurement) and every at: Moment {
+        if boards.is_last_sweep(earlier.sweeps, measurement, at) {
+          boards.is_last_sweep(@sweeps, measurement, at)
+        }
+      }
+    }
+}
+
+pub proof fn more_measurements_never_widen(earlier: Records, later: Records, window: Window) {
+  require later.adds_to(earlier)
+
+  claim if Season(earlier) returns before
+      and Season(later) returns after
+      and before.figure(window) returns old_figure
+      and after.figure(window) returns new_figure {
+    // Whatever is added, a figure that's given afterward is within the one given before.
+    (if new_figure is :bounded(span, narrow) {
+      old_figure is :bounded(old_span, wide) and span == old_span and narrow.is_within(wide)
+    })
+      // Consistent measurements take no figure away.
+      and if old_figure is :bounded(_, _)
+          and (agree(after.plot.readings) or before.plot.is_consistent_with(after.plot.readings)) {
+            new_figure is :bounded(_, _)
+          }
+  }
+
+  if Season(earlier) returns before and Season(later) returns after {
+    readings_are_kept(earlier, later, before.plot.readings, after.plot.readings)
+    if before.figure(window) returns figure and figure is :bounded(span, _) | :disputed(span) {
+      more_readings_never_widen(before.plot, after.plot, span)
+    }
   }
 }

@@ -30,6 +30,22 @@ test "after a shut day, snow since closing counts from the last real closing" {
     == :bounded(hours(16, 54), Bounds { least: 340, most: 360 })
 }
 
+test "a measurement that's added to the records narrows a figure" {
+  var records = Records { ..records_of([(14, 10), (30, 200)]), lift_hours: [hours(9, 16)] }
+  expect Season(records).figure(:overnight(hour(30)))
+    == :bounded(hours(16, 30), Bounds { least: 0, most: 205 })
+
+  records.measurements.insert(0, Measurement {
+    board: "new",
+    at: hour(18),
+    depth: 60,
+    tolerance: 5,
+  })
+
+  expect Season(records).figure(:overnight(hour(30)))
+    == :bounded(hours(16, 30), Bounds { least: 130, most: 205 })
+}
+
 test "nothing is advertised without a closing, or from disputed readings" {
   var records = records_of([(10, 100)])
   records.measurements.push(Measurement { board: "new", at: hour(5), depth: 200, tolerance: 5 })
