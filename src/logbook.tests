@@ -28,6 +28,14 @@ test "a file from Windows is read" {
   expect parse("\u{feff}zone UTC\r\ndaily 1970-01-02T00:00\r\n").windows == [:daily(hour(24))]
 }
 
+test "lift hours and storms may have no length" {
+  logbook = parse(
+    "zone UTC\nlifts 1970-01-01T09:00 1970-01-01T09:00\nstorm 1970-01-01T05:00 1970-01-01T05:00"
+  )
+  expect logbook.records.lift_hours == [hours(9, 9)]
+  expect logbook.windows == [:storm(hours(5, 5))]
+}
+
 fn complaint(text: Str) -> Text {
   _ = parse(text) catch bad { return "{bad.number}: {bad.message}" }
   "none"
@@ -44,6 +52,9 @@ test "the zone is named first, and once" {
 test "a malformed entry is refused" {
   expect entry_complaint("read a 2027-01-05T06:00 5")
     == "2: expected: read BOARD TIME DEPTH TOLERANCE"
+  expect entry_complaint("read a 2027-01-05T06:00 1 200 5")
+    == "2: expected: read BOARD TIME DEPTH TOLERANCE"
+  expect entry_complaint("shut 2027-01-05 2027-01-06") == "2: expected: shut DATE"
   expect entry_complaint("snow")
     == "2: expected sweep, read, lifts, shut, overnight, daily or storm"
   expect entry_complaint("shut 2027-02-30") == "2: 2027-02-30 isn't a date such as 2027-01-05"

@@ -88,11 +88,74 @@ test "a contradiction's totals add up every reading on each side" with scenarios
   })
 }
 
+test "every dispute is reported, earliest first and in the resort's time" with scenarios {
+  input = """
+    zone Asia/Tokyo
+    sweep a 2027-01-02T06:00
+    read a 2027-01-02T12:00 30 0
+    read a 2027-01-02T18:00 20 0
+    sweep b\u{1b} 2027-01-01T06:00
+    read b\u{1b} 2027-01-01T12:00 9 1
+    read b\u{1b} 2027-01-01T18:00 5 2
+    """
+
+  explanations = """
+    No figure can use the readings from 2027-01-01T06:00 to 2027-01-01T18:00.
+      At least 8 mm fell according to
+        line 6: board b\u{fffd}, 9 ± 1 mm from 2027-01-01T06:00 to 2027-01-01T12:00
+      but there's room for at most 7 mm in
+        line 7: board b\u{fffd}, 5 ± 2 mm from 2027-01-01T06:00 to 2027-01-01T18:00
+
+    No figure can use the readings from 2027-01-02T06:00 to 2027-01-02T18:00.
+      At least 30 mm fell according to
+        line 3: board a, 30 ± 0 mm from 2027-01-02T06:00 to 2027-01-02T12:00
+      but there's room for at most 20 mm in
+        line 4: board a, 20 ± 0 mm from 2027-01-02T06:00 to 2027-01-02T18:00
+
+    """
+
+  with_tool(() => {
+    expect run_command("", input: input).stdout.cut_text("\n\n").1 == explanations
+  })
+}
+
+test "each of several shut days is passed over, even as the clocks change" with scenarios {
+  input = """
+    zone America/Denver
+    sweep a 2027-03-12T16:00
+    read a 2027-03-13T06:00 100 0
+    read a 2027-03-14T06:00 130 0
+    read a 2027-03-15T06:00 135 0
+    lifts 2027-03-12T09:00 2027-03-12T16:00
+    lifts 2027-03-13T09:00 2027-03-13T16:00
+    lifts 2027-03-14T09:00 2027-03-14T16:00
+    shut 2027-03-13
+    shut 2027-03-14
+    overnight 2027-03-15T06:00
+    daily 2027-03-14T06:00
+    """
+
+  stdout = """
+    window     from              to                advertise  could have fallen
+    overnight  2027-03-12T16:00  2027-03-15T06:00     135 mm  135 to 135 mm
+    daily      2027-03-13T06:00  2027-03-14T06:00      30 mm  30 to 30 mm
+
+    """
+
+  with_tool(() => {
+    expect run_command("", input: input) == CommandResult { stdout }
+  })
+}
+
 test "seconds and offsets are printed where they're needed" with scenarios {
   input = "zone America/Denver\nstorm 2026-11-01T01:30-07:00 2026-11-01T06:00:15.5"
   with_tool(() => {
     expect run_command("", input: input).stdout
       .contains("2026-11-01T01:30-07:00  2026-11-01T06:00:15.500 ")
+    expect run_command(
+      "",
+      input: "zone UTC\nstorm 2027-01-01T06:00:00.5 2027-01-01T06:00:15",
+    ).stdout.contains("2027-01-01T06:00:00.500  2027-01-01T06:00:15 ")
   })
 }
 
@@ -113,6 +176,11 @@ test "input that can't be used is refused, with nothing printed" with scenarios 
     expect run_command("", input: "zone UTC\ndaily") == refusal("line 2: expected: daily TIME")
     expect run_command("", input: "zone UTC\n\nread a 2027-01-01T06:00 5 1")
       == refusal("line 3: board a has no sweep before this reading")
+
+    second_unswept =
+      "zone UTC\nsweep a 2027-01-01T00:00\nread a 2027-01-01T06:00 5 1\nread b 2027-01-01T06:00 5 1"
+    expect run_command("", input: second_unswept)
+      == refusal("line 4: board b has no sweep before this reading")
 
     scenarios.write_file("binary", [u8(0xff)])
     expect run_command("binary") == refusal("the logbook isn't UTF-8")

@@ -32,6 +32,12 @@ echo 'read new 2027-01-04T20:00 200 5' >> in
 expect_exit 1 "$PROGRAM" in
 expect_text out 'line 6: board new, 200 ± 5 mm'
 
+# Not every system has a device that's always full.
+if [ -c /dev/full ]; then
+  expect_exit 3 sh -c '"$PROGRAM" in > /dev/full'
+  expect_text err 'the output is incomplete'
+fi
+
 expect_exit 2 "$PROGRAM" missing
 expect_text err 'no such file or folder'
 
