@@ -62,6 +62,7 @@ pub spec fn the_rest_agree(readings: [Reading], disputes: [Dispute]) -> Bool {
 pub fn find(readings: [Reading]) -> List<Dispute> {
   claim every dispute in result { dispute.is_justified(readings) }
   claim the_rest_agree(readings, result)
+  claim every at in 1..result.size { result[at - 1].span.to <= result[at].span.from }
 
   var disputes = List<Dispute>()
   all_chains = chains(readings)
@@ -69,6 +70,11 @@ pub fn find(readings: [Reading]) -> List<Dispute> {
   prove Weather { falls: [] }.fits(believed)
   for done, chain in all_chains {
     invariant every dispute in disputes { dispute.is_justified(readings) }
+    invariant every at in 1..disputes.size { disputes[at - 1].span.to <= disputes[at].span.from }
+    invariant if disputes.last() is some(last) {
+      every later in all_chains[done..] { last.span.to <= later.span.from }
+    }
+
     invariant agree(believed)
     invariant every reading in believed {
       every later in all_chains[done..] { reading.span.to <= later.span.from }
