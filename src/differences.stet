@@ -249,7 +249,6 @@ fn cycle_through(start: Size, limits: [Limit], lowered_by: [Size?]) -> List<Size
 
   var cycle = List<Size>(), node = start
   loop {
-    invariant all_lowered(cycle, limits, lowered_by)
     invariant if cycle.is_empty() {
       node == start
     } else {

@@ -4,9 +4,7 @@ pub module
 
 part proofs/chains, proofs/disputes
 
-import ./readings {
-  Reading, Span, Weather, agree, agree_apart, are_positions, fewer_agree, picked, share_time,
-}
+import ./readings { Reading, Span, Weather, agree, agree_apart, are_positions, picked, share_time }
 import ./timeline { Timeline }
 
 pub type Contradiction = timeline.Contradiction
@@ -67,21 +65,16 @@ pub fn find(readings: [Reading]) -> List<Dispute> {
   var disputes = List<Dispute>()
   all_chains = chains(readings)
   spec var believed: [Reading] = []
-  prove Weather { falls: [] }.fits(believed)
   for done, chain in all_chains {
     invariant every dispute in disputes { dispute.is_justified(readings) }
-    invariant every at in 1..disputes.size { disputes[at - 1].span.to <= disputes[at].span.from }
     invariant if disputes.last() is some(last) {
       every later in all_chains[done..] { last.span.to <= later.span.from }
     }
 
+    // The unnamed readings so far agree, and no chain that's left overlaps them.
     invariant agree(believed)
     invariant every reading in believed {
       every later in all_chains[done..] { reading.span.to <= later.span.from }
-    }
-
-    invariant every earlier in all_chains[..done] {
-      earlier.is_named_or_believed(readings, disputes, believed)
     }
 
     proof chain_is_whole(all_chains, done, readings)
@@ -107,7 +100,6 @@ fn chains(readings: [Reading]) -> List<Chain> {
   var found = List<Chain>()
   order = in_fixed_order(readings, List.filled_by(readings.size, position => position))
   for done, position in order {
-    invariant are_chains(found, readings)
     invariant every earlier in order[..done] { is_in_a_chain(earlier, found) }
     invariant if found.last() is some(last) {
       every later in order[done..] { last.span.from <= readings[later].span.from }
@@ -222,9 +214,11 @@ fn contradictions_among(readings: [Reading], chosen: [Size]) -> List<Contradicti
     all = inconsistent.contradictions.map(found => renumbered(found, chosen))
     prove every at, found in all { found.is_real(readings) and is_among(found, chosen) } by {
       among_chosen = inconsistent.contradictions[at]
+
+      // Each side has the same readings as before.
       prove picked(readings, found.deep) == picked(picked(readings, chosen), among_chosen.deep)
-      prove picked(readings, found.shallow)
-        == picked(picked(readings, chosen), among_chosen.shallow)
+        and picked(readings, found.shallow)
+          == picked(picked(readings, chosen), among_chosen.shallow)
     }
 
     return all

@@ -7,8 +7,8 @@ part proofs/plot
 import ./differences { Goal }
 import ./disputes { Dispute, is_named, the_rest_agree }
 import ./readings {
-  Reading, Span, Weather, agree, contradiction_rules_out, could_be_as_much, fewer_agree,
-  patched_snow, picked, share_time,
+  Reading, Span, Weather, agree, contradiction_rules_out, could_be_as_much, patched_snow, picked,
+  share_time,
 }
 import ./timeline { Timeline }
 

@@ -99,15 +99,6 @@ pub spec fn contradict(deep: [Reading], shallow: [Reading]) -> Bool {
   }
 }
 
-pub proof fn fewer_agree(more: [Reading], fewer: [Reading]) {
-  require every reading in fewer { more.has(reading) }
-  claim if agree(more) { agree(fewer) }
-
-  prove every weather: Weather {
-    if weather.fits(more) { weather.fits(fewer) }
-  }
-}
-
 pub proof fn contradiction_rules_out(deep: [Reading], shallow: [Reading], readings: [Reading]) {
   require contradict(deep, shallow)
   require every reading in deep { readings.has(reading) }
@@ -116,7 +107,7 @@ pub proof fn contradiction_rules_out(deep: [Reading], shallow: [Reading], readin
 
   prove every weather: Weather { not weather.fits(readings) } by {
     totals_bound_snow(weather, deep)
-    totals_bound_snow(weather, shallow)
+    totals_bound_snow(weather, shallow)  // So the deep ones would get more snow than these.
   }
 }
 

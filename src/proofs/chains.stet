@@ -24,12 +24,6 @@ proof fn chain_is_whole(found: [Chain], at: Int, readings: [Reading]) {
   require 0 <= at < found.size, are_chains(found, readings)
   require every position in 0..readings.size { is_in_a_chain(position, found) }
   claim is_whole_chain(found[at].span, readings)
-
-  prove every position, reading in readings {
-    reading.span.is_inside(found[at].span) or not share_time(found[at].span, reading.span)
-  } by {
-    prove is_in_a_chain(position, found)
-  }
 }
 
 spec fn Chain.is_named_or_believed(
@@ -53,10 +47,4 @@ proof fn believed_are_the_rest(
   require every chain in found { chain.is_named_or_believed(readings, disputes, believed) }
   require agree(believed)
   claim the_rest_agree(readings, disputes)
-
-  prove every position, reading in readings {
-    is_named(position, disputes) or believed.has(reading)
-  } by {
-    prove is_in_a_chain(position, found)
-  }
 }

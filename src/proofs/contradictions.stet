@@ -98,7 +98,6 @@ proof fn loop_is_contradiction(
   sorted = cycle.sorted()
   sides_are_positions(sorted, readings, readings.size)
   sides_add_up(Weather { falls: [] }, sorted, limits, readings, readings.size, times)
-  prove total_rise(sorted, limits) == total_rise(cycle, limits)
   prove every weather: Weather {
     if weather.only_adds() {
       weather.total_snow(picked(readings, found.deep))

@@ -14,8 +14,6 @@ proof fn fewer_positions_agree(all: [Reading], more: [Size], fewer: [Size]) {
   require are_positions(more, all), every position in fewer { more.has(position) }
   claim are_positions(fewer, all)
   claim if agree(picked(all, more)) { agree(picked(all, fewer)) }
-
-  fewer_agree(picked(all, more), picked(all, fewer))
 }
 
 proof fn still_needs(larger: Contradiction, smaller: Contradiction, spare: Int, all: [Reading]) {

@@ -26,10 +26,6 @@ pub proof fn patched_snow(weather: Weather, patch: Weather, spans: [Span], span:
     patched.snow_in(span) == patch.snow_in(span)
   }
 
-  outside = weather.falls.filter(fall => not fall.is_in(spans))
-  inside = patch.falls.filter(fall => fall.is_in(spans))
-  prove patched.snow_in(span)
-    == Weather { falls: outside }.snow_in(span) + Weather { falls: inside }.snow_in(span)
   split_snow(weather.falls, spans, span)
   split_snow(patch.falls, spans, span)
 }
@@ -61,7 +57,5 @@ pub proof fn agree_apart(outside: [Reading], inside: [Reading], span: Span) {
     prove every reading in outside + inside { patched.allows(reading) } by {
       patched_snow(weather, patch, [span], reading.span)
     }
-
-    prove patched.fits(outside + inside)
   }
 }

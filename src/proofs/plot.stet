@@ -17,18 +17,6 @@ proof fn disputes_are_exact(all: [Reading], found: [Dispute], trusted: [Reading]
     first = dispute.contradictions[0]
     contradiction_rules_out(picked(all, first.deep), picked(all, first.shallow), all)
   }
-
-  prove every position, reading in all {
-    if is_named(position, found) { not trusted.has(reading) }
-  }
-
-  prove every weather: Weather {
-    if weather.only_adds() and every position, reading in all {
-      is_named(position, found) or weather.allows(reading)
-    } {
-      weather.fits(trusted) and if found.is_empty() { weather.fits(all) }
-    }
-  }
 }
 
 // If the readings outside some other disputes agree, this one has a reading in one of those. Its
@@ -53,14 +41,11 @@ proof fn dispute_lies_in_another(
   named = picked(all, first.deep) + picked(all, first.shallow)
   contradiction_rules_out(picked(all, first.deep), picked(all, first.shallow), named)
   if named.first_where(reading => not clear.has(reading)) is some(reading) {
-    prove all.has(reading) and reading.span.is_inside(dispute.span)
     if others.first_where(other => share_time(other.span, reading.span)) is some(other) {
+      // A reading would cross either end of the other, if that were inside this chain.
       prove not dispute.span.from < other.span.from < dispute.span.to
-      prove not dispute.span.from < other.span.to < dispute.span.to
-      prove dispute.span.is_inside(other.span)
+        and not dispute.span.from < other.span.to < dispute.span.to
     }
-  } else {
-    fewer_agree(clear, named)
   }
 }
 
@@ -105,14 +90,7 @@ proof fn bounds_stay_safe(wide: Bounds, before: Plot, after: Plot, window: Span)
     prove every reading in before.trusted() { patched.allows(reading) } by {
       patched_snow(weather, patch, spans, reading.span)
       prove after.readings.has(reading)
-      if after.disputes.find_where(dispute => share_time(dispute.span, reading.span)) is some(at) {
-        prove reading.span.is_inside(spans[at])
-      } else {
-        prove after.trusted().has(reading)
-      }
     }
-
-    prove patched.fits(before.trusted())
   }
 }
 

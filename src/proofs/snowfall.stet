@@ -6,12 +6,4 @@ proof fn readings_are_kept(earlier: Records, later: Records, before: [Reading], 
   require boards.are_readings_of(before, earlier.sweeps, earlier.measurements)
   require boards.are_readings_of(after, later.sweeps, later.measurements)
   claim every reading in before { after.has(reading) }
-
-  prove every position, reading in before { after.has(reading) } by {
-    measurement = earlier.measurements[position]
-    prove boards.is_last_sweep(later.sweeps, measurement, reading.span.from)
-    if later.measurements.find_where(other => other == measurement) is some(at) {
-      prove after[at] == reading
-    }
-  }
 }
