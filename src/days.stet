@@ -43,11 +43,13 @@ pub spec fn is_day_before(from: Moment, at: Moment, resort: Zone) -> Bool {
   }
 }
 
-// Goes by the clock, so that daily windows neither overlap nor leave a gap when the clocks change.
-// If the clock time was skipped or shown twice, this is the later of the two moments it could mean.
+// Goes by the clock, so that each daily window starts where the last one ended when the clocks
+// change. If the clock time was skipped or shown twice, this is the later moment that it could
+// mean.
 pub fn day_before(at: Moment, resort: Zone) -> Moment {
+  claim result <= at
   claim if has_ordinary_clocks(resort, at) { is_day_before(result, at, resort) }
 
   clock_change = resort.offset_at(at).seconds - resort.offset_at(at - 24h).seconds
-  at - 24h + Duration.from_seconds(clock_change)
+  min(at - 24h + Duration.from_seconds(clock_change), at)  // The clocks may skip a whole day.
 }

@@ -61,3 +61,10 @@ test "the day before agrees with the calendar around each change of the clocks" 
     }
   }
 }
+
+test "a window is empty if the clocks jumped over the whole day before" {
+  change = new_year(2027)
+  later = zone.Offset { seconds: each(24, 25) * 3600, name: "later" }
+  resort = Zone.from_changes(zone.Offset { seconds: 0, name: "earlier" }, [(change, later)])
+  expect day_before(change + 6h, resort) == change + 6h
+}
