@@ -5,7 +5,8 @@
   wrong one, so no figure is given for a window that overlaps the contradictory readings, or any
   reading that's chained to them by overlaps. If the boards are never all swept at the same time,
   that chain is the whole log, until the forecaster corrects a reading or strikes it out. A
-  sound reading that links a window to such a chain gets that window held back too.
+  sound reading that links a window to such a chain gets that window held back too, so rule 3 is
+  taken to mean a reading that agrees with the undisputed ones and overlaps no dispute.
 - **Does snow settle?** The spec doesn't say, so depths are taken to add up: a board that's left for
   two days holds what two daily boards would. The tolerance has to allow for settling and wind.
 - **Is a day without lift hours a shut day?** It's taken to be one. So hours that were left out by
@@ -33,6 +34,8 @@
   at the very moment of closing.
 - An overnight window that ends while the lifts are running still starts at the closing before.
 - A stop in the middle of the day is a closing, if no lift runs on. Hours of no length are no run.
-- A daily window is 23 or 25 hours long when the clocks change.
+- A daily window is 23 or 25 hours long when the clocks change by an hour. If they skipped its
+  clock time on the day before, it starts as much later as they jumped, so 02:30 becomes 03:30. If
+  they showed that time twice, it starts at the second. If they skipped the whole day, it's empty.
 - A local time that the clocks skip is refused, and one that they show twice needs its offset. A
   date with no time of day is refused where a time is expected.

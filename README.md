@@ -68,23 +68,46 @@ If your readings already have their spans, use `Plot(readings).bounds(span)` fro
 
 ## What's proved, and what's tested
 
-Proved, for any records, of every call that returns:
+Readings *agree* if some snowfall is within the tolerance of every one. The proofs count snow in
+whole millimeters, and cover the library's calls that return, for any records.
+
+Proved about figures:
 - The advertised figure is never more than fell, however the snow was spread over time, provided
-  that the undisputed readings are within their tolerances.
+  that the undisputed readings are within their tolerances. It's all that those readings prove.
 - The bounds are exact. Every snowfall that fits the undisputed readings is within them, and no
-  narrower bounds would do. The proofs count snow in whole millimeters.
+  narrower bounds would do.
 - A window gets no bounds just when it overlaps a dispute, or is overnight with no earlier closing.
-- Adding readings never widens a window's bounds, if there's no dispute afterward.
+- Adding readings to a plot, or measurements to a season's records, never widens a window's bounds.
+  Sweeps may be added too, if each earlier measurement still counts from the same one.
+- Nor does it take the bounds away, if the new readings agree with the undisputed ones and overlap
+  no dispute. A reading that does overlap one can get more windows held back, even if it's right.
+
+Proved about disputes:
+- There's a dispute just when the readings don't agree.
+- A dispute covers exactly one chain of overlapping readings, and names a contradiction in it.
+  Disputes are listed in order of time.
+- Each contradiction is real: its deep readings add up to more than its shallow ones allow, though
+  the shallow ones get at least as much of any snowfall. `needed` and `allowed` are those totals.
+- Without any one of a contradiction's readings, its others agree.
+- The readings that aren't named agree, and no figure rests on one that is.
+
+Proved about times:
+- Each reading counts from the last sweep of its own board, and records are refused only if a
+  measurement has no such sweep.
 - An overnight window starts at the last moment when a lift stopped and no other ran on. The hours
-  of a shut day don't count.
-- Each reading counts from the last sweep of its own board.
+  that begin on a shut day don't count.
+- A daily window starts when the resort's clocks last showed the same time on the day before, and
+  takes in no earlier clock time. If they skipped that time, only the second part is proved. The
+  proof asks that the clocks changed at most once in the last two days, and by at most a day.
 
 Only tested:
-- Finding disputes: that readings which agree are never disputed, that each named contradiction is
-  real and needs all of its readings, and that no figure rests on a contradicted reading. These, and
-  the bounds too, are compared with a model that tries every snowfall on a tiny plot.
-- That adding a reading doesn't widen any bounds that are still given beside a dispute.
-- Where a daily window starts, reading the logbook and writing the report.
+- That no reading is named twice, and that the order of the lines doesn't change which are named.
+- That each real time zone meets the condition above, from 1800 to 2100, and just where a daily
+  window starts if its clock time was skipped.
+- The command: reading the logbook, the exit code and writing the report, including which totals
+  and lines it prints for a contradiction.
 - That the program finishes and doesn't crash, on damaged input and on two years of readings.
 
-Checked at run time: overflow, indexes, and that the undisputed readings agree with each other.
+The bounds and the disputes are also compared with a model that tries every snowfall on a tiny plot.
+
+Checked at run time: overflow, indexes, and that no span ends before it starts.
