@@ -7,6 +7,8 @@ import itertools
 import os
 import random
 import re
+import resource
+import signal
 import subprocess
 import sys
 import time
@@ -19,6 +21,9 @@ START = datetime(2026, 1, 1)
 STEP = timedelta(minutes=10)
 SWEEP_CHANCES = {"new": 0.7, "day": 0.15, "storm": 0.03}
 CITATION = re.compile(r"line (\d+): board (\w+), (\d+) ± (\d+) mm from (\S+) to (\S+)")
+
+# For a logbook of some 2,000 readings. It's about ten times what the slowest of them needs.
+CPU_SECONDS = 15
 
 rng = random.Random(1)
 
@@ -63,11 +68,20 @@ def logbook():
     return lines
 
 
-def run(name, lines, exit_code):
+def run(name, lines, exit_code, is_timed=False):
+    def limit_cpu():
+        resource.setrlimit(resource.RLIMIT_CORE, (0, 0))
+        resource.setrlimit(resource.RLIMIT_CPU, (CPU_SECONDS, CPU_SECONDS + 1))
+
     began = time.monotonic()
     done = subprocess.run(
-        [os.environ["PROGRAM"]], input="\n".join(lines), capture_output=True, encoding="utf-8"
+        [os.environ["PROGRAM"]],
+        input="\n".join(lines),
+        capture_output=True,
+        encoding="utf-8",
+        preexec_fn=limit_cpu if is_timed else None,
     )
+    assert done.returncode != -signal.SIGXCPU, f"{name}: no answer in {CPU_SECONDS} s of CPU time"
     assert done.returncode == exit_code, (name, done.returncode, done.stderr)
     readings = sum(line.startswith("read") for line in lines)
     print(f"{name}: {readings} readings in {time.monotonic() - began:.2f} s")
@@ -138,3 +152,15 @@ assert text.count("    line ") == len(visits) + 1
 lines[-1] = f"read season {stamp(visits[-1] + 18)} {2 * len(visits) - 1} 0"
 [text] = checked_contradictions(run("one long contradiction, reversed", lines, 1), lines)
 assert text.count("    line ") == len(visits) + 1
+
+# Two boards are swept in turn, and each is measured when the other is swept too. The contradiction
+# then goes back and forth in time, all the way along the log.
+visits = range(0, 1000 * 24, 24)
+lines = ["zone UTC", f"sweep season {stamp(0)}"]
+for board, at in zip(itertools.cycle(["odd", "even"]), visits):
+    lines.append(f"sweep {board} {stamp(at)}")
+    lines.append(f"read {board} {stamp(at + 23)} 10 0")
+    lines.append(f"read {board} {stamp(at + 47)} 20 0")
+lines.append(f"read season {stamp(visits[-1] + 47)} {10 * len(visits) + 11} 0")
+[text] = checked_contradictions(run("boards swept in turn", lines, 1, is_timed=True), lines)
+assert f"line {len(lines)}:" in text
