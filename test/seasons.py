@@ -22,7 +22,7 @@ STEP = timedelta(minutes=10)
 SWEEP_CHANCES = {"new": 0.7, "day": 0.15, "storm": 0.03}
 CITATION = re.compile(r"line (\d+): board (\w+), (\d+) ± (\d+) mm from (\S+) to (\S+)")
 
-# For a logbook of some 2,000 readings. It's about ten times what the slowest of them needs.
+# For a logbook of some 2,000 readings. It's several times what the slowest of them needs.
 CPU_SECONDS = 15
 
 rng = random.Random(1)
@@ -164,3 +164,41 @@ for board, at in zip(itertools.cycle(["odd", "even"]), visits):
 lines.append(f"read season {stamp(visits[-1] + 47)} {10 * len(visits) + 11} 0")
 [text] = checked_contradictions(run("boards swept in turn", lines, 1, is_timed=True), lines)
 assert f"line {len(lines)}:" in text
+
+
+def routine(reading_count):
+    """Draws a patrol's routine, and repeats it. Each board has its own times within the round."""
+    period = rng.choice([3, 4, 6])
+    boards = {}
+    for board in "abc"[: rng.randint(2, 3)]:
+        sweeps = rng.sample(range(period), rng.randint(1, 2))
+        reads = rng.sample(range(period), rng.randint(1, 3))
+        boards[board] = (sweeps, reads, rng.choice([0, 0, 1, 3]))
+    end = period * (reading_count // sum(len(reads) for _, reads, _ in boards.values()))
+    amounts = rng.choice([[10], range(20), [0, 0, 0, 40]])
+    total = [0, *itertools.accumulate(rng.choices(amounts, k=end))]
+
+    lines, read_at = ["zone UTC"], []
+    for board, (sweeps, reads, tolerance) in boards.items():
+        swept = None
+        for at in range(end):
+            if at % period in reads and swept is not None:
+                lines.append(f"read {board} {stamp(at)} {total[at] - total[swept]} {tolerance}")
+                read_at.append(at)
+            if at % period in sweeps:
+                lines.append(f"sweep {board} {stamp(at)}")
+                swept = at
+    return lines, stamp(min(read_at)), stamp(max(read_at))
+
+
+# Whatever the routine, a season's reading that's just out of bounds is named in good time. It's the
+# hardest kind to find, since it takes the whole season to show that it's wrong.
+for number in range(60):
+    lines, start, end = routine(2000)
+    report = run(f"routine {number}", [*lines, f"storm {start} {end}"], 0, is_timed=True)
+    least, most = re.search(r"(\d+) (?:to (\d+) mm|mm or more)", report).groups()
+    depth = int(most) + 1 if most and number % 2 else int(least) - 1
+    lines += [f"sweep season {start}", f"read season {end} {depth} 0"]
+    report = run(f"routine {number}, with a mistake", lines, 1, is_timed=True)
+    [text] = checked_contradictions(report, lines)
+    assert f"line {len(lines)}:" in text
