@@ -52,7 +52,8 @@ ends with
 
 The exit code is 0 if the readings agree, 1 if some don't, 2 if the input can't be used, and 3 if
 output was lost. A season of 4,000 readings takes under a tenth of a second. Time grows with the
-readings times the windows, so ten unbroken years in one logbook take about ten seconds.
+readings times the windows, so ten unbroken years in one logbook take about ten seconds. It also
+grows with the square of the readings that are named, so naming all 4,000 takes 5 to 10 seconds.
 
 ## The library
 
@@ -107,6 +108,7 @@ Only tested:
 - The command: reading the logbook, the exit code and writing the report, including which totals
   and lines it prints for a contradiction.
 - That the program finishes and doesn't crash, on damaged input and on two years of readings.
+- That it names a season-long contradiction in good time, for patrol routines drawn at random.
 
 The bounds and the disputes are also compared with a model that tries every snowfall on a tiny plot.
 

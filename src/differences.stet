@@ -98,21 +98,30 @@ pub fn System.solve(node_count: Size, take limits: List<Limit>) -> System fails 
     }
   }
 
-  order = sweep_order(limits)
+  outgoing = positions_by_origin(node_count, limits)
+  var agenda = Agenda(node_count)
   var levels = List.filled(node_count, 0)
   var lowered_by: List<Size?> = List.filled(node_count, none)
   spec var history = History { turn: 1, lowered_in: range_list(0, node_count).map(_ => 0) }
   while not limits.all(limit => slack(limit, levels) >= 0) {
     invariant history.explains(limits, levels, lowered_by)
 
-    for position in order {
+    // Looking for loops costs as much as trying every limit, so it waits until as many are tried.
+    var tried = 0
+    while tried < limits.size and agenda.next() is some(node) {
       invariant history.explains(limits, levels, lowered_by)
 
-      limit = limits[position]
-      if slack(limit, levels) < 0 {
-        levels[limit.to] = levels[limit.from] + limit.rise
-        lowered_by[limit.to] = position
-        spec history = history.after_lowering(limit.to)
+      tried += outgoing[node].size
+      for position in outgoing[node] {
+        invariant history.explains(limits, levels, lowered_by)
+
+        limit = limits[position]
+        if slack(limit, levels) < 0 {
+          levels[limit.to] = levels[limit.from] + limit.rise
+          lowered_by[limit.to] = position
+          spec history = history.after_lowering(limit.to)
+          agenda.add(limit.to, limits, outgoing, lowered_by)
+        }
       }
     }
 
@@ -124,8 +133,7 @@ pub fn System.solve(node_count: Size, take limits: List<Limit>) -> System fails 
     if not cycles.is_empty() { fail Unsolvable { cycles } }
   }
 
-  outgoing = list_by_origin(node_count, limits)
-  System { limits, levels, outgoing }
+  System { outgoing: list_by_origin(node_count, limits), limits, levels }
 }
 
 // Returns the most that `to` can be above `from` with every limit met, or none if there's no most.
@@ -208,16 +216,61 @@ fn list_by_origin(node_count: Size, limits: [Limit]) -> List<List<Limit>> {
   outgoing
 }
 
-// Orders the limits as a sweep down the nodes and then back up. One pass then follows a chain of
-// limits for as long as it keeps its direction, and not for just one step.
-fn sweep_order(limits: [Limit]) -> List<Size> {
-  var order: List<Size> = List.filled_by(limits.size, position => position)
-  order.sort_by_int(position => {
-    limit = limits[position]
-    if limit.to < limit.from { -limit.from } else { limit.from }
-  })
+fn positions_by_origin(node_count: Size, limits: [Limit]) -> List<List<Size>> {
+  var outgoing = List.filled(node_count, List<Size>())
+  for position, limit in limits { outgoing[limit.from].push(position) }
 
-  order
+  outgoing
+}
+
+// An outdated node is sure to be lowered again, unless a loop is found first.
+type Progress = waiting | tried | outdated
+
+// The nodes whose limits `solve` has yet to try at their present levels, oldest first. Passing over
+// the outdated ones is Tarjan's idea. Without it, each node of a long chain would send a change of
+// its own all the way down.
+type Agenda { queue: Deque<Size>, progress: List<Progress> }
+
+// Starts from the last node, since most of a timeline's limits lead to earlier ones.
+fn Agenda.new(node_count: Size) -> Agenda {
+  var queue = Deque<Size>()
+  for node in reverse 0..node_count { queue.push_back(node) }
+
+  Agenda { queue, progress: List.filled(node_count, Progress.waiting) }
+}
+
+fn Agenda.next(edit self) -> Size? {
+  loop {
+    node = try @queue.pop_front()
+    if @progress[node] == :waiting {
+      @progress[node] = :tried
+      return node
+    }
+  }
+}
+
+// Adds a node that was just lowered, and outdates every node whose level was worked out from it.
+fn Agenda.add(
+  edit self,
+  lowered: Size,
+  limits: [Limit],
+  outgoing: [List<Size>],
+  lowered_by: [Size?],
+) {
+  if @progress[lowered] == :waiting { return }
+
+  var pending: List<Size> = [lowered]
+  while pending.pop() is some(node) {
+    // If it wasn't tried, whatever was worked out from it is outdated already.
+    if replace(edit @progress[node], :outdated) != :tried { continue }
+    for position in outgoing[node] {
+      to = limits[position].to
+      if lowered_by[to] == position { pending.push(to) }
+    }
+  }
+
+  @progress[lowered] = :waiting
+  @queue.push_back(lowered)
 }
 
 // Follows each node back through the limits that last lowered it, and returns the loops. The limits
