@@ -23,6 +23,7 @@ pub type Plot {
   // There's a dispute just when the readings can't all be right.
   claim @disputes.is_empty() == agree(@readings)
   claim every dispute in @disputes { dispute.is_justified(@readings) }
+  claim every at in 1..@disputes.size { @disputes[at - 1].span.to <= @disputes[at].span.from }
   claim the_rest_agree(@readings, @disputes)
   // No figure rests on a reading that's named.
   claim every position, reading in @readings {
