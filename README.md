@@ -98,13 +98,12 @@ Proved about times:
 - An overnight window starts at the last moment when a lift stopped and no other ran on. The hours
   that begin on a shut day don't count.
 - A daily window starts when the resort's clocks last showed the same time on the day before, and
-  takes in no earlier clock time. If they skipped that time, only the second part is proved. The
-  proof asks that the clocks changed at most once in the last two days, and by at most a day.
+  takes in no earlier clock time. If they skipped that time, it starts when they would have shown
+  it. The proof asks that the clocks changed at most once in the last two days, and by at most a day.
 
 Only tested:
 - That no reading is named twice, and that the order of the lines doesn't change which are named.
-- That each real time zone meets the condition above, from 1800 to 2100, and just where a daily
-  window starts if its clock time was skipped.
+- That each real time zone meets the condition above, from 1800 to 2100.
 - The command: reading the logbook, the exit code and writing the report, including which totals
   and lines it prints for a contradiction.
 - That the program finishes and doesn't crash, on damaged input and on two years of readings.

@@ -32,15 +32,20 @@ pub spec fn has_ordinary_clocks(resort: Zone, at: Moment) -> Bool {
 
 pub spec fn is_day_before(from: Moment, at: Moment, resort: Zone) -> Bool {
   same_time = clock_time(resort, at) - micros_per_day
-  is_in_two_days_before(from, at) and every moment: Moment {
-    if is_in_two_days_before(moment, at) {
-      // The window starts at the same clock time, unless the clocks skipped that.
-      (if clock_time(resort, moment) == same_time { clock_time(resort, from) == same_time })
-        // It takes in no earlier clock time, whose snow belongs to the day before.
-        and (if from == moment { clock_time(resort, moment) >= same_time })
-        and (if from < moment { clock_time(resort, moment) > same_time })
+  unchanged_time = from.micros() + resort.offset_at(at - 48h).seconds * micros_per_second
+
+  // If the clocks skipped the time, the window starts when they would have shown it.
+  (clock_time(resort, from) == same_time or unchanged_time == same_time)
+    and is_in_two_days_before(from, at)
+    and every moment: Moment {
+      if is_in_two_days_before(moment, at) {
+        // The window starts at the same clock time, unless the clocks skipped that.
+        (if clock_time(resort, moment) == same_time { clock_time(resort, from) == same_time })
+          // It takes in no earlier clock time, whose snow belongs to the day before.
+          and (if from == moment { clock_time(resort, moment) >= same_time })
+          and (if from < moment { clock_time(resort, moment) > same_time })
+      }
     }
-  }
 }
 
 // Goes by the clock, so that each daily window starts where the last one ended when the clocks
