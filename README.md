@@ -50,15 +50,22 @@ ends with
       but there's room for at most 140 mm in
         line 11: board storm, 130 ± 10 mm from 2027-01-04T06:00 to 2027-01-05T16:00
 
-The exit code is 0 if the readings agree, 1 if some don't, 2 if the input can't be used, and 3 if
-output was lost. A season of 4,000 readings takes under a tenth of a second. Time grows with the
+The exit code is 0 if the readings agree, 1 if some don't, 2 if the input can't be used, 3 if
+output was lost, and 141 if the output's pipe was closed.
+
+A season of 4,000 readings that agree takes under a tenth of a second. Time grows with the
 readings times the windows, so ten unbroken years in one logbook take about ten seconds. It also
 grows with the square of the readings that are named, so naming all 4,000 takes 5 to 10 seconds.
 
 ## The library
 
-[examples/overnight.stet](examples/overnight.stet) is a whole program to start from. Put the sweeps,
-measurements and lift hours in a `snowfall.Records`, and then:
+The library is the folder src/, and not the whole project. From your own project, run
+
+    stet add PATH/TO/THIS/PROJECT/src ski/snowfall
+
+[examples/overnight.stet](examples/overnight.stet) is a whole program to start from. In your copy,
+import `ski/snowfall` for `/src/snowfall`, `ski/snowfall/boards` for `/src/boards`, and so on. Put
+the sweeps, measurements and lift hours in a `snowfall.Records`, and then:
 
     season = Season(records)
     figure = season.figure(:overnight(morning))  // :bounded(span, bounds), :disputed(span) or :no_closing
