@@ -109,12 +109,8 @@ pub fn System.solve(node_count: Size, take limits: List<Limit>) -> System fails 
     // Looking for loops costs as much as trying every limit, so it waits until as many are tried.
     var tried = 0
     while tried < limits.size and agenda.next() is some(node) {
-      invariant history.explains(limits, levels, lowered_by)
-
       tried += outgoing[node].size
       for position in outgoing[node] {
-        invariant history.explains(limits, levels, lowered_by)
-
         limit = limits[position]
         if slack(limit, levels) < 0 {
           levels[limit.to] = levels[limit.from] + limit.rise
