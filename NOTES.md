@@ -11,8 +11,8 @@
   two days holds what two daily boards would. The tolerance has to allow for settling and wind.
 - **Is a day without lift hours a shut day?** It's taken to be one. So hours that were left out by
   mistake make the overnight window start too early. The report shows where each window starts.
-- **What if lift hours run far into a shut day?** A shut day cancels just the hours that begin on it,
-  so that night skiing can end after midnight. Hours from the 4th at 09:00 to the 5th at 16:00
+- **What if lift hours run far into a shut day?** A shut day cancels just the hours that begin on
+  it, so that night skiing can end after midnight. Hours from the 4th at 09:00 to the 5th at 16:00
   therefore close on the 5th even if it's shut, and hours that run right through it give no closing
   before it. Such hours could be cut off at midnight, or the logbook could be refused.
 - **Should a board that's swept but never read be refused?** It's accepted, since it may just have

@@ -53,9 +53,9 @@ ends with
 The exit code is 0 if the readings agree, 1 if some don't, 2 if the input can't be used, 3 if
 output was lost, and 141 if the output's pipe was closed.
 
-A season of 4,000 readings that agree takes under a tenth of a second. Time grows with the
-readings times the windows, so ten unbroken years in one logbook take about ten seconds. It also
-grows with the square of the readings that are named, so naming all 4,000 takes 5 to 10 seconds.
+A season of 4,000 readings that agree takes under a tenth of a second. Time grows with the readings
+times the windows, so ten unbroken years in one logbook take about ten seconds. It also grows with
+the square of the readings that are named, so naming all 4,000 takes 5 to 10 seconds.
 
 ## The library
 
@@ -106,7 +106,8 @@ Proved about times:
   that begin on a shut day don't count.
 - A daily window starts when the resort's clocks last showed the same time on the day before, and
   takes in no earlier clock time. If they skipped that time, it starts when they would have shown
-  it. The proof asks that the clocks changed at most once in the last two days, and by at most a day.
+  it. The proof asks that the clocks changed at most once in the last two days, and by at most a
+  day.
 
 Only tested:
 - That no reading is named twice, and that the order of the lines doesn't change which are named.
