@@ -40,6 +40,23 @@ pub fn possible_weathers(drawn: [Drawn]) -> List<Weather> {
   weathers
 }
 
+// Whether some of the others could be right without this reading, but not with it. Each number
+// stands for a group of the others, with a bit for each.
+pub fn Drawn.takes_part_in_contradiction(self, others: [Drawn]) -> Bool {
+  var without = Set<Int>(), along_with = Set<Int>()
+  for weather in possible_weathers([]) {
+    var allowed = 0
+    for at, other in others {
+      if other.allows(weather) { allowed |= 1 << at }
+    }
+
+    without.add(allowed)
+    if @allows(weather) { along_with.add(allowed) }
+  }
+
+  without.any(group => not along_with.any(larger => (larger & group) == group))
+}
+
 pub fn least_and_most(weathers: [Weather], from: Int, to: Int) -> (Int, Int?) {
   totals = weathers.map(weather => snow(weather, from, to))
   least = totals.min() else panic("some weather is possible")

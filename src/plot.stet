@@ -8,7 +8,7 @@ import ./differences { Goal }
 import ./disputes { Dispute, is_named, the_rest_agree }
 import ./readings {
   Reading, Span, Weather, agree, contradiction_rules_out, could_be_as_much, patched_snow, picked,
-  share_time,
+  share_time, takes_part_in_contradiction,
 }
 import ./timeline { Timeline }
 
@@ -61,13 +61,11 @@ pub fn Plot.bounds(self, window: Span) -> Bounds? {
   @undisputed.bounds(window)
 }
 
-// `more` has the plot's readings and some new ones, which agree with the trusted readings and
-// overlap no dispute. If there's no dispute, this just says that all of `more` could be right.
+// None of the readings that `more` adds to the plot's takes part in a contradiction.
 pub spec fn Plot.is_consistent_with(self, more: [Reading]) -> Bool {
-  agree(more.filter(reading => not overlaps_any(@disputes, reading.span)))
-    and every reading in more {
-      @readings.has(reading) or not overlaps_any(@disputes, reading.span)
-    }
+  every reading in more {
+    @readings.has(reading) or not takes_part_in_contradiction(reading, more)
+  }
 }
 
 pub proof fn more_readings_never_widen(before: Plot, after: Plot, window: Span) {

@@ -55,6 +55,23 @@ test "a reading that's added beside a dispute narrows bounds or holds them back"
   }
 }
 
+test "a reading that takes part in no contradiction never widens bounds or takes them away" (
+  drawn: [Drawn; 4],
+  added: Drawn,
+) {
+  if added.takes_part_in_contradiction(drawn) { return }
+  before = Plot(drawn.map(one => one.reading()))
+  after = Plot(before.readings + [added.reading()])
+  for from in 0..=hour_count {
+    for to in from..=hour_count {
+      wide = before.bounds(hours(from, to)) else continue
+      narrow = after.bounds(hours(from, to)) else panic("a consistent reading took bounds away")
+      expect narrow.least >= wide.least
+      if wide.most is some(limit) { expect narrow.most is some(most) and most <= limit }
+    }
+  }
+}
+
 test "a sound reading beside a dispute keeps its window's bounds, unless it overlaps the dispute" {
   readings: List<Reading> = [reading(0, 10, 30, 10), reading(10, 20, 100), reading(10, 20, 20)]
   expect Plot(readings + [reading(0, 10, 35, 10)]).bounds(hours(0, 10))

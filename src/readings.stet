@@ -61,6 +61,17 @@ pub spec fn agree(readings: [Reading]) -> Bool {
   any weather: Weather { weather.fits(readings) }
 }
 
+pub spec data Group { readings: List<Reading> }
+
+// Some of `all` could be right without this reading, but not with it.
+pub spec fn takes_part_in_contradiction(reading: Reading, all: [Reading]) -> Bool {
+  any others: Group {
+    (every other in others.readings { all.has(other) })
+      and agree(others.readings)
+      and not agree(others.readings + [reading])
+  }
+}
+
 pub spec fn could_be_as_little(readings: [Reading], window: Span, amount: Int) -> Bool {
   any weather: Weather { weather.fits(readings) and weather.snow_in(window) <= amount }
 }
