@@ -16,6 +16,8 @@ pub fn Span.is_empty(self) -> Bool { @from == @to }
 
 pub fn Span.overlaps(self, other: Span) -> Bool { max(@from, other.from) < min(@to, other.to) }
 
+pub fn Span.contains(self, inner: Span) -> Bool { @from <= inner.from and inner.to <= @to }
+
 // Says that `depth` of snow fell in `span`, give or take `tolerance`.
 pub data Reading { span: Span, depth: Millimeters, tolerance: Millimeters }
   where span.from < span.to

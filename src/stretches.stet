@@ -1,0 +1,69 @@
+// Finds the shortest stretches of time whose readings can't all be right.
+import ./readings { Reading, Span, agree }
+import ./timeline { Timeline }
+
+// Takes the shortest stretch whose readings can't all be right, and the earliest on a tie. Sets
+// those readings aside, and repeats until the rest agree. Returns the stretches in that order.
+//
+// Trying each stretch in turn would take far too long, so this rules out many at once. Setting
+// readings aside never makes others disagree, so what's ruled out stays so.
+pub fn find(readings: [Reading]) -> List<Span> {
+  times =
+    (readings.map(reading => reading.span.from) + readings.map(reading => reading.span.to)).sorted()
+  if times.is_empty() { return [] }
+
+  var found = List<Span>(), left = readings.sorted_by(reading => reading.span.from)
+  var waiting = Heap<Candidates>()
+  whole = Span { from: times[0], to: times[times.size - 1] }
+  waiting.push(Candidates { starts: whole, ends: whole }, may_come_first)
+  while waiting.pop(may_come_first) is some(next) {
+    if agree_between(left, next.starts.from, next.ends.to) { continue }
+    if next.starts.is_empty() and next.ends.is_empty() {
+      stretch = Span { from: next.starts.from, to: next.ends.to }
+      found.push(stretch)
+      left.retain(reading => not stretch.contains(reading.span))
+    } else {
+      (earlier, later) = next.split(times)
+      waiting.push(earlier, may_come_first)
+      waiting.push(later, may_come_first)
+    }
+  }
+
+  found
+}
+
+// The stretches that start in `starts` and end in `ends`, including the ends of each. Only the
+// times at which a reading starts or ends count, since a stretch could be trimmed to those.
+data Candidates { starts: Span, ends: Span }
+
+// None of the candidates is shorter than this. It's negative if `starts` and `ends` overlap.
+fn Candidates.least_micros(self) -> Int { @ends.from.micros() - @starts.to.micros() }
+
+fn may_come_first(a: Candidates, b: Candidates) -> Bool {
+  (a.least_micros(), a.starts.from) < (b.least_micros(), b.starts.from)
+}
+
+fn Candidates.split(self, times: [Moment]) -> (Candidates, Candidates) {
+  if @starts.to - @starts.from > @ends.to - @ends.from {
+    (earlier, later) = halves(@starts, times)
+    (Candidates { ..self, starts: earlier }, Candidates { ..self, starts: later })
+  } else {
+    (earlier, later) = halves(@ends, times)
+    (Candidates { ..self, ends: earlier }, Candidates { ..self, ends: later })
+  }
+}
+
+// Cuts a span that runs from one of the sorted times to a later one, and trims each half to them.
+fn halves(span: Span, times: [Moment]) -> (Span, Span) {
+  middle = span.from + (span.to - span.from) / 2
+  cut = times.partition_point(time => time <= middle)
+  (Span { from: span.from, to: times[cut - 1] }, Span { from: times[cut], to: span.to })
+}
+
+// Whether the readings that lie wholly between two times agree. They're sorted by their starts.
+fn agree_between(readings: [Reading], from: Moment, to: Moment) -> Bool {
+  later = readings[readings.partition_point(reading => reading.span.from < from)..]
+  started = later[..later.partition_point(reading => reading.span.from < to)]
+  _ = Timeline.new(started.filter(reading => reading.span.to <= to)) catch _ { return false }
+  true
+}
