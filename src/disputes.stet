@@ -2,22 +2,22 @@
 
 pub module
 
-part proofs/chains, proofs/disputes
+part proofs/disputes
 
-import ./readings { Reading, Span, Weather, agree, agree_apart, are_positions, picked, share_time }
+import ./readings { Reading, Span, Weather, agree, are_positions, picked }
+import ./stretches { Stretches, are_stretches }
 import ./timeline { Timeline }
 
 pub type Contradiction = timeline.Contradiction
 
-// A chain of overlapping readings that can't all be right. No other reading overlaps its span, so
-// none depends on how it's settled.
+// A stretch of time whose readings can't all be right, or several that overlap.
 //
-// Each contradiction needs every one of its readings, and no two share one. Without the readings
-// that they name, the rest of the chain agrees.
+// Each contradiction needs every one of its readings, and no two share one. They're all wholly
+// inside the span, and without them the others that are wholly inside it agree.
 pub data Dispute { span: Span, contradictions: List<Contradiction> }
 
 pub spec fn Dispute.is_justified(self, readings: [Reading]) -> Bool {
-  is_whole_chain(@span, readings) and @contradictions.size > 0 and every found in @contradictions {
+  @contradictions.size > 0 and @names_enough(readings) and every found in @contradictions {
     found.is_real(readings)
       and found.is_minimal(readings)
       and every position in found.deep + found.shallow {
@@ -26,17 +26,13 @@ pub spec fn Dispute.is_justified(self, readings: [Reading]) -> Bool {
   }
 }
 
-// No reading crosses either end of the span, and some reading crosses each moment between them.
-pub spec fn is_whole_chain(span: Span, readings: [Reading]) -> Bool {
-  is_unbroken(span, readings) and every reading in readings {
-    reading.span.is_inside(span) or not share_time(span, reading.span)
-  }
-}
-
-pub spec fn is_unbroken(span: Span, readings: [Reading]) -> Bool {
-  span.from < span.to and every moment: Moment {
-    if span.from < moment < span.to {
-      any reading in readings { reading.span.from < moment < reading.span.to }
+// The readings inside it that it doesn't name could all be right.
+pub spec fn Dispute.names_enough(self, readings: [Reading]) -> Bool {
+  any weather: Weather {
+    weather.only_adds() and every position, reading in readings {
+      not reading.span.is_inside(@span)
+        or (any found in @contradictions { found.names(position) })
+        or weather.allows(reading)
     }
   }
 }
@@ -47,74 +43,64 @@ pub spec fn is_named(position: Int, disputes: [Dispute]) -> Bool {
   }
 }
 
-// The readings that no contradiction names could all be right.
-pub spec fn the_rest_agree(readings: [Reading], disputes: [Dispute]) -> Bool {
-  any weather: Weather {
-    weather.only_adds() and every position, reading in readings {
-      is_named(position, disputes) or weather.allows(reading)
+// The stretches inside the span fill it, and one of them crosses each moment between its ends.
+pub spec fn is_unbroken(span: Span, parts: [Span]) -> Bool {
+  span.from < span.to and every moment: Moment {
+    if span.from <= moment < span.to {
+      any part in parts {
+        part.is_inside(span)
+          and (part.from < moment or moment == span.from == part.from)
+          and moment < part.to
+      }
     }
+  }
+}
+
+// Parts that overlap are joined into one span, and those that only touch aren't.
+pub spec fn are_joined(spans: [Span], parts: [Span]) -> Bool {
+  (every span in spans { is_unbroken(span, parts) })
+    and (every part in parts {
+      any span in spans { part.is_inside(span) }
+    })
+    and every at in 1..spans.size { spans[at - 1].to <= spans[at].from }
+}
+
+pub spec fn are_disputes_of(disputes: [Dispute], readings: [Reading]) -> Bool {
+  any found: Stretches {
+    are_stretches(found.spans, readings)
+      and are_joined(disputes.map(dispute => dispute.span), found.spans)
   }
 }
 
 // Returns the disputes in order of time.
 pub fn find(readings: [Reading]) -> List<Dispute> {
+  claim are_disputes_of(result, readings)
   claim every dispute in result { dispute.is_justified(readings) }
-  claim the_rest_agree(readings, result)
-  claim every at in 1..result.size { result[at - 1].span.to <= result[at].span.from }
 
+  order = in_fixed_order(readings, List.filled_by(readings.size, position => position))
   var disputes = List<Dispute>()
-  all_chains = chains(readings)
-  spec var believed: [Reading] = []
-  for done, chain in all_chains {
-    invariant every dispute in disputes { dispute.is_justified(readings) }
-    invariant if disputes.last() is some(last) {
-      every later in all_chains[done..] { last.span.to <= later.span.from }
-    }
-
-    // The unnamed readings so far agree, and no chain that's left overlaps them.
-    invariant agree(believed)
-    invariant every reading in believed {
-      every later in all_chains[done..] { reading.span.to <= later.span.from }
-    }
-
-    proof chain_is_whole(all_chains, done, readings)
-    contradictions = name_contradictions(readings, chain.positions)
-    spec unnamed = picked(readings, left_unnamed(chain.positions, contradictions))
-    proof agree_apart(believed, unnamed, chain.span)
-    spec believed = believed + unnamed
-    if not contradictions.is_empty() { disputes.push(Dispute { span: chain.span, contradictions }) }
+  for span in joined(stretches.find(readings)) {
+    inside = order.filter(position => span.contains(readings[position].span))
+    disputes.push(Dispute { span, contradictions: name_contradictions(readings, inside) })
   }
-
-  proof believed_are_the_rest(all_chains, readings, disputes, believed)
 
   disputes
 }
 
-data Chain { span: Span, positions: List<Size> }
+fn joined(parts: [Span]) -> List<Span> {
+  proved require every part in parts { part.from < part.to }
+  claim are_joined(result, parts)
 
-// Splits the readings at each moment that none of them crosses.
-fn chains(readings: [Reading]) -> List<Chain> {
-  claim are_chains(result, readings)
-  claim every position in 0..readings.size { is_in_a_chain(position, result) }
-
-  var found = List<Chain>()
-  order = in_fixed_order(readings, List.filled_by(readings.size, position => position))
-  for done, position in order {
-    invariant every earlier in order[..done] { is_in_a_chain(earlier, found) }
-    invariant if found.last() is some(last) {
-      every later in order[done..] { last.span.from <= readings[later].span.from }
-    }
-
-    span = readings[position].span
-    if edit found.last() is some(chain) and chain.span.overlaps(span) {
-      chain.span = Span { from: chain.span.from, to: max(chain.span.to, span.to) }
-      chain.positions.push(position)
+  var spans = List<Span>()
+  for part in parts.sorted_by(part => part.from) {
+    if edit spans.last() is some(last) and last.overlaps(part) {
+      last = Span { from: last.from, to: max(last.to, part.to) }
     } else {
-      found.push(Chain { span, positions: [position] })
+      spans.push(part)
     }
   }
 
-  found
+  spans
 }
 
 // Sorts by time, and breaks every tie, so that the order of the log doesn't decide who is named.
@@ -133,22 +119,22 @@ fn in_fixed_order(readings: [Reading], positions: [Size]) -> List<Size> {
   })
 }
 
-fn name_contradictions(readings: [Reading], chain: [Size]) -> List<Contradiction> {
-  proved require are_positions(chain, readings)
+fn name_contradictions(readings: [Reading], inside: [Size]) -> List<Contradiction> {
+  proved require are_positions(inside, readings)
   claim every found in result {
-    found.is_real(readings) and found.is_minimal(readings) and is_among(found, chain)
+    found.is_real(readings) and found.is_minimal(readings) and is_among(found, inside)
   }
 
-  claim agree(picked(readings, left_unnamed(chain, result)))
+  claim agree(picked(readings, left_unnamed(inside, result)))
 
-  var named = List<Contradiction>(), unnamed = copy chain
+  var named = List<Contradiction>(), unnamed = copy inside
   loop {
     invariant every found in named {
-      found.is_real(readings) and found.is_minimal(readings) and is_among(found, chain)
+      found.is_real(readings) and found.is_minimal(readings) and is_among(found, inside)
     }
 
-    invariant every position in unnamed { chain.has(position) }
-    invariant every position in chain {
+    invariant every position in unnamed { inside.has(position) }
+    invariant every position in inside {
       unnamed.has(position) or any found in named { found.names(position) }
     }
 
@@ -164,7 +150,7 @@ fn name_contradictions(readings: [Reading], chain: [Size]) -> List<Contradiction
   }
 
   in_order = named.sorted_by(contradiction => readings[contradiction.deep[0]].span.from)
-  proof fewer_positions_agree(readings, unnamed, left_unnamed(chain, in_order))
+  proof fewer_positions_agree(readings, unnamed, left_unnamed(inside, in_order))
   in_order
 }
 

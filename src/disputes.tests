@@ -1,7 +1,7 @@
 import ./model { Drawn }
 import ./samples { hours, reading }
 
-test "only the readings that a contradiction needs are named, but their whole chain is in doubt" {
+test "only the readings that a contradiction needs are named, and only their stretch is in doubt" {
   readings = [
     reading(0, 10, 30),
     reading(10, 20, 50),
@@ -11,10 +11,10 @@ test "only the readings that a contradiction needs are named, but their whole ch
     reading(40, 50, 10),
   ]
   contradictions: List<Contradiction> = [Contradiction { deep: [1, 3], shallow: [2] }]
-  expect find(readings) == [Dispute { span: hours(10, 40), contradictions }]
+  expect find(readings) == [Dispute { span: hours(10, 30), contradictions }]
 }
 
-test "separate mistakes in one chain are all named" {
+test "separate mistakes under one long reading are all named" {
   readings = [
     reading(0, 100, 100, 100),
     reading(50, 60, 10),
@@ -24,6 +24,14 @@ test "separate mistakes in one chain are all named" {
   ]
   expect find(readings).flat_map(dispute => dispute.contradictions)
     == [Contradiction { deep: [3], shallow: [4] }, Contradiction { deep: [2], shallow: [1] }]
+}
+
+test "stretches that overlap are joined, and those that only touch aren't" {
+  pair = [reading(0, 10, 100), reading(0, 10, 20)]
+  expect find(pair + [reading(9, 20, 100), reading(9, 20, 20)]).map(one => one.span)
+    == [hours(0, 20)]
+  expect find(pair + [reading(10, 20, 100), reading(10, 20, 20)]).map(one => one.span)
+    == [hours(0, 10), hours(10, 20)]
 }
 
 test "readings whose tolerances just touch agree" {
@@ -39,9 +47,15 @@ fn cover_count(drawn: [Drawn], positions: [Size], hour: Int) -> Int {
   positions.count(at => drawn[at].from <= hour < drawn[at].to)
 }
 
-test "each contradiction is real and has no spare reading, and the rest agree" (drawn: [Drawn; 6]) {
-  var unnamed: List<Size> = [0, 1, 2, 3, 4, 5]
+test "each contradiction is real and has no spare reading, and the rest of its dispute agree" (
+  drawn: [Drawn; 6],
+) {
+  all: List<Size> = [0, 1, 2, 3, 4, 5]
   for dispute in find(drawn.map(one => one.reading())) {
+    var unnamed = all.filter(
+      at => dispute.span.from <= samples.hour(drawn[at].from)
+        and samples.hour(drawn[at].to) <= dispute.span.to
+    )
     for found in dispute.contradictions {
       named = found.deep + found.shallow
       expect not agree_in_model(drawn, named)
@@ -58,9 +72,9 @@ test "each contradiction is real and has no spare reading, and the rest agree" (
       expect named.all(at => unnamed.has(at))
       unnamed.retain(at => not named.has(at))
     }
-  }
 
-  expect agree_in_model(drawn, unnamed)
+    expect agree_in_model(drawn, unnamed)
+  }
 }
 
 fn named_readings(readings: [Reading]) -> List<Reading> {

@@ -5,10 +5,10 @@ pub module
 part proofs/plot
 
 import ./differences { Goal }
-import ./disputes { Dispute, is_named, the_rest_agree }
+import ./disputes { Dispute, are_disputes_of, is_named }
 import ./readings {
-  Reading, Span, Weather, agree, contradiction_rules_out, could_be_as_much, patched_snow, picked,
-  share_time, takes_part_in_contradiction,
+  Reading, Span, Weather, agree, contradiction_rules_out, could_be_as_much, picked, share_time,
+  takes_part_in_contradiction,
 }
 import ./timeline { Timeline }
 
@@ -22,15 +22,15 @@ pub type Plot {
   claim @undisputed.readings == @trusted(), agree(@trusted())
   // There's a dispute just when the readings can't all be right.
   claim @disputes.is_empty() == agree(@readings)
+  claim are_disputes_of(@disputes, @readings)
   claim every dispute in @disputes { dispute.is_justified(@readings) }
   claim every at in 1..@disputes.size { @disputes[at - 1].span.to <= @disputes[at].span.from }
-  claim the_rest_agree(@readings, @disputes)
   // No figure rests on a reading that's named.
   claim every position, reading in @readings {
     if is_named(position, @disputes) { not @trusted().has(reading) }
   }
 
-// The readings outside every dispute. If there's no dispute, that's all of them.
+// The readings that overlap no dispute. If there's no dispute, that's all of them.
 pub spec fn Plot.trusted(self) -> [Reading] {
   @readings.filter(reading => not overlaps_any(@disputes, reading.span))
 }
@@ -45,7 +45,9 @@ pub fn Plot.new(take readings: List<Reading>) -> Plot {
   found = disputes.find(readings)
   trusted = readings.filter(reading => not is_disputed(found, reading.span))
   proof disputes_are_exact(readings, found, trusted)
-  undisputed = Timeline.new(trusted) catch _ { panic("chains that each agree also agree together") }
+  undisputed = Timeline.new(trusted) catch _ {
+    panic("the readings that no stretch set aside agree")
+  }
 
   Plot { readings, disputes: found, undisputed }
 }
@@ -71,25 +73,30 @@ pub spec fn Plot.is_consistent_with(self, more: [Reading]) -> Bool {
 pub proof fn more_readings_never_widen(before: Plot, after: Plot, window: Span) {
   require every reading in before.readings { after.readings.has(reading) }
 
-  // Whatever is added, any bounds that are given afterward are within those given before.
-  claim if before.bounds(window) returns earlier and after.bounds(window) returns some(narrow) {
-    earlier is some(wide) and narrow.is_within(wide)
-  }
-
-  // Consistent readings take no bounds away.
-  claim if before.bounds(window) returns some(_) and after.bounds(window) returns later {
-    if before.is_consistent_with(after.readings) { later is not none }
+  // Consistent readings neither widen bounds nor take them away.
+  claim if before.bounds(window) returns some(wide) and after.bounds(window) returns later {
+    if before.is_consistent_with(after.readings) {
+      later is some(narrow) and narrow.is_within(wide)
+    }
   }
 
   // If all the readings could be right, every window has bounds.
   claim if after.bounds(window) returns later and agree(after.readings) { later is not none }
 
-  disputes_remain(before, after, window)
-  consistent_readings_add_no_dispute(before, after, window)
-  if before.bounds(window) is some(wide) and after.bounds(window) is some(narrow) {
-    bounds_stay_safe(wide, before, after, window)
+  if before.is_consistent_with(after.readings)
+      and before.bounds(window) is some(wide)
+      and after.bounds(window) is some(narrow) {
     tight_is_within_safe(narrow, wide, after.trusted(), window)
   }
+}
+
+// If what really fell fits every reading but one, and there's a dispute, no figure uses that one.
+pub proof fn one_wrong_reading_is_never_used(plot: Plot, truth: Weather, wrong: Size) {
+  require wrong < plot.readings.size, truth.only_adds(), not plot.disputes.is_empty()
+  require every position, reading in plot.readings { position == wrong or truth.allows(reading) }
+
+  claim not plot.trusted().has(plot.readings[wrong])
+  claim truth.fits(plot.trusted())
 }
 
 fn is_disputed(found: [Dispute], span: Span) -> Bool {

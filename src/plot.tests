@@ -13,44 +13,36 @@ test "a second board that repeats the deeper reading doesn't get it advertised" 
   expect plot.bounds(hours(0, 10)) is none
 }
 
-// Leaves out each reading that contradicts those before it.
-fn believe_in_order(drawn: [Drawn]) -> List<model.Weather> {
-  var weathers = model.possible_weathers([])
-  for one in drawn {
-    if weathers.any(weather => one.allows(weather)) {
-      weathers.retain(weather => one.allows(weather))
-    }
-  }
-
-  weathers
-}
-
-test "any bounds that are given are exact, whichever reading is believed" (drawn: [Drawn; 4]) {
+test "any bounds that are given are exact, for the readings that overlap no dispute" (
+  drawn: [Drawn; 4],
+) {
   plot = Plot(drawn.map(one => one.reading()))
   expect plot.disputes.is_empty() == not model.possible_weathers(drawn).is_empty()
-  for believed in drawn {
-    weathers = believe_in_order([believed] + drawn[..])
+  undisputed = drawn.filter(one => plot.bounds(hours(one.from, one.to)) is not none)
+  weathers = model.possible_weathers(undisputed)
+  for from in 0..=hour_count {
+    for to in from..=hour_count {
+      bounds = plot.bounds(hours(from, to)) else continue
+      expect (bounds.least, bounds.most) == model.least_and_most(weathers, from, to)
+    }
+  }
+}
+
+test "if there's a dispute and just one reading is wrong, the truth is within any bounds" (
+  drawn: [Drawn; 4],
+) {
+  plot = Plot(drawn.map(one => one.reading()))
+  if plot.disputes.is_empty() { return }
+  for wrong in 0..drawn.size {
+    weathers = model.possible_weathers(drawn[..wrong] + drawn[wrong + 1..])
+    if weathers.is_empty() { continue }
     for from in 0..=hour_count {
       for to in from..=hour_count {
         bounds = plot.bounds(hours(from, to)) else continue
-        expect (bounds.least, bounds.most) == model.least_and_most(weathers, from, to)
+        (least, most) = model.least_and_most(weathers, from, to)
+        expect bounds.least <= least
+        if bounds.most is some(limit) { expect most is some(known) and known <= limit }
       }
-    }
-  }
-}
-
-test "a reading that's added beside a dispute narrows bounds or holds them back" (
-  drawn: [Drawn; 4],
-  added: Drawn,
-) {
-  before = Plot(drawn.map(one => one.reading()))
-  after = Plot(before.readings + [added.reading()])
-  for from in 0..=hour_count {
-    for to in from..=hour_count {
-      narrow = after.bounds(hours(from, to)) else continue
-      wide = before.bounds(hours(from, to)) else panic("adding a reading settled a dispute")
-      expect narrow.least >= wide.least
-      if wide.most is some(limit) { expect narrow.most is some(most) and most <= limit }
     }
   }
 }
@@ -72,9 +64,10 @@ test "a reading that takes part in no contradiction never widens bounds or takes
   }
 }
 
-test "a sound reading beside a dispute keeps its window's bounds, unless it overlaps the dispute" {
+test "a sound reading beside a dispute narrows its window's bounds, and one that overlaps it isn't used" {
   readings: List<Reading> = [reading(0, 10, 30, 10), reading(10, 20, 100), reading(10, 20, 20)]
   expect Plot(readings + [reading(0, 10, 35, 10)]).bounds(hours(0, 10))
     == Bounds { least: 25, most: 40 }
-  expect Plot(readings + [reading(0, 11, 35, 10)]).bounds(hours(0, 10)) is none
+  expect Plot(readings + [reading(0, 11, 35, 10)]).bounds(hours(0, 10))
+    == Bounds { least: 20, most: 40 }
 }

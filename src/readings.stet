@@ -2,8 +2,6 @@
 
 pub module
 
-part proofs/patching
-
 // A thousand kilometers. The limit is only there to keep sums of depths from overflowing.
 pub const max_millimeters = 1_000_000_000
 

@@ -128,15 +128,11 @@ pub proof fn more_measurements_never_widen(earlier: Records, later: Records, win
       and Season(later) returns after
       and before.figure(window) returns old_figure
       and after.figure(window) returns new_figure {
-    // Whatever is added, a figure that's given afterward is within the one given before.
-    (if new_figure is :bounded(span, narrow) {
-      old_figure is :bounded(old_span, wide) and span == old_span and narrow.is_within(wide)
-    })
-      // Consistent measurements take no figure away.
-      and if old_figure is :bounded(_, _)
-          and (agree(after.plot.readings) or before.plot.is_consistent_with(after.plot.readings)) {
-            new_figure is :bounded(_, _)
-          }
+    // Consistent measurements neither widen a figure nor take it away.
+    if old_figure is :bounded(span, wide)
+        and (agree(after.plot.readings) or before.plot.is_consistent_with(after.plot.readings)) {
+      new_figure is :bounded(new_span, narrow) and new_span == span and narrow.is_within(wide)
+    }
   }
 
   if Season(earlier) returns before and Season(later) returns after {

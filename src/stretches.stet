@@ -2,12 +2,43 @@
 import ./readings { Reading, Span, agree }
 import ./timeline { Timeline }
 
+pub spec data Stretches { spans: List<Span> }
+
+pub spec fn is_set_aside(reading: Reading, taken: [Span]) -> Bool {
+  any stretch in taken { reading.span.is_inside(stretch) }
+}
+
+// The readings that are wholly inside the span, and inside no stretch that was taken.
+pub spec fn left_in(span: Span, readings: [Reading], taken: [Span]) -> [Reading] {
+  readings.filter(reading => reading.span.is_inside(span) and not is_set_aside(reading, taken))
+}
+
+// It's shorter, or as long and earlier.
+pub spec fn comes_before(a: Span, b: Span) -> Bool {
+  a_length = a.to.micros() - a.from.micros()
+  b_length = b.to.micros() - b.from.micros()
+  a_length < b_length or (a_length == b_length and a.from < b.from)
+}
+
+pub spec fn is_next_stretch(stretch: Span, readings: [Reading], taken: [Span]) -> Bool {
+  not agree(left_in(stretch, readings, taken)) and every other: Span {
+    if comes_before(other, stretch) { agree(left_in(other, readings, taken)) }
+  }
+}
+
+pub spec fn are_stretches(found: [Span], readings: [Reading]) -> Bool {
+  (every at, stretch in found { is_next_stretch(stretch, readings, found[..at]) })
+    and agree(readings.filter(reading => not is_set_aside(reading, found)))
+}
+
 // Takes the shortest stretch whose readings can't all be right, and the earliest on a tie. Sets
 // those readings aside, and repeats until the rest agree. Returns the stretches in that order.
 //
 // Trying each stretch in turn would take far too long, so this rules out many at once. Setting
 // readings aside never makes others disagree, so what's ruled out stays so.
 pub fn find(readings: [Reading]) -> List<Span> {
+  claim are_stretches(result, readings)
+
   times =
     (readings.map(reading => reading.span.from) + readings.map(reading => reading.span.to)).sorted()
   if times.is_empty() { return [] }

@@ -22,7 +22,7 @@ STEP = timedelta(minutes=10)
 SWEEP_CHANCES = {"new": 0.7, "day": 0.15, "storm": 0.03}
 CITATION = re.compile(r"line (\d+): board (\w+), (\d+) ± (\d+) mm from (\S+) to (\S+)")
 
-# For a logbook of some 2,000 readings. It's several times what the slowest of them needs.
+# For a logbook of 2,000 to 4,000 readings. It's several times what the slowest of them needs.
 CPU_SECONDS = 15
 
 rng = random.Random(1)
@@ -88,14 +88,16 @@ def run(name, lines, exit_code, is_timed=False):
     return done.stdout
 
 
+def checked_row(row):
+    _, start, end, advertised, _, least, word, most, *_ = row.split()
+    most = int(most) if word == "to" else float("inf")
+    truth = fallen[step_of(end)] - fallen[step_of(start)]
+    assert int(advertised) == int(least) <= truth <= most, (row, truth)
+    return int(least), most
+
+
 def checked_bounds(report):
-    bounds = []
-    for row in report.splitlines()[1:]:
-        _, start, end, advertised, _, least, word, most, *_ = row.split()
-        most = int(most) if word == "to" else float("inf")
-        truth = fallen[step_of(end)] - fallen[step_of(start)]
-        assert int(advertised) == int(least) <= truth <= most, (row, truth)
-        bounds.append((int(least), most))
+    bounds = [checked_row(row) for row in report.splitlines()[1:]]
     assert len(bounds) == 2 * (DAYS - 1)
     return bounds
 
@@ -138,6 +140,24 @@ contradictions = checked_contradictions(run("a mistake a week", lines, 1), lines
 assert len(contradictions) > 0.9 * len(mistakes)
 for text in contradictions:
     assert mistakes & {int(number) - 1 for number in re.findall(r"line (\d+)", text)}, text
+
+# Two boards are swept ten minutes apart, so no moment of the season is clear of a reading. A few
+# typos hold back just the days that they touch, and the other figures are still true.
+lines = ["zone UTC"]
+for board, first in {"new": 0, "day": 1}.items():
+    for at in range(first, min(DAYS - 1, 167) * STEPS_PER_DAY, 12):
+        lines.append(f"sweep {board} {stamp(at)}")
+        lines.append(f"read {board} {stamp(at + 12)} {fallen[at + 12] - fallen[at]} 2")
+typos = random.Random(2).sample([at for at, x in enumerate(lines) if x.startswith("read")], 5)
+for at in typos:
+    *head, depth, tolerance = lines[at].split()
+    lines[at] = " ".join([*head, str(int(depth) + 900), tolerance])
+lines += [f"daily {stamp(day * STEPS_PER_DAY)}" for day in range(1, min(DAYS, 168))]
+report = run("a few typos", lines, 1, is_timed=True)
+assert len(checked_contradictions(report, lines)) == len(typos)
+rows = report.split("\n\n")[0].splitlines()[1:]
+given = [checked_row(row) for row in rows if "unknown" not in row]
+assert len(rows) - 2 * len(typos) <= len(given) < len(rows)
 
 # A board that's left for half a year is wrong, so the contradiction needs every reading.
 visits = range(0, min(DAYS, 180) * STEPS_PER_DAY, 18)
