@@ -4,8 +4,8 @@ pub module
 
 part proofs/disputes
 
-import ./readings { Reading, Span, Weather, agree, are_positions, picked }
-import ./stretches { Stretches, are_stretches }
+import ./readings { Reading, Span, Weather, agree, are_positions, fewer_agree, picked }
+import ./stretches { Stretches, are_stretches, stretch_disagrees }
 import ./timeline { Timeline }
 
 pub type Contradiction = timeline.Contradiction
@@ -79,11 +79,23 @@ pub fn find(readings: [Reading]) -> List<Dispute> {
 
   order = in_fixed_order(readings, List.filled_by(readings.size, position => position))
   var disputes = List<Dispute>()
-  for span in joined(stretches.find(readings)) {
-    inside = order.filter(position => span.contains(readings[position].span))
-    disputes.push(Dispute { span, contradictions: name_contradictions(readings, inside) })
+  found = stretches.find(readings)
+  prove every stretch in found { stretch.from < stretch.to } by {
+    stretch_disagrees(stretch, found, readings)
   }
 
+  spans = joined(found)
+  for done, span in spans {
+    invariant disputes.map(dispute => dispute.span) == spans[..done]
+    invariant every dispute in disputes { dispute.is_justified(readings) }
+
+    inside = order.filter(position => span.contains(readings[position].span))
+    dispute = Dispute { span, contradictions: name_contradictions(readings, inside) }
+    proof is_named_fairly(dispute, inside, found, readings)
+    disputes.push(dispute)
+  }
+
+  proof follow_from_stretches(disputes, Stretches { spans: found }, readings)
   disputes
 }
 
@@ -92,8 +104,20 @@ fn joined(parts: [Span]) -> List<Span> {
   claim are_joined(result, parts)
 
   var spans = List<Span>()
-  for part in parts.sorted_by(part => part.from) {
+  in_order = parts.sorted_by(part => part.from)
+  for done, part in in_order {
+    invariant every span in spans { is_unbroken(span, parts) }
+    invariant every earlier in in_order[..done] {
+      any span in spans { earlier.is_inside(span) }
+    }
+
+    invariant every at in 1..spans.size { spans[at - 1].to <= spans[at].from }
+    invariant if spans.last() is some(last) {
+      every later in in_order[done..] { last.from <= later.from }
+    }
+
     if edit spans.last() is some(last) and last.overlaps(part) {
+      proof stays_unbroken(last, part, parts)
       last = Span { from: last.from, to: max(last.to, part.to) }
     } else {
       spans.push(part)

@@ -5,11 +5,12 @@ pub module
 part proofs/plot
 
 import ./differences { Goal }
-import ./disputes { Dispute, are_disputes_of, is_named }
+import ./disputes { Dispute, are_disputes_of, are_joined, is_named, is_unbroken }
 import ./readings {
-  Reading, Span, Weather, agree, contradiction_rules_out, could_be_as_much, picked, share_time,
-  takes_part_in_contradiction,
+  Reading, Span, Weather, adds_no_contradiction, agree, contradiction_rules_out, could_be_as_much,
+  fewer_agree, picked, share_time,
 }
+import ./stretches { Stretches, are_stretches, consistent_readings_change_none, is_set_aside }
 import ./timeline { Timeline }
 
 pub type Bounds = timeline.Bounds
@@ -55,6 +56,7 @@ pub fn Plot.new(take readings: List<Reading>) -> Plot {
 // Returns none if the window overlaps a dispute.
 pub fn Plot.bounds(self, window: Span) -> Bounds? {
   claim (result is none) == overlaps_any(@disputes, window)
+  claim if agree(@readings) { result is not none }
   claim if result is some(bounds) {
     bounds.are_safe(@trusted(), window) and bounds.are_tight(@trusted(), window)
   }
@@ -63,29 +65,23 @@ pub fn Plot.bounds(self, window: Span) -> Bounds? {
   @undisputed.bounds(window)
 }
 
-// None of the readings that `more` adds to the plot's takes part in a contradiction.
-pub spec fn Plot.is_consistent_with(self, more: [Reading]) -> Bool {
-  every reading in more {
-    @readings.has(reading) or not takes_part_in_contradiction(reading, more)
-  }
-}
-
 pub proof fn more_readings_never_widen(before: Plot, after: Plot, window: Span) {
-  require every reading in before.readings { after.readings.has(reading) }
+  require adds_no_contradiction(after.readings, before.readings)
 
   // Consistent readings neither widen bounds nor take them away.
   claim if before.bounds(window) returns some(wide) and after.bounds(window) returns later {
-    if before.is_consistent_with(after.readings) {
-      later is some(narrow) and narrow.is_within(wide)
-    }
+    later is some(narrow) and narrow.is_within(wide)
   }
 
-  // If all the readings could be right, every window has bounds.
-  claim if after.bounds(window) returns later and agree(after.readings) { later is not none }
+  prove every span: Span {
+    overlaps_any(before.disputes, span) == overlaps_any(after.disputes, span)
+  } by {
+    same_windows_are_disputed(before, after, span)
+  }
 
-  if before.is_consistent_with(after.readings)
-      and before.bounds(window) is some(wide)
-      and after.bounds(window) is some(narrow) {
+  prove every reading in before.trusted() { after.trusted().has(reading) }
+
+  if before.bounds(window) is some(wide) and after.bounds(window) is some(narrow) {
     tight_is_within_safe(narrow, wide, after.trusted(), window)
   }
 }
@@ -97,6 +93,17 @@ pub proof fn one_wrong_reading_is_never_used(plot: Plot, truth: Weather, wrong: 
 
   claim not plot.trusted().has(plot.readings[wrong])
   claim truth.fits(plot.trusted())
+
+  dispute = plot.disputes[0]
+  first = dispute.contradictions[0]
+  inside = plot.readings.filter(reading => reading.span.is_inside(dispute.span))
+  contradiction_rules_out(
+    picked(plot.readings, first.deep),
+    picked(plot.readings, first.shallow),
+    inside,
+  )
+  prove not truth.fits(inside)
+  prove plot.readings[wrong].span.is_inside(dispute.span)
 }
 
 fn is_disputed(found: [Dispute], span: Span) -> Bool {

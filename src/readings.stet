@@ -72,6 +72,13 @@ pub spec fn takes_part_in_contradiction(reading: Reading, all: [Reading]) -> Boo
   }
 }
 
+// `more` has all of the readings, and each that it adds is consistent.
+pub spec fn adds_no_contradiction(more: [Reading], readings: [Reading]) -> Bool {
+  (every reading in readings { more.has(reading) }) and every reading in more {
+    readings.has(reading) or not takes_part_in_contradiction(reading, more)
+  }
+}
+
 pub spec fn could_be_as_little(readings: [Reading], window: Span, amount: Int) -> Bool {
   any weather: Weather { weather.fits(readings) and weather.snow_in(window) <= amount }
 }
@@ -107,6 +114,38 @@ pub spec fn Weather.total_snow(self, readings: [Reading]) -> Int {
 pub spec fn contradict(deep: [Reading], shallow: [Reading]) -> Bool {
   total_least(deep) > total_most(shallow) and every weather: Weather {
     if weather.only_adds() { weather.total_snow(deep) <= weather.total_snow(shallow) }
+  }
+}
+
+pub proof fn none_agree(readings: [Reading]) {
+  require readings.is_empty()
+  claim agree(readings)
+
+  prove Weather { falls: [] }.fits(readings)
+}
+
+pub proof fn fewer_agree(more: [Reading], fewer: [Reading]) {
+  require every reading in fewer { more.has(reading) }
+  claim if agree(more) { agree(fewer) }
+}
+
+pub proof fn consistent_readings_fit_in(kept: [Reading], added: [Reading], all: [Reading]) {
+  require agree(kept), every reading in kept { all.has(reading) }
+  require every reading in added {
+    all.has(reading) and not takes_part_in_contradiction(reading, all)
+  }
+
+  claim agree(kept + added)
+
+  if added.last() is some(last) {
+    earlier = added[..added.size - 1]
+    consistent_readings_fit_in(kept, earlier, all)
+    others = Group { readings: kept + earlier }
+    prove every other in others.readings { all.has(other) }
+    prove agree(others.readings + [last])
+    fewer_agree(others.readings + [last], kept + added)
+  } else {
+    fewer_agree(kept, kept + added)
   }
 }
 

@@ -10,7 +10,10 @@ import ./boards { Measurement, NeverSwept, Sweep }
 import ./days
 import ./lifts { Lifts }
 import ./plot { Bounds, Plot, more_readings_never_widen }
-import ./readings { Reading, Span, Weather, agree, could_be_as_little }
+import ./readings {
+  Reading, Span, Weather, adds_no_contradiction, agree, could_be_as_little,
+  takes_part_in_contradiction,
+}
 
 pub type Window =
   | overnight(Moment)  // From the last real closing up to this moment.
@@ -130,14 +133,19 @@ pub proof fn more_measurements_never_widen(earlier: Records, later: Records, win
       and after.figure(window) returns new_figure {
     // Consistent measurements neither widen a figure nor take it away.
     if old_figure is :bounded(span, wide)
-        and (agree(after.plot.readings) or before.plot.is_consistent_with(after.plot.readings)) {
+        and (agree(after.plot.readings) or every reading in after.plot.readings {
+          before.plot.readings.has(reading)
+            or not takes_part_in_contradiction(reading, after.plot.readings)
+        }) {
       new_figure is :bounded(new_span, narrow) and new_span == span and narrow.is_within(wide)
     }
   }
 
   if Season(earlier) returns before and Season(later) returns after {
     readings_are_kept(earlier, later, before.plot.readings, after.plot.readings)
-    if before.figure(window) returns figure and figure is :bounded(span, _) | :disputed(span) {
+    if agree(after.plot.readings) { agreeing_readings_are_consistent(after.plot.readings) }
+    if adds_no_contradiction(after.plot.readings, before.plot.readings)
+        and before.figure(window) returns :bounded(span, _) {
       more_readings_never_widen(before.plot, after.plot, span)
     }
   }

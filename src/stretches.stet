@@ -1,5 +1,9 @@
 // Finds the shortest stretches of time whose readings can't all be right.
-import ./readings { Reading, Span, agree }
+part proofs/stretches, proofs/consistent
+
+import ./readings {
+  Reading, Span, adds_no_contradiction, agree, consistent_readings_fit_in, fewer_agree, none_agree,
+}
 import ./timeline { Timeline }
 
 pub spec data Stretches { spans: List<Span> }
@@ -13,6 +17,11 @@ pub spec fn left_in(span: Span, readings: [Reading], taken: [Span]) -> [Reading]
   readings.filter(reading => reading.span.is_inside(span) and not is_set_aside(reading, taken))
 }
 
+pub spec fn is_contradictory(span: Span, readings: [Reading], taken: [Span]) -> Bool {
+  opaque
+  not agree(left_in(span, readings, taken))
+}
+
 // It's shorter, or as long and earlier.
 pub spec fn comes_before(a: Span, b: Span) -> Bool {
   a_length = a.to.micros() - a.from.micros()
@@ -21,8 +30,8 @@ pub spec fn comes_before(a: Span, b: Span) -> Bool {
 }
 
 pub spec fn is_next_stretch(stretch: Span, readings: [Reading], taken: [Span]) -> Bool {
-  not agree(left_in(stretch, readings, taken)) and every other: Span {
-    if comes_before(other, stretch) { agree(left_in(other, readings, taken)) }
+  is_contradictory(stretch, readings, taken) and every other: Span {
+    if comes_before(other, stretch) { not is_contradictory(other, readings, taken) }
   }
 }
 
@@ -41,16 +50,41 @@ pub fn find(readings: [Reading]) -> List<Span> {
 
   times =
     (readings.map(reading => reading.span.from) + readings.map(reading => reading.span.to)).sorted()
-  if times.is_empty() { return [] }
+  if times.is_empty() {
+    proof none_agree(readings)
+    return []
+  }
 
+  prove every reading in readings { has_ends(times, reading.span) }
   var found = List<Span>(), left = readings.sorted_by(reading => reading.span.from)
   var waiting = Heap<Candidates>()
   whole = Span { from: times[0], to: times[times.size - 1] }
+  prove every time in times { whole.from <= time <= whole.to }
   waiting.push(Candidates { starts: whole, ends: whole }, may_come_first)
   while waiting.pop(may_come_first) is some(next) {
-    if agree_between(left, next.starts.from, next.ends.to) { continue }
-    if next.starts.is_empty() and next.ends.is_empty() {
+    invariant is_heap(waiting.items(), may_come_first)
+    invariant is_in_order_of_start(left), is_what_is_left(left, readings, found)
+    invariant none_is_missed(waiting.items(), times, readings, found)
+    invariant every at, stretch in found { is_next_stretch(stretch, readings, found[..at]) }
+
+    if agree_between(left, next.starts.from, next.ends.to) {
+      prove every span: Span {
+        if next.has(span) { not is_contradictory(span, readings, found) }
+      } by {
+        judged_by_what_is_left(span, next.starts.from, next.ends.to, left, readings, found)
+      }
+    } else if next.starts.is_empty() and next.ends.is_empty() {
       stretch = Span { from: next.starts.from, to: next.ends.to }
+      proof judged_by_what_is_left(stretch, stretch.from, stretch.to, left, readings, found)
+      proof first_to_leave_is_next(stretch, waiting.items() + [next], times, readings, found)
+      prove every span: Span {
+        if is_contradictory(span, readings, found + [stretch]) {
+          is_contradictory(span, readings, found) and span != stretch
+        }
+      } by {
+        setting_aside_settles(span, stretch, readings, found)
+      }
+
       found.push(stretch)
       left.retain(reading => not stretch.contains(reading.span))
     } else {
@@ -60,6 +94,7 @@ pub fn find(readings: [Reading]) -> List<Span> {
     }
   }
 
+  proof the_rest_agree(whole, readings, found)
   found
 }
 
@@ -75,6 +110,11 @@ fn may_come_first(a: Candidates, b: Candidates) -> Bool {
 }
 
 fn Candidates.split(self, times: [Moment]) -> (Candidates, Candidates) {
+  proved require is_in_order(times)
+  claim every span: Span {
+    if has_ends(times, span) and @has(span) { result.0.has(span) or result.1.has(span) }
+  }
+
   if @starts.to - @starts.from > @ends.to - @ends.from {
     (earlier, later) = halves(@starts, times)
     (Candidates { ..self, starts: earlier }, Candidates { ..self, starts: later })
@@ -93,8 +133,14 @@ fn halves(span: Span, times: [Moment]) -> (Span, Span) {
 
 // Whether the readings that lie wholly between two times agree. They're sorted by their starts.
 fn agree_between(readings: [Reading], from: Moment, to: Moment) -> Bool {
+  proved require is_in_order_of_start(readings)
+  claim result == agree(between(readings, from, to))
+
   later = readings[readings.partition_point(reading => reading.span.from < from)..]
   started = later[..later.partition_point(reading => reading.span.from < to)]
-  _ = Timeline.new(started.filter(reading => reading.span.to <= to)) catch _ { return false }
+  inside = started.filter(reading => reading.span.to <= to)
+  proof fewer_agree(inside, between(readings, from, to))
+  proof fewer_agree(between(readings, from, to), inside)
+  _ = Timeline.new(inside) catch _ { return false }
   true
 }

@@ -26,3 +26,52 @@ proof fn still_needs(larger: Contradiction, smaller: Contradiction, spare: Int, 
     (smaller.deep + smaller.shallow).filter(position => position != spare),
   )
 }
+
+proof fn stays_unbroken(span: Span, part: Span, parts: [Span]) {
+  require is_unbroken(span, parts), parts.has(part), span.from <= part.from < span.to
+  claim is_unbroken(Span { from: span.from, to: max(span.to, part.to) }, parts)
+}
+
+proof fn is_named_fairly(dispute: Dispute, inside: [Size], found: [Span], readings: [Reading]) {
+  require are_stretches(found, readings), is_unbroken(dispute.span, found)
+  require every position in inside {
+    position < readings.size and readings[position].span.is_inside(dispute.span)
+  }
+
+  require every position, reading in readings {
+    if reading.span.is_inside(dispute.span) {
+      any member in inside { member == position }
+    }
+  }
+
+  require every one in dispute.contradictions {
+    one.is_real(readings) and one.is_minimal(readings) and is_among(one, inside)
+  }
+
+  require agree(picked(readings, left_unnamed(inside, dispute.contradictions)))
+  claim dispute.is_justified(readings)
+
+  unnamed = picked(readings, left_unnamed(inside, dispute.contradictions))
+  prove every position, reading in readings {
+    not reading.span.is_inside(dispute.span)
+      or (any one in dispute.contradictions { one.names(position) })
+      or unnamed.has(reading)
+  }
+
+  prove dispute.names_enough(readings)
+  prove any stretch in found {
+    stretch.is_inside(dispute.span) and stretch.from == dispute.span.from
+  }
+
+  if dispute.contradictions.is_empty()
+      and found.first_where(stretch => stretch.is_inside(dispute.span)) is some(stretch) {
+    stretch_disagrees(stretch, found, readings)
+    fewer_agree(unnamed, readings.filter(reading => reading.span.is_inside(stretch)))
+  }
+}
+
+proof fn follow_from_stretches(disputes: [Dispute], found: Stretches, readings: [Reading]) {
+  require are_stretches(found.spans, readings)
+  require are_joined(disputes.map(dispute => dispute.span), found.spans)
+  claim are_disputes_of(disputes, readings)
+}

@@ -13,9 +13,55 @@ proof fn disputes_are_exact(all: [Reading], found: [Dispute], trusted: [Reading]
 
   claim agree(trusted)
 
+  prove every taken: Stretches {
+    if are_stretches(taken.spans, all)
+        and are_joined(found.map(dispute => dispute.span), taken.spans) {
+      agree(trusted) and if found.is_empty() { agree(all) }
+    }
+  } by {
+    rest = all.filter(reading => not is_set_aside(reading, taken.spans))
+    prove every reading in all { overlaps_any(found, reading.span) or rest.has(reading) } by {
+      overlaps_a_stretch(reading.span, found, taken.spans)
+    }
+
+    fewer_agree(rest, trusted)
+    if found.is_empty() { fewer_agree(rest, all) }
+  }
+
   if found.first() is some(dispute) {
     first = dispute.contradictions[0]
     contradiction_rules_out(picked(all, first.deep), picked(all, first.shallow), all)
+  }
+}
+
+proof fn overlaps_a_stretch(span: Span, found: [Dispute], taken: [Span]) {
+  require are_joined(found.map(dispute => dispute.span), taken)
+  claim overlaps_any(found, span) == any stretch in taken { share_time(stretch, span) }
+
+  if found.first_where(dispute => share_time(dispute.span, span)) is some(dispute) {
+    moment = max(dispute.span.from, span.from)
+    prove is_unbroken(dispute.span, taken)
+    prove any stretch in taken { stretch.from <= moment < stretch.to }
+  }
+}
+
+proof fn same_windows_are_disputed(before: Plot, after: Plot, window: Span) {
+  require adds_no_contradiction(after.readings, before.readings)
+  claim overlaps_any(before.disputes, window) == overlaps_any(after.disputes, window)
+
+  prove every earlier: Stretches {
+    every later: Stretches {
+      if are_stretches(earlier.spans, before.readings)
+          and are_joined(before.disputes.map(dispute => dispute.span), earlier.spans)
+          and are_stretches(later.spans, after.readings)
+          and are_joined(after.disputes.map(dispute => dispute.span), later.spans) {
+        overlaps_any(before.disputes, window) == overlaps_any(after.disputes, window)
+      }
+    }
+  } by {
+    consistent_readings_change_none(earlier.spans, later.spans, before.readings, after.readings)
+    overlaps_a_stretch(window, before.disputes, earlier.spans)
+    overlaps_a_stretch(window, after.disputes, later.spans)
   }
 }
 

@@ -7,3 +7,8 @@ proof fn readings_are_kept(earlier: Records, later: Records, before: [Reading], 
   require boards.are_readings_of(after, later.sweeps, later.measurements)
   claim every reading in before { after.has(reading) }
 }
+
+proof fn agreeing_readings_are_consistent(all: [Reading]) {
+  require agree(all)
+  claim every reading in all { not takes_part_in_contradiction(reading, all) }
+}
