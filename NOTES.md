@@ -1,14 +1,6 @@
 # Notes
 
 ## Open questions
-- **How much should a contradiction hold back?** Nobody can tell from the log which reading is the
-  wrong one, so no figure is given for a window that overlaps the contradictory readings, or any
-  reading that's chained to them by overlaps. If the boards are never all swept at the same time,
-  that chain is the whole log, until the forecaster corrects a reading or strikes it out. A
-  sound reading that links a window to such a chain gets that window held back too, so rule 3 is
-  taken to mean a reading that agrees with the undisputed ones and overlaps no dispute.
-- **Does snow settle?** The spec doesn't say, so depths are taken to add up: a board that's left for
-  two days holds what two daily boards would. The tolerance has to allow for settling and wind.
 - **Is a day without lift hours a shut day?** It's taken to be one. So hours that were left out by
   mistake make the overnight window start too early. The report shows where each window starts.
 - **What if lift hours run far into a shut day?** A shut day cancels just the hours that begin on
@@ -21,22 +13,26 @@
 
 ## Rules that must always hold
 1. The advertised figure never exceeds what the readings prove.
-2. The bounds are whole millimeters, and they are the least and the most that could have fallen:
-   the truth is never outside them, and they're no wider than the readings force them to be.
-3. Adding a consistent reading never widens the bounds.
-4. Contradictory readings are named, and no figure rests on them. Readings that agree are never
-   called contradictory.
+2. The bounds are whole millimeters, and they are the least and the most that could have fallen by
+   the readings that overlap no dispute: if those are right, the truth is never outside the bounds,
+   and they're no wider than those readings force them to be.
+3. Adding a reading that takes part in no contradiction never widens a figure or takes it away.
+4. Each dispute names contradictory readings that are wholly inside it, and enough that the others
+   wholly inside it agree. No figure uses a reading that overlaps a dispute. Readings that agree are
+   never called contradictory.
 5. When the lifts stay shut all day, snow since closing counts from the last real closing.
 6. A reading counts just the snow since its own board was last swept.
+7. If just one reading is wrong, and there's a dispute, no figure uses that reading.
 
 ## Other rules
 - A board that's read and swept at the same moment was read first, whichever line comes first.
 - A reading with no earlier sweep of its board is refused, and so is the whole logbook.
 - A depth or a tolerance is from 0 to 1,000,000,000 mm. A fraction is refused and not rounded.
 - Readings whose tolerances just touch agree.
-- No reading is named in two contradictions, and enough are named that the rest agree. So mending
-  one contradiction can bring another to light. The order of the lines doesn't change which are
-  named, except among readings with the same span, depth and tolerance.
+- A stretch's length is elapsed time, whatever the clocks do.
+- No reading is named in two contradictions, so mending one contradiction can bring another to
+  light. The order of the lines doesn't change which are named, except among readings with the same
+  span, depth and tolerance.
 - A window of no length has exactly 0 mm, even in a dispute. So does an overnight window that ends
   at the very moment of closing.
 - An overnight window that ends while the lifts are running still starts at the closing before.

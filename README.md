@@ -5,6 +5,9 @@ that were measured at irregular times. For each window it gives the least and th
 have fallen, in whole millimeters. The least is the figure to advertise. It assumes nothing about
 when the snow fell between two visits, and it names readings that contradict each other.
 
+Snow is taken not to settle, so a board that's left for two days holds what two daily boards would.
+The tolerance has to allow for settling and wind.
+
 ## The command
 
     stet build
@@ -37,25 +40,38 @@ and `#` starts a comment. The zone comes first, and the rest may be in any order
 
 A time is local, as in `2027-01-05T06:00`, unless it ends with an offset such as `-07:00`.
 
-If readings can't all be right, the windows that depend on them get no figure until one is corrected
-or struck out with `#`. With a typing mistake in the example,
+### Readings that contradict each other
+
+The program takes the shortest stretch of time whose readings (those wholly inside it) can't all be
+right, and the earliest on a tie. It sets those readings aside, and repeats until the rest agree.
+Each stretch is a *dispute*. Stretches that overlap join into one, and those that only touch don't.
+
+A window that overlaps a dispute gets no figure, and no figure uses a reading that overlaps one,
+until the mistake is corrected or struck out with `#`. With a typing mistake in the example,
 
     sed 's/330 10/130 10/' examples/january.log | tmp/main
 
 ends with
 
-    No figure can use the readings from 2027-01-04T06:00 to 2027-01-06T06:00.
+    No figure can use the readings from 2027-01-04T06:00 to 2027-01-05T16:00.
       At least 205 mm fell according to
         line 9: board new, 210 ± 5 mm from 2027-01-04T14:30 to 2027-01-05T06:00
       but there's room for at most 140 mm in
         line 11: board storm, 130 ± 10 mm from 2027-01-04T06:00 to 2027-01-05T16:00
 
+If there's a dispute and just one reading is wrong, no figure uses it. Where several readings are
+wrong, one can escape, since the readings that would show it up may have been set aside. A wrong
+reading that contradicts nothing can't be noticed at all.
+
+### Exit codes and speed
+
 The exit code is 0 if the readings agree, 1 if some don't, 2 if the input can't be used, 3 if
 output was lost, and 141 if the output's pipe was closed.
 
-A season of 4,000 readings that agree takes under a tenth of a second. Time grows with the readings
-times the windows, so ten unbroken years in one logbook take about ten seconds. It also grows with
-the square of the readings that are named, so naming all 4,000 takes 5 to 10 seconds.
+A season of 4,000 readings takes about a tenth of a second, even with a few typos. Time grows with
+the readings times the windows, so ten unbroken years in one logbook take about ten seconds. It also
+grows with the square of a contradiction's readings, so one that needs all 4,000 takes 5 to 10
+seconds.
 
 ## The library
 
@@ -76,8 +92,10 @@ If your readings already have their spans, use `Plot(readings).bounds(span)` fro
 
 ## What's proved, and what's tested
 
-Readings *agree* if some snowfall is within the tolerance of every one. The proofs count snow in
-whole millimeters, and cover the library's calls that return, for any records.
+Readings *agree* if some snowfall is within the tolerance of every one. A reading is *consistent* if
+it takes part in no contradiction: any others that agree without it agree with it too. It's
+*undisputed* if it overlaps no dispute. The proofs count snow in whole millimeters, and cover the
+library's calls that return, for any records.
 
 Proved about figures:
 - The advertised figure is never more than fell, however the snow was spread over time, provided
@@ -85,19 +103,22 @@ Proved about figures:
 - The bounds are exact. Every snowfall that fits the undisputed readings is within them, and no
   narrower bounds would do.
 - A window gets no bounds just when it overlaps a dispute, or is overnight with no earlier closing.
-- Adding readings to a plot, or measurements to a season's records, never widens a window's bounds.
-  Sweeps may be added too, if each earlier measurement still counts from the same one.
-- Nor does it take the bounds away, if the new readings agree with the undisputed ones and overlap
-  no dispute. A reading that does overlap one can get more windows held back, even if it's right.
+- Adding consistent readings to a plot, or consistent measurements to a season's records, never
+  widens a window's bounds or takes them away, even if they overlap a dispute. Sweeps may be added
+  too, if each earlier measurement still counts from the same one. A reading that does take part in
+  a contradiction may widen figures, take them away or restore them.
+- If just one reading is wrong, and there's a dispute, no figure uses that reading.
 
 Proved about disputes:
 - There's a dispute just when the readings don't agree.
-- A dispute covers exactly one chain of overlapping readings, and names a contradiction in it.
-  Disputes are listed in order of time.
+- The disputes are just the stretches that the rule above takes, joined where they overlap, and are
+  listed in order of time.
+- Each dispute names a contradiction. It names only readings that are wholly inside it, and enough
+  that the others wholly inside it agree.
 - Each contradiction is real: its deep readings add up to more than its shallow ones allow, though
   the shallow ones get at least as much of any snowfall. `needed` and `allowed` are those totals.
 - Without any one of a contradiction's readings, its others agree.
-- The readings that aren't named agree, and no figure rests on one that is.
+- The undisputed readings agree, and no figure rests on a reading that's named.
 
 Proved about times:
 - Each reading counts from the last sweep of its own board, and records are refused only if a
@@ -115,8 +136,10 @@ Only tested:
 - The command: reading the logbook, the exit code and writing the report, including which totals
   and lines it prints for a contradiction.
 - That the program finishes and doesn't crash, on damaged input and on two years of readings.
-- That it names a season-long contradiction in good time, for patrol routines drawn at random.
+- That it names a few typos in a season of 4,000 readings in good time, and a season-long
+  contradiction too, for patrol routines drawn at random.
 
-The bounds and the disputes are also compared with a model that tries every snowfall on a tiny plot.
+The bounds and the disputes are also compared with a model that tries every snowfall on a tiny plot,
+and the stretches with a search that tries every one.
 
 Checked at run time: overflow, indexes, and that no span ends before it starts.
