@@ -313,6 +313,70 @@ test "each of several shut days is passed over, even as the clocks change" with 
   })
 }
 
+test "an overnight window gives no figure across a day with no hours and no shut mark"
+    with scenarios {
+  input = """
+    zone America/Denver
+    sweep new 2027-01-04T16:00
+    read new 2027-01-05T06:00 90 5
+    read new 2027-01-05T16:00 200 5
+    read new 2027-01-06T06:00 230 5
+    read new 2027-01-08T06:00 260 5
+    lifts 2027-01-04T09:00 2027-01-04T16:00
+    shut 2027-01-05
+    overnight 2027-01-05T06:00
+    overnight 2027-01-06T06:00
+    overnight 2027-01-07T06:00
+    overnight 2027-01-08T06:00
+    daily 2027-01-06T06:00
+    """
+
+  stdout = """
+    window     from              to                advertise  could have fallen
+    overnight  2027-01-04T16:00  2027-01-05T06:00      85 mm  85 to 95 mm
+    overnight  2027-01-04T16:00  2027-01-06T06:00     225 mm  225 to 235 mm
+    overnight  -                 2027-01-07T06:00          -  unknown: no lift hours for 2027-01-06
+    overnight  -                 2027-01-08T06:00          -  unknown: no lift hours for 2027-01-06
+    daily      2027-01-05T06:00  2027-01-06T06:00     130 mm  130 to 150 mm
+
+    """
+
+  with_tool(() => {
+    expect run_command("", input: input) == CommandResult { stdout }
+  })
+}
+
+test "night skiing past midnight doesn't count as the next day's hours" with scenarios {
+  input = """
+    zone America/Denver
+    # A race of just 24 hours, and then night skiing into a shut day.
+    lifts 2027-01-03T09:00 2027-01-04T09:00
+    lifts 2027-01-04T09:00 2027-01-05T01:00
+    shut 2027-01-05
+    lifts 2027-01-06T09:00 2027-01-07T01:00
+    sweep new 2027-01-05T01:00
+    read new 2027-01-06T06:00 70 5
+    sweep new 2027-01-07T01:00
+    read new 2027-01-07T06:00 20 5
+    read new 2027-01-08T06:00 150 5
+    overnight 2027-01-06T06:00
+    overnight 2027-01-07T06:00
+    overnight 2027-01-08T06:00
+    """
+
+  stdout = """
+    window     from              to                advertise  could have fallen
+    overnight  2027-01-05T01:00  2027-01-06T06:00      65 mm  65 to 75 mm
+    overnight  2027-01-07T01:00  2027-01-07T06:00      15 mm  15 to 25 mm
+    overnight  -                 2027-01-08T06:00          -  unknown: no lift hours for 2027-01-07
+
+    """
+
+  with_tool(() => {
+    expect run_command("", input: input) == CommandResult { stdout }
+  })
+}
+
 test "seconds and offsets are printed where they're needed" with scenarios {
   input = "zone America/Denver\nstorm 2026-11-01T01:30-07:00 2026-11-01T06:00:15.5"
   with_tool(() => {
