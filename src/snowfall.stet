@@ -150,3 +150,20 @@ pub proof fn more_measurements_never_widen(earlier: Records, later: Records, win
     }
   }
 }
+
+// The records say what the lifts did on this date: some hours open on it, or it's marked shut.
+pub spec fn Records.accounts_for(self, date: Date) -> Bool {
+  @shut_days.has(date) or any hours in @lift_hours {
+    hours.from < hours.to and @resort.to_local(hours.from).date == date
+  }
+}
+
+// Hours that were left out of the records never add a day's snow to an overnight figure.
+pub proof fn overnight_takes_in_no_unknown_day(records: Records, at: Moment, date: Date) {
+  claim if Season(records) returns season
+      and season.figure(:overnight(at)) returns :bounded(span, _) {
+    first = records.resort.to_local(span.from).date
+    last = records.resort.to_local(span.to).date
+    if first.day_number() <= date.day_number() < last.day_number() { records.accounts_for(date) }
+  }
+}

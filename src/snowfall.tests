@@ -84,3 +84,47 @@ test "a daily figure has just the snow since the same clock time on the day befo
   expect steady_snow_before(span.to).figure(:daily(span.to))
     == :bounded(span, Bounds { least: hour_count, most: hour_count })
 }
+
+type HourOfWeek = Int where 0 <= it <= 120
+type HoursOpen = Int where 0 <= it <= 24
+type DayOfWeek = Int where 0 <= it <= 5
+
+// All but the last have a clock change on their third day. In Havana, that's at midnight.
+const weeks: List<(Text, Text)> = [
+  ("America/Denver", "2027-03-12"),
+  ("America/Denver", "2026-10-30"),
+  ("America/Havana", "2027-03-12"),
+  ("America/Havana", "2026-10-30"),
+  ("Asia/Tokyo", "2027-01-04"),
+]
+
+fn days_after(date: Date, count: Int) -> Date { date.plus_days(count) else panic("that's a date") }
+
+test "an overnight figure never takes in a whole day with neither lift hours nor a shut mark" (
+  openings: [(HourOfWeek, HoursOpen); 4],
+  shut: DayOfWeek,
+) {
+  for (name, first_day) in weeks {
+    resort = tzdata.load(name) else panic("that's a zone")
+    first = Date.parse(first_day) else panic("that's a date")
+    start = resort.start_of_day(first)
+    records = Records {
+      resort,
+      lift_hours: openings[..].map(((at, length)) => Span {
+        from: start + 1h * at,
+        to: start + 1h * (at + length),
+      }),
+      shut_days: [days_after(first, shut)],
+    }
+
+    season = Season(records)
+    for end in 0..=168 {
+      :bounded(span, _) = season.figure(:overnight(start + 1h * end)) else continue
+      for date in first.through(days_after(first, 7)) {
+        day = Span { from: resort.start_of_day(date), to: resort.start_of_day(days_after(date, 1)) }
+        if not span.contains(day) { continue }
+        expect records.shut_days.has(date) or records.lift_hours.any(open => open.overlaps(day))
+      }
+    }
+  }
+}
