@@ -1,8 +1,6 @@
 # Notes
 
 ## Open questions
-- **Is a day without lift hours a shut day?** It's taken to be one. So hours that were left out by
-  mistake make the overnight window start too early. The report shows where each window starts.
 - **What if lift hours run far into a shut day?** A shut day cancels just the hours that begin on
   it, so that night skiing can end after midnight. Hours from the 4th at 09:00 to the 5th at 16:00
   therefore close on the 5th even if it's shut, and hours that run right through it give no closing
@@ -23,6 +21,7 @@
 5. When the lifts stay shut all day, snow since closing counts from the last real closing.
 6. A reading counts just the snow since its own board was last swept.
 7. If just one reading is wrong, and there's a dispute, no figure uses that reading.
+8. An overnight figure never takes in a whole day that has neither lift hours nor a shut mark.
 
 ## Other rules
 - A board that's read and swept at the same moment was read first, whichever line comes first.
@@ -36,7 +35,10 @@
 - A window of no length has exactly 0 mm, even in a dispute. So does an overnight window that ends
   at the very moment of closing.
 - An overnight window that ends while the lifts are running still starts at the closing before.
-- A stop in the middle of the day is a closing, if no lift runs on. Hours of no length are no run.
+- A stop in the middle of the day is a closing, if no lift runs on. Hours of no length are no run,
+  and no opening.
+- A date that the clocks skipped altogether has no opening, so an overnight window across it needs it
+  marked shut.
 - A daily window is 23 or 25 hours long when the clocks change by an hour. If they skipped its
   clock time on the day before, it starts as much later as they jumped, so 02:30 becomes 03:30. If
   they showed that time twice, it starts at the second. If they skipped the whole day, it's empty.

@@ -40,6 +40,11 @@ and `#` starts a comment. The zone comes first, and the rest may be in any order
 
 A time is local, as in `2027-01-05T06:00`, unless it ends with an offset such as `-07:00`.
 
+An overnight window needs to know what the lifts did. Every local date from that of the last closing
+through the day before the window ends must have a lift opening on it, or be marked shut. Otherwise
+its row has no start and no figure, and says `unknown: no lift hours for 2027-01-07` with the
+earliest such date, even if the window is disputed too. That doesn't change the exit code.
+
 ### Readings that contradict each other
 
 The program takes the shortest stretch of time whose readings (those wholly inside it) can't all be
@@ -84,9 +89,11 @@ import `ski/snowfall` for `/src/snowfall`, `ski/snowfall/boards` for `/src/board
 the sweeps, measurements and lift hours in a `snowfall.Records`, and then:
 
     season = Season(records)
-    figure = season.figure(:overnight(morning))  // :bounded(span, bounds), :disputed(span) or :no_closing
+    figure = season.figure(:overnight(morning))  // :bounded(span, bounds), or why there are none.
     figure.advertised()                          // The millimeters to publish, if there are any.
     season.plot.disputes                         // The contradictions, by position in the measurements.
+
+A window with no bounds is `:disputed(span)`, `:no_closing` or `:no_lift_hours(date)`.
 
 If your readings already have their spans, use `Plot(readings).bounds(span)` from src/plot.stet.
 
@@ -102,7 +109,8 @@ Proved about figures:
   that the undisputed readings are within their tolerances. It's all that those readings prove.
 - The bounds are exact. Every snowfall that fits the undisputed readings is within them, and no
   narrower bounds would do.
-- A window gets no bounds just when it overlaps a dispute, or is overnight with no earlier closing.
+- A window gets no bounds just when it overlaps a dispute, or is overnight and has no earlier
+  closing or lacks a day's lift hours.
 - Adding consistent readings to a plot, or consistent measurements to a season's records, never
   widens a window's bounds or takes them away, even if they overlap a dispute. Sweeps may be added
   too, if each earlier measurement still counts from the same one. A reading that does take part in
@@ -125,6 +133,8 @@ Proved about times:
   measurement has no such sweep.
 - An overnight window starts at the last moment when a lift stopped and no other ran on. The hours
   that begin on a shut day don't count.
+- An overnight window has a figure only if every date from its closing's through the day before its
+  end has an opening or a shut mark. Otherwise the earliest that has neither is named.
 - A daily window starts when the resort's clocks last showed the same time on the day before, and
   takes in no earlier clock time. If they skipped that time, it starts when they would have shown
   it. The proof asks that the clocks changed at most once in the last two days, and by at most a
@@ -132,6 +142,8 @@ Proved about times:
 
 Only tested:
 - That no reading is named twice, and that the order of the lines doesn't change which are named.
+- That going by those dates keeps every whole day with no hours and no shut mark out of an overnight
+  figure, even as the clocks change.
 - That each real time zone meets the condition above, from 1800 to 2100.
 - The command: reading the logbook, the exit code and writing the report, including which totals
   and lines it prints for a contradiction.

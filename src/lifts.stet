@@ -1,4 +1,4 @@
-// Works out when the lifts really closed.
+// Works out when the lifts really closed, and the days for which nobody said.
 
 pub module
 
@@ -7,7 +7,8 @@ import zone { Zone }
 import ./readings { Span }
 
 pub type Lifts {
-  pub readonly runs: List<Span>,  // When the lifts really ran.
+  pub readonly runs: List<Span>,       // When the lifts really ran.
+  pub readonly known_days: Set<Date>,  // The dates that have an opening, or are marked shut.
   closings: List<Moment>,
 }
   claim every at: Moment { @closings.has(at) == @is_real_closing(at) }
@@ -29,6 +30,19 @@ pub spec fn Lifts.never_closed_by(self, at: Moment) -> Bool {
   }
 }
 
+// Every date from `from` up to the day before `until` is known.
+pub spec fn Lifts.knows_days(self, from: Date, until: Date) -> Bool {
+  every date: Date {
+    if from.day_number() <= date.day_number() < until.day_number() { @known_days.has(date) }
+  }
+}
+
+pub spec fn Lifts.is_first_unknown_day(self, date: Date, from: Date, until: Date) -> Bool {
+  from.day_number() <= date.day_number() < until.day_number()
+    and not @known_days.has(date)
+    and @knows_days(from, date)
+}
+
 // The hours may be in any order, and may overlap, as those of several lifts do. A shut day cancels
 // the hours that begin on that date in the resort's zone.
 pub fn Lifts.new(hours: [Span], shut_days: [Date], resort: Zone) -> Lifts {
@@ -40,12 +54,20 @@ pub fn Lifts.new(hours: [Span], shut_days: [Date], resort: Zone) -> Lifts {
     result.runs.has(span) or span.from == span.to or shut_days.has(resort.to_local(span.from).date)
   }
 
+  claim every date: Date {
+    result.known_days.has(date)
+      == (shut_days.has(date) or any span in hours {
+        span.from < span.to and resort.to_local(span.from).date == date
+      })
+  }
+
   runs = hours.filter(span => {
     not span.is_empty() and not shut_days.has(resort.to_local(span.from).date)
   })
 
   closings = runs.map(run => run.to).filter(end => not is_running(runs, end))
-  Lifts { runs, closings }
+  known_days = Set.of(runs.map(run => resort.to_local(run.from).date) + shut_days)
+  Lifts { runs, known_days, closings }
 }
 
 // Returns the last time that every lift had just stopped, at or before `at`.
@@ -53,6 +75,23 @@ pub fn Lifts.last_closing(self, at: Moment) -> Moment? {
   claim if result is some(closing) { @is_last_closing(closing, at) } else { @never_closed_by(at) }
 
   @closings.filter(closing => closing <= at).max()
+}
+
+// Returns the earliest date with no opening and no shut mark, from `from` up to the day before
+// `until`.
+pub fn Lifts.first_unknown_day(self, from: Date, until: Date) -> Date? {
+  claim if result is some(date) {
+    @is_first_unknown_day(date, from, until)
+  } else {
+    @knows_days(from, until)
+  }
+
+  for number in from.day_number()..until.day_number() {
+    date = Date.from_day_number(number)
+    if not @known_days.has(date) { return date }
+  }
+
+  none
 }
 
 fn is_running(runs: [Span], at: Moment) -> Bool { runs.any(run => run.from <= at < run.to) }

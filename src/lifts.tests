@@ -38,3 +38,11 @@ test "a shut day is a date in the resort's zone" {
 test "night skiing past midnight still closes on a shut day" {
   expect closing_before(40, [hours(18, 25)], [day(1)]) == hour(25)
 }
+
+test "a day is known if hours of some length open on it, or it's marked shut" {
+  lifts = Lifts([hours(9, 16), hours(57, 73), hours(81, 81)], [day(1), day(4)], Zone.new_utc())
+  expect lifts.first_unknown_day(day(0), day(3)) is none
+  expect lifts.first_unknown_day(day(each(0, 3)), day(each(4, 9))) == day(3)
+  expect lifts.first_unknown_day(day(4), day(9)) == day(5)
+  expect lifts.first_unknown_day(day(7), day(7)) is none
+}

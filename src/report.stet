@@ -31,7 +31,7 @@ fn row(window: Window, figure: Figure, resort: Zone) -> List<Text> {
 
   from = match figure {
     :bounded(span, _) | :disputed(span) => time_text(span.from, resort)
-    :no_closing => "-"
+    :no_closing | :no_lift_hours(_) => "-"
   }
 
   advertised = if figure.advertised() is some(amount) { "{amount} mm" } else { "-" }
@@ -46,6 +46,7 @@ fn bounds_text(figure: Figure) -> Text {
     }
     :disputed(_) => "unknown: the readings contradict each other"
     :no_closing => "unknown: the lifts hadn't closed yet"
+    :no_lift_hours(date) => "unknown: no lift hours for {date}"
   }
 }
 

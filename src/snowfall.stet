@@ -31,14 +31,15 @@ pub data Records {
 
 pub type Figure =
   | bounded(Span, Bounds)
-  | disputed(Span)  // The window overlaps readings that can't all be right.
-  | no_closing      // The window is an overnight one, and the lifts hadn't closed by then.
+  | disputed(Span)       // The window overlaps readings that can't all be right.
+  | no_closing           // The window is an overnight one, and the lifts hadn't closed by then.
+  | no_lift_hours(Date)  // It's an overnight one, and the lifts may have run on this date.
 
 // The millimeters that the resort may advertise, or none if it may give no figure.
 pub fn Figure.advertised(self) -> Int? {
   match self {
     :bounded(_, bounds) => bounds.least
-    :disputed(_) | :no_closing => none
+    :disputed(_) | :no_closing | :no_lift_hours(_) => none
   }
 }
 
@@ -55,7 +56,7 @@ pub fn Season.new(records: Records) -> Season fails NeverSwept {
   }
 
   claim if succeeds {
-    result.lifts.runs == Lifts(records.lift_hours, records.shut_days, records.resort).runs
+    identical(result.lifts, Lifts(records.lift_hours, records.shut_days, records.resort))
   }
 
   claim if succeeds { identical(result.resort, records.resort) }
@@ -72,6 +73,10 @@ pub fn Season.figure(self, window: Window) -> Figure {
     :bounded(span, bounds) => @is_span_of(span, window) and @plot.bounds(span) == bounds
     :disputed(span) => @is_span_of(span, window) and @plot.bounds(span) is none
     :no_closing => window is :overnight(at) and @lifts.never_closed_by(at)
+    :no_lift_hours(date) => window is :overnight(at) and any closing: Moment {
+      @lifts.is_last_closing(closing, at)
+        and @lifts.is_first_unknown_day(date, @date_of(closing), @date_of(at))
+    }
   }
 
   // The resort never advertises snow that might not have fallen.
@@ -88,13 +93,20 @@ pub fn Season.figure(self, window: Window) -> Figure {
   }
 
   span = @span_of(window) else return :no_closing
+  if window is :overnight(_)
+      and @lifts.first_unknown_day(@date_of(span.from), @date_of(span.to)) is some(date) {
+    return :no_lift_hours(date)
+  }
+
   bounds = @plot.bounds(span) else return :disputed(span)
   :bounded(span, bounds)
 }
 
 pub spec fn Season.is_span_of(self, span: Span, window: Window) -> Bool {
   match window {
-    :overnight(at) => span.to == at and @lifts.is_last_closing(span.from, at)
+    :overnight(at) => span.to == at
+      and @lifts.is_last_closing(span.from, at)
+      and @lifts.knows_days(@date_of(span.from), @date_of(at))
     :daily(at) => span.to == at
       and if days.has_ordinary_clocks(@resort, at) { days.is_day_before(span.from, at, @resort) }
     :storm(given) => span == given
@@ -108,6 +120,8 @@ fn Season.span_of(self, window: Window) -> Span? {
     :storm(span) => span
   }
 }
+
+fn Season.date_of(self, at: Moment) -> Date { @resort.to_local(at).date }
 
 // These records are the earlier ones with measurements added, anywhere in the list. Sweeps may be
 // added too, if each earlier measurement still counts from the same one.
