@@ -417,6 +417,23 @@ test "input that can't be used is refused, with nothing printed" with scenarios 
   })
 }
 
+test "a sweep of a board that's never read is refused" with scenarios {
+  input = """
+    zone America/Denver
+    sweep storm 2027-01-04T06:00
+    sweep new 2027-01-04T06:00
+    sweep New 2027-01-04T12:00
+    read new 2027-01-04T16:00 40 5
+    read storm 2027-01-05T06:00 100 5
+    lifts 2027-01-04T09:00 2027-01-04T16:00
+    overnight 2027-01-05T06:00
+    """
+
+  with_tool(() => {
+    expect run_command("", input: input) == refusal("line 4: board New is swept but never read")
+  })
+}
+
 // Changes one byte of a valid input, or truncates the input there.
 test "damaged input doesn't hang or crash the program" (position: u16, new_byte: u8?) {
   var input = copy january.bytes
