@@ -26,6 +26,10 @@ pub spec fn was_swept(sweeps: [Sweep], measurement: Measurement) -> Bool {
   }
 }
 
+pub spec fn is_ever_read(sweep: Sweep, measurements: [Measurement]) -> Bool {
+  any measurement in measurements { measurement.board == sweep.board }
+}
+
 pub spec fn are_readings_of(
   found: [Reading],
   sweeps: [Sweep],
@@ -44,6 +48,11 @@ pub spec fn are_readings_of(
 pub fn to_readings(sweeps: [Sweep], measurements: [Measurement]) -> List<Reading> fails NeverSwept {
   claim succeeds == every measurement in measurements { was_swept(sweeps, measurement) }
   claim if succeeds { are_readings_of(result, sweeps, measurements) }
+
+  // A sweep whose board is mistyped is never passed over.
+  claim if succeeds {
+    every sweep in sweeps { is_ever_read(sweep, measurements) }
+  }
 
   in_order = sweeps.sorted_by(sweep => sweep.at)
   var found = List<Reading>()

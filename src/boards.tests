@@ -29,3 +29,28 @@ test "a measurement needs an earlier sweep of its board" {
     position: 1,
   }
 }
+
+type Hour = Int where 1 <= it <= 9
+
+test "a slip in one board's name never changes a reading unnoticed" (
+  visits: [(Bool, Hour, Bool); 6],
+  slip: u8,
+) {
+  var sweeps: List<Sweep> = [swept("a", 0), swept("b", 0)]
+  var measurements: List<Measurement> = [measured("a", 10, 5), measured("b", 10, 5)]
+  for (is_a, at, is_sweep) in visits {
+    board = if is_a { "a" } else { "b" }
+    if is_sweep { sweeps.push(swept(board, at)) } else { measurements.push(measured(board, at, 5)) }
+  }
+
+  meant = to_readings(sweeps, measurements)
+  position = Int(slip) % (sweeps.size + measurements.size)
+  if position < sweeps.size {
+    sweeps[position].board = "A"
+  } else {
+    measurements[position - sweeps.size].board = "A"
+  }
+
+  found = to_readings(sweeps, measurements) catch _ { return }
+  expect found == meant
+}
