@@ -5,9 +5,6 @@
   it, so that night skiing can end after midnight. Hours from the 4th at 09:00 to the 5th at 16:00
   therefore close on the 5th even if it's shut, and hours that run right through it give no closing
   before it. Such hours could be cut off at midnight, or the logbook could be refused.
-- **Should a board that's swept but never read be refused?** It's accepted, since it may just have
-  been set out. But names have to match exactly, so `sweep New` doesn't clear the board `new`. Its
-  next reading then counts from the sweep before, and a figure can be too high with no dispute.
 
 ## Rules that must always hold
 1. The advertised figure never exceeds what the readings prove.
@@ -25,7 +22,8 @@
 
 ## Other rules
 - A board that's read and swept at the same moment was read first, whichever line comes first.
-- A reading with no earlier sweep of its board is refused, and so is the whole logbook.
+- A reading with no earlier sweep of its board is refused, and so is the whole logbook. That's
+  reported before a board that's never read, whose first sweep is the first by line, not by time.
 - A depth or a tolerance is from 0 to 1,000,000,000 mm. A fraction is refused and not rounded.
 - Readings whose tolerances just touch agree.
 - A stretch's length is elapsed time, whatever the clocks do.

@@ -40,6 +40,10 @@ and `#` starts a comment. The zone comes first, and the rest may be in any order
 
 A time is local, as in `2027-01-05T06:00`, unless it ends with an offset such as `-07:00`.
 
+Board names have to match exactly. A logbook in which a board is swept but never read is refused,
+since that's what a mistyped name looks like. So keep a new board's sweep under `#` until its first
+reading. A sweep that was forgotten can't be noticed, and can make a figure too high.
+
 An overnight window needs to know what the lifts did. Every local date from that of the last closing
 through the day before the window ends must have a lift opening on it, or be marked shut. Otherwise
 its row has no start and no figure, and says `unknown: no lift hours for 2027-01-07` with the
@@ -93,7 +97,8 @@ the sweeps, measurements and lift hours in a `snowfall.Records`, and then:
     figure.advertised()                          // The millimeters to publish, if there are any.
     season.plot.disputes                         // The contradictions, by position in the measurements.
 
-A window with no bounds is `:disputed(span)`, `:no_closing` or `:no_lift_hours(date)`.
+`Season(records)` fails with `boards.NeverSwept` or `boards.NeverRead`, which give the entry's
+position in its list. A window with no bounds is `:disputed(span)`, `:no_closing` or `:no_lift_hours(date)`.
 
 If your readings already have their spans, use `Plot(readings).bounds(span)` from src/plot.stet.
 
@@ -129,8 +134,8 @@ Proved about disputes:
 - The undisputed readings agree, and no figure rests on a reading that's named.
 
 Proved about times:
-- Each reading counts from the last sweep of its own board, and records are refused only if a
-  measurement has no such sweep.
+- Each reading counts from the last sweep of its own board.
+- Records are refused just when a measurement has no such sweep, or a board is swept but never read.
 - An overnight window starts at the last moment when a lift stopped and no other ran on. The hours
   that begin on a shut day don't count.
 - An overnight window has a figure only if every date from its closing's through the day before its

@@ -12,6 +12,10 @@ pub data Measurement { board: Text, at: Moment, depth: Millimeters, tolerance: M
 // The measurement at this position has no earlier sweep, so there's no telling when its snow fell.
 pub data NeverSwept { position: Size }
 
+// The sweep at this position is the first whose board is never read. If its name is mistyped, the
+// board that was meant would count its snow from too early.
+pub data NeverRead { position: Size }
+
 pub spec fn is_last_sweep(sweeps: [Sweep], measurement: Measurement, at: Moment) -> Bool {
   at < measurement.at
     and (any sweep in sweeps { sweep.board == measurement.board and sweep.at == at })
@@ -30,6 +34,18 @@ pub spec fn is_ever_read(sweep: Sweep, measurements: [Measurement]) -> Bool {
   any measurement in measurements { measurement.board == sweep.board }
 }
 
+// Each measurement has an earlier sweep, and no sweep of a mistyped board is passed over.
+pub spec fn match_up(sweeps: [Sweep], measurements: [Measurement]) -> Bool {
+  (every measurement in measurements { was_swept(sweeps, measurement) })
+    and every sweep in sweeps { is_ever_read(sweep, measurements) }
+}
+
+pub spec fn is_first_unread(position: Size, sweeps: [Sweep], measurements: [Measurement]) -> Bool {
+  position < sweeps.size
+    and not is_ever_read(sweeps[position], measurements)
+    and every sweep in sweeps[..position] { is_ever_read(sweep, measurements) }
+}
+
 pub spec fn are_readings_of(
   found: [Reading],
   sweeps: [Sweep],
@@ -45,14 +61,11 @@ pub spec fn are_readings_of(
 
 // Returns a reading for each measurement, in the same order. Neither list has to be sorted. A board
 // that's measured and swept at the same moment was measured first.
-pub fn to_readings(sweeps: [Sweep], measurements: [Measurement]) -> List<Reading> fails NeverSwept {
-  claim succeeds == every measurement in measurements { was_swept(sweeps, measurement) }
+pub fn to_readings(sweeps: [Sweep], measurements: [Measurement]) -> List<Reading>
+    fails NeverSwept | NeverRead {
+  claim succeeds == match_up(sweeps, measurements)
   claim if succeeds { are_readings_of(result, sweeps, measurements) }
-
-  // A sweep whose board is mistyped is never passed over.
-  claim if succeeds {
-    every sweep in sweeps { is_ever_read(sweep, measurements) }
-  }
+  claim if fails NeverRead { position } { is_first_unread(position, sweeps, measurements) }
 
   in_order = sweeps.sorted_by(sweep => sweep.at)
   var found = List<Reading>()
@@ -60,6 +73,11 @@ pub fn to_readings(sweeps: [Sweep], measurements: [Measurement]) -> List<Reading
     swept = last_sweep(in_order, measurement) else fail NeverSwept { position }
     span = Span { from: swept, to: measurement.at }
     found.push(Reading { span, depth: measurement.depth, tolerance: measurement.tolerance })
+  }
+
+  read_boards = Set.of(measurements.map(measurement => measurement.board))
+  if sweeps.find_where(sweep => not read_boards.has(sweep.board)) is some(position) {
+    fail NeverRead { position }
   }
 
   found

@@ -30,12 +30,22 @@ test "a measurement needs an earlier sweep of its board" {
   }
 }
 
+test "the first sweep in the list whose board is never read is refused" {
+  sweeps = [swept("a", 0), swept("c", 9), swept("b", 2), swept("c", 1)]
+  expect to_readings(sweeps, [measured("a", 5, 10)]) fails NeverRead { position: 1 }
+}
+
+test "a board that's been read may be swept again, and not read since" {
+  expect to_readings([swept("a", 0), swept("a", 9)], [measured("a", 5, 10)]).size == 1
+}
+
+test "a measurement with no sweep is reported before a sweep with no measurement" {
+  expect to_readings([swept("A", 0)], [measured("a", 5, 10)]) fails NeverSwept { position: 0 }
+}
+
 type Hour = Int where 1 <= it <= 9
 
-test "a slip in one board's name never changes a reading unnoticed" (
-  visits: [(Bool, Hour, Bool); 6],
-  slip: u8,
-) {
+test "a slip in one board's name is always noticed" (visits: [(Bool, Hour, Bool); 6], slip: u8) {
   var sweeps: List<Sweep> = [swept("a", 0), swept("b", 0)]
   var measurements: List<Measurement> = [measured("a", 10, 5), measured("b", 10, 5)]
   for (is_a, at, is_sweep) in visits {
@@ -43,14 +53,9 @@ test "a slip in one board's name never changes a reading unnoticed" (
     if is_sweep { sweeps.push(swept(board, at)) } else { measurements.push(measured(board, at, 5)) }
   }
 
-  meant = to_readings(sweeps, measurements)
-  position = Int(slip) % (sweeps.size + measurements.size)
-  if position < sweeps.size {
-    sweeps[position].board = "A"
-  } else {
-    measurements[position - sweeps.size].board = "A"
-  }
+  expect to_readings(sweeps, measurements).size == measurements.size
+  at = Int(slip) % (sweeps.size + measurements.size)
+  if at < sweeps.size { sweeps[at].board = "A" } else { measurements[at - sweeps.size].board = "A" }
 
-  found = to_readings(sweeps, measurements) catch _ { return }
-  expect found == meant
+  expect to_readings(sweeps, measurements) fails _
 }

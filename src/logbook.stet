@@ -9,7 +9,9 @@ import ./snowfall { Records, Window }
 pub data Logbook {
   records: Records,
   windows: List<Window> = [],
-  measurement_lines: List<Int> = [],  // The line number of each of the records' measurements.
+  // The line number of each entry in the records' lists.
+  sweep_lines: List<Int> = [],
+  measurement_lines: List<Int> = [],
 }
 
 pub data BadLine { number: Int, message: Text }
@@ -48,7 +50,10 @@ fn parse_zone(words: [Str]) -> Zone fails Mistake {
 fn Logbook.add(edit self, words: [Str], line_number: Int) fails Mistake {
   resort = @records.resort
   match words {
-    ["sweep", board, at] => @records.sweeps.push(Sweep { board, at: parse_time(at, resort) })
+    ["sweep", board, at] => {
+      @records.sweeps.push(Sweep { board, at: parse_time(at, resort) })
+      @sweep_lines.push(line_number)
+    }
     ["read", board, at, depth, tolerance] => {
       @records.measurements.push(Measurement {
         board,

@@ -18,6 +18,7 @@ test "every kind of entry is read, in the resort's time" {
   expect records.sweeps == [Sweep { board: "new", at: hour(0) }]
   expect records.measurements
     == [Measurement { board: "new", at: hour(6), depth: 120, tolerance: 5 }]
+  expect logbook.sweep_lines == [4]
   expect logbook.measurement_lines == [5]
   expect records.lift_hours == [hours(1, 7)]
   expect records.shut_days == [Date.from_day_number(1)]

@@ -4,6 +4,7 @@
 import cli
 import io
 import system
+import ./boards { NeverRead, NeverSwept }
 import ./logbook
 import ./report
 import ./snowfall { Season }
@@ -25,10 +26,17 @@ fn read_input(file: cli.File?) -> Text fails Failure {
 fn run(options: Options) -> Bool fails Failure {
   text = read_input(options.logbook)
   book = logbook.parse(text) catch bad { fail :bad_input("line {bad.number}: {bad.message}") }
-  season = Season(book.records) catch unswept {
-    line = book.measurement_lines[unswept.position]
-    board = book.records.measurements[unswept.position].board
-    fail :bad_input("line {line}: board {board} has no sweep before this reading")
+  season = Season(book.records) catch refusal {
+    fail :bad_input(match refusal {
+      NeverSwept { position } => {
+        board = book.records.measurements[position].board
+        "line {book.measurement_lines[position]}: board {board} has no sweep before this reading"
+      }
+      NeverRead { position } => {
+        board = book.records.sweeps[position].board
+        "line {book.sweep_lines[position]}: board {board} is swept but never read"
+      }
+    })
   }
 
   io.with_stdout(printer => printer(report.write(book, season))) catch e {

@@ -6,7 +6,7 @@ part proofs/snowfall
 
 import time { Date }
 import zone { Zone }
-import ./boards { Measurement, NeverSwept, Sweep }
+import ./boards { Measurement, NeverRead, NeverSwept, Sweep }
 import ./days
 import ./lifts { Lifts }
 import ./plot { Bounds, Plot, more_readings_never_widen }
@@ -47,9 +47,8 @@ pub fn Figure.advertised(self) -> Int? {
 // is that of a measurement too.
 pub type Season { pub readonly plot: Plot, pub readonly lifts: Lifts, pub readonly resort: Zone }
 
-pub fn Season.new(records: Records) -> Season fails NeverSwept {
-  claim succeeds
-    == every measurement in records.measurements { boards.was_swept(records.sweeps, measurement) }
+pub fn Season.new(records: Records) -> Season fails NeverSwept | NeverRead {
+  claim succeeds == boards.match_up(records.sweeps, records.measurements)
 
   claim if succeeds {
     boards.are_readings_of(result.plot.readings, records.sweeps, records.measurements)
