@@ -434,6 +434,25 @@ test "a sweep of a board that's never read is refused" with scenarios {
   })
 }
 
+test "lift hours with a mistyped date are refused" with scenarios {
+  input = """
+    zone America/Denver
+    sweep new 2027-01-03T16:00
+    read new 2027-01-04T16:00 200 5
+    sweep new 2027-01-04T16:00
+    read new 2027-01-06T06:00 30 5
+    lifts 2027-01-03T09:00 2027-01-03T16:00
+    lifts 2027-01-04T09:00 2027-01-06T16:00
+    shut 2027-01-05
+    overnight 2027-01-06T06:00
+    """
+
+  with_tool(() => {
+    expect run_command("", input: input)
+      == refusal("line 7: the lift hours last more than 24 hours")
+  })
+}
+
 // Changes one byte of a valid input, or truncates the input there.
 test "damaged input doesn't hang or crash the program" (position: u16, new_byte: u8?) {
   var input = copy january.bytes
