@@ -12,6 +12,12 @@ pub type Lifts {
   closings: List<Moment>,
 }
   claim every at: Moment { @closings.has(at) == @is_real_closing(at) }
+  // No mistyped date keeps a lift running over the closings of the days after.
+  claim every run in @runs { lasts_at_most_a_day(run) }
+
+pub spec fn lasts_at_most_a_day(hours: Span) -> Bool {
+  hours.to.micros() - hours.from.micros() <= 24 * 3600 * 1_000_000
+}
 
 // A lift stopped then, and no other ran on.
 pub spec fn Lifts.is_real_closing(self, at: Moment) -> Bool {
