@@ -1,10 +1,7 @@
 # Notes
 
 ## Open questions
-- **What if lift hours run far into a shut day?** A shut day cancels just the hours that begin on
-  it, so that night skiing can end after midnight. Hours from the 4th at 09:00 to the 5th at 16:00
-  therefore close on the 5th even if it's shut, and hours that run right through it give no closing
-  before it. Such hours could be cut off at midnight, or the logbook could be refused.
+None.
 
 ## Rules that must always hold
 1. The advertised figure never exceeds what the readings prove.
@@ -24,6 +21,7 @@
 - A board that's read and swept at the same moment was read first, whichever line comes first.
 - A reading with no earlier sweep of its board is refused, and so is the whole logbook. That's
   reported before a board that's never read, whose first sweep is the first by line, not by time.
+- Lift hours that last too long are refused even on a shut day, after any mistake about the boards.
 - A depth or a tolerance is from 0 to 1,000,000,000 mm. A fraction is refused and not rounded.
 - Readings whose tolerances just touch agree.
 - A stretch's length is elapsed time, whatever the clocks do.
@@ -35,8 +33,8 @@
 - An overnight window that ends while the lifts are running still starts at the closing before.
 - A stop in the middle of the day is a closing, if no lift runs on. Hours of no length are no run,
   and no opening.
-- A date that the clocks skipped altogether has no opening, so an overnight window across it needs it
-  marked shut.
+- A date that the clocks skipped altogether has no opening, so an overnight window across it needs
+  it marked shut.
 - A daily window is 23 or 25 hours long when the clocks change by an hour. If they skipped its
   clock time on the day before, it starts as much later as they jumped, so 02:30 becomes 03:30. If
   they showed that time twice, it starts at the second. If they skipped the whole day, it's empty.

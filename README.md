@@ -32,8 +32,8 @@ and `#` starts a comment. The zone comes first, and the rest may be in any order
 | `zone America/Denver` | The resort's time zone |
 | `sweep BOARD TIME` | The board was cleared, or set out clean |
 | `read BOARD TIME DEPTH TOLERANCE` | The snow on the board, in whole millimeters. It doesn't clear the board |
-| `lifts OPEN CLOSE` | Lift hours. They may overlap |
-| `shut DATE` | The lifts stayed shut all day, whatever hours begin on that date |
+| `lifts OPEN CLOSE` | Lift hours. They may overlap, and are refused if they last more than 24 elapsed hours |
+| `shut DATE` | The lifts stayed shut all day, whatever hours begin on that date. Hours from the day before may still end after midnight |
 | `overnight TIME` | A window from the last real closing up to TIME |
 | `daily TIME` | A window from the same clock time on the day before up to TIME |
 | `storm FROM TO` | A window between any two times |
@@ -42,7 +42,8 @@ A time is local, as in `2027-01-05T06:00`, unless it ends with an offset such as
 
 Board names have to match exactly. A logbook in which a board is swept but never read is refused,
 since that's what a mistyped name looks like. So keep a new board's sweep under `#` until its first
-reading. A sweep that was forgotten can't be noticed, and can make a figure too high.
+reading, and strike out its sweeps if you strike out its only reading. A sweep that was forgotten
+can't be noticed, and can make a figure too high.
 
 An overnight window needs to know what the lifts did. Every local date from that of the last closing
 through the day before the window ends must have a lift opening on it, or be marked shut. Otherwise
@@ -97,8 +98,9 @@ the sweeps, measurements and lift hours in a `snowfall.Records`, and then:
     figure.advertised()                          // The millimeters to publish, if there are any.
     season.plot.disputes                         // The contradictions, by position in the measurements.
 
-`Season(records)` fails with `boards.NeverSwept` or `boards.NeverRead`, which give the entry's
-position in its list. A window with no bounds is `:disputed(span)`, `:no_closing` or `:no_lift_hours(date)`.
+`Season(records)` fails with `boards.NeverSwept`, `boards.NeverRead` or `lifts.TooLong`, which give
+the entry's position in its list. A window with no bounds is `:disputed(span)`, `:no_closing` or
+`:no_lift_hours(date)`.
 
 If your readings already have their spans, use `Plot(readings).bounds(span)` from src/plot.stet.
 
@@ -135,7 +137,8 @@ Proved about disputes:
 
 Proved about times:
 - Each reading counts from the last sweep of its own board.
-- Records are refused just when a measurement has no such sweep, or a board is swept but never read.
+- Records are refused just when a measurement has no such sweep, a board is swept but never read, or
+  some lift hours last more than 24 hours.
 - An overnight window starts at the last moment when a lift stopped and no other ran on. The hours
   that begin on a shut day don't count.
 - An overnight window has a figure only if every date from its closing's through the day before its

@@ -6,6 +6,9 @@ import time { Date }
 import zone { Zone }
 import ./readings { Span }
 
+// The hours at this position last more than 24 hours, so one of their dates is likely mistyped.
+pub data TooLong { position: Size }
+
 pub type Lifts {
   pub readonly runs: List<Span>,       // When the lifts really ran.
   pub readonly known_days: Set<Date>,  // The dates that have an opening, or are marked shut.
@@ -51,20 +54,37 @@ pub spec fn Lifts.is_first_unknown_day(self, date: Date, from: Date, until: Date
 
 // The hours may be in any order, and may overlap, as those of several lifts do. A shut day cancels
 // the hours that begin on that date in the resort's zone.
-pub fn Lifts.new(hours: [Span], shut_days: [Date], resort: Zone) -> Lifts {
-  claim every run in result.runs {
-    hours.has(run) and run.from < run.to and not shut_days.has(resort.to_local(run.from).date)
+pub fn Lifts.new(hours: [Span], shut_days: [Date], resort: Zone) -> Lifts fails TooLong {
+  claim succeeds == every span in hours { lasts_at_most_a_day(span) }
+  claim if fails TooLong { position } {
+    position < hours.size and not lasts_at_most_a_day(hours[position])
   }
 
-  claim every span in hours {
-    result.runs.has(span) or span.from == span.to or shut_days.has(resort.to_local(span.from).date)
+  claim if succeeds {
+    every run in result.runs {
+      hours.has(run) and run.from < run.to and not shut_days.has(resort.to_local(run.from).date)
+    }
   }
 
-  claim every date: Date {
-    result.known_days.has(date)
-      == (shut_days.has(date) or any span in hours {
-        span.from < span.to and resort.to_local(span.from).date == date
-      })
+  claim if succeeds {
+    every span in hours {
+      result.runs.has(span)
+        or span.from == span.to
+        or shut_days.has(resort.to_local(span.from).date)
+    }
+  }
+
+  claim if succeeds {
+    every date: Date {
+      result.known_days.has(date)
+        == (shut_days.has(date) or any span in hours {
+          span.from < span.to and resort.to_local(span.from).date == date
+        })
+    }
+  }
+
+  if hours.find_where(span => span.to - span.from > 24h) is some(position) {
+    fail TooLong { position }
   }
 
   runs = hours.filter(span => {

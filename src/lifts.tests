@@ -46,3 +46,11 @@ test "a day is known if hours of some length open on it, or it's marked shut" {
   expect lifts.first_unknown_day(day(4), day(9)) == day(5)
   expect lifts.first_unknown_day(day(7), day(7)) is none
 }
+
+test "hours may last 24 hours and no longer, even on a shut day" {
+  expect closing_before(40, [hours(9, 33)], []) == hour(33)
+  too_long = Span { from: hour(33), to: hour(57) + 1us }
+  expect Lifts([hours(9, 16), too_long], [day(each(1, 7))], Zone.new_utc()) fails TooLong {
+    position: 1,
+  }
+}

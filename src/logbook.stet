@@ -12,6 +12,7 @@ pub data Logbook {
   // The line number of each entry in the records' lists.
   sweep_lines: List<Int> = [],
   measurement_lines: List<Int> = [],
+  lift_lines: List<Int> = [],
 }
 
 pub data BadLine { number: Int, message: Text }
@@ -64,7 +65,10 @@ fn Logbook.add(edit self, words: [Str], line_number: Int) fails Mistake {
 
       @measurement_lines.push(line_number)
     }
-    ["lifts", open, close] => @records.lift_hours.push(parse_span(open, close, resort))
+    ["lifts", open, close] => {
+      @records.lift_hours.push(parse_span(open, close, resort))
+      @lift_lines.push(line_number)
+    }
     ["shut", date] => @records.shut_days.push(parse_date(date))
     ["overnight", at] => @windows.push(:overnight(parse_time(at, resort)))
     ["daily", at] => @windows.push(:daily(parse_time(at, resort)))

@@ -21,6 +21,7 @@ test "every kind of entry is read, in the resort's time" {
   expect logbook.sweep_lines == [4]
   expect logbook.measurement_lines == [5]
   expect records.lift_hours == [hours(1, 7)]
+  expect logbook.lift_lines == [6]
   expect records.shut_days == [Date.from_day_number(1)]
   expect logbook.windows == [:overnight(hour(21)), :daily(hour(22)), :storm(hours(0, 15))]
 }

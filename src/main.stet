@@ -5,6 +5,7 @@ import cli
 import io
 import system
 import ./boards { NeverRead, NeverSwept }
+import ./lifts { TooLong }
 import ./logbook
 import ./report
 import ./snowfall { Season }
@@ -36,6 +37,8 @@ fn run(options: Options) -> Bool fails Failure {
         board = book.records.sweeps[position].board
         "line {book.sweep_lines[position]}: board {board} is swept but never read"
       }
+      TooLong { position } =>
+        "line {book.lift_lines[position]}: the lift hours last more than 24 hours"
     })
   }
 

@@ -453,6 +453,16 @@ test "lift hours with a mistyped date are refused" with scenarios {
   })
 }
 
+test "the length of lift hours is elapsed time, whatever the clocks do" with scenarios {
+  spring = "zone America/Denver\nlifts 2027-03-13T09:00 2027-03-14T10:00"
+  autumn = "zone America/Denver\nlifts 2026-10-31T09:00 2026-11-01T09:00"
+  with_tool(() => {
+    expect run_command("", input: spring).exit_code == 0
+    expect run_command("", input: autumn)
+      == refusal("line 2: the lift hours last more than 24 hours")
+  })
+}
+
 // Changes one byte of a valid input, or truncates the input there.
 test "damaged input doesn't hang or crash the program" (position: u16, new_byte: u8?) {
   var input = copy january.bytes

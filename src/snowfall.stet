@@ -8,7 +8,7 @@ import time { Date }
 import zone { Zone }
 import ./boards { Measurement, NeverRead, NeverSwept, Sweep }
 import ./days
-import ./lifts { Lifts }
+import ./lifts { Lifts, TooLong, lasts_at_most_a_day }
 import ./plot { Bounds, Plot, more_readings_never_widen }
 import ./readings {
   Reading, Span, Weather, adds_no_contradiction, agree, could_be_as_little,
@@ -47,8 +47,10 @@ pub fn Figure.advertised(self) -> Int? {
 // is that of a measurement too.
 pub type Season { pub readonly plot: Plot, pub readonly lifts: Lifts, pub readonly resort: Zone }
 
-pub fn Season.new(records: Records) -> Season fails NeverSwept | NeverRead {
-  claim succeeds == boards.match_up(records.sweeps, records.measurements)
+pub fn Season.new(records: Records) -> Season fails NeverSwept | NeverRead | TooLong {
+  claim succeeds
+    == (boards.match_up(records.sweeps, records.measurements)
+      and every hours in records.lift_hours { lasts_at_most_a_day(hours) })
 
   claim if succeeds {
     boards.are_readings_of(result.plot.readings, records.sweeps, records.measurements)
