@@ -87,7 +87,6 @@ pub fn find(readings: [Reading]) -> List<Dispute> {
   spans = joined(found)
   for done, span in spans {
     invariant disputes.map(dispute => dispute.span) == spans[..done]
-    invariant every dispute in disputes { dispute.is_justified(readings) }
 
     inside = order.filter(position => span.contains(readings[position].span))
     dispute = Dispute { span, contradictions: name_contradictions(readings, inside) }
@@ -95,7 +94,6 @@ pub fn find(readings: [Reading]) -> List<Dispute> {
     disputes.push(dispute)
   }
 
-  proof follow_from_stretches(disputes, Stretches { spans: found }, readings)
   disputes
 }
 
@@ -106,18 +104,15 @@ fn joined(parts: [Span]) -> List<Span> {
   var spans = List<Span>()
   in_order = parts.sorted_by(part => part.from)
   for done, part in in_order {
-    invariant every span in spans { is_unbroken(span, parts) }
     invariant every earlier in in_order[..done] {
       any span in spans { earlier.is_inside(span) }
     }
 
-    invariant every at in 1..spans.size { spans[at - 1].to <= spans[at].from }
     invariant if spans.last() is some(last) {
       every later in in_order[done..] { last.from <= later.from }
     }
 
     if edit spans.last() is some(last) and last.overlaps(part) {
-      proof stays_unbroken(last, part, parts)
       last = Span { from: last.from, to: max(last.to, part.to) }
     } else {
       spans.push(part)

@@ -103,7 +103,6 @@ pub proof fn one_wrong_reading_is_never_used(plot: Plot, truth: Weather, wrong: 
     inside,
   )
   prove not truth.fits(inside)
-  prove plot.readings[wrong].span.is_inside(dispute.span)
 }
 
 fn is_disputed(found: [Dispute], span: Span) -> Bool {

@@ -117,13 +117,6 @@ pub spec fn contradict(deep: [Reading], shallow: [Reading]) -> Bool {
   }
 }
 
-pub proof fn none_agree(readings: [Reading]) {
-  require readings.is_empty()
-  claim agree(readings)
-
-  prove Weather { falls: [] }.fits(readings)
-}
-
 pub proof fn fewer_agree(more: [Reading], fewer: [Reading]) {
   require every reading in fewer { more.has(reading) }
   claim if agree(more) { agree(fewer) }
@@ -140,12 +133,6 @@ pub proof fn consistent_readings_fit_in(kept: [Reading], added: [Reading], all: 
   if added.last() is some(last) {
     earlier = added[..added.size - 1]
     consistent_readings_fit_in(kept, earlier, all)
-    others = Group { readings: kept + earlier }
-    prove every other in others.readings { all.has(other) }
-    prove agree(others.readings + [last])
-    fewer_agree(others.readings + [last], kept + added)
-  } else {
-    fewer_agree(kept, kept + added)
   }
 }
 

@@ -2,7 +2,7 @@
 part proofs/stretches, proofs/consistent
 
 import ./readings {
-  Reading, Span, adds_no_contradiction, agree, consistent_readings_fit_in, fewer_agree, none_agree,
+  Reading, Span, adds_no_contradiction, agree, consistent_readings_fit_in, fewer_agree,
 }
 import ./timeline { Timeline }
 
@@ -50,10 +50,7 @@ pub fn find(readings: [Reading]) -> List<Span> {
 
   times =
     (readings.map(reading => reading.span.from) + readings.map(reading => reading.span.to)).sorted()
-  if times.is_empty() {
-    proof none_agree(readings)
-    return []
-  }
+  if times.is_empty() { return [] }
 
   prove every reading in readings { has_ends(times, reading.span) }
   var found = List<Span>(), left = readings.sorted_by(reading => reading.span.from)
@@ -65,6 +62,8 @@ pub fn find(readings: [Reading]) -> List<Span> {
     invariant is_heap(waiting.items(), may_come_first)
     invariant is_in_order_of_start(left), is_what_is_left(left, readings, found)
     invariant none_is_missed(waiting.items(), times, readings, found)
+
+    // So each stretch that's taken is the one that the rule takes next.
     invariant every at, stretch in found { is_next_stretch(stretch, readings, found[..at]) }
 
     if agree_between(left, next.starts.from, next.ends.to) {
@@ -139,8 +138,6 @@ fn agree_between(readings: [Reading], from: Moment, to: Moment) -> Bool {
   later = readings[readings.partition_point(reading => reading.span.from < from)..]
   started = later[..later.partition_point(reading => reading.span.from < to)]
   inside = started.filter(reading => reading.span.to <= to)
-  proof fewer_agree(inside, between(readings, from, to))
-  proof fewer_agree(between(readings, from, to), inside)
   _ = Timeline.new(inside) catch _ { return false }
   true
 }

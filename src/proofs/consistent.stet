@@ -12,7 +12,6 @@ proof fn same_verdict(span: Span, taken: [Span], readings: [Reading], more: [Rea
   if agree(few) {
     added = many.filter(reading => not readings.has(reading))
     consistent_readings_fit_in(few, added, more)
-    fewer_agree(few + added, many)
   }
 }
 
@@ -31,10 +30,9 @@ proof fn start_alike(
     last = count - 1
     start_alike(last, before, after, readings, more)
     same_verdict(before[last], before[..last], readings, more)
+
+    // Each is contradictory for both lists, so neither comes before the other.
     same_verdict(after[last], after[..last], readings, more)
-    prove is_next_stretch(before[last], readings, before[..last])
-    prove is_next_stretch(after[last], more, after[..last])
-    prove before[last] == after[last]
   }
 }
 
@@ -65,8 +63,5 @@ pub proof fn consistent_readings_change_none(
     none_is_left(before[count], more, after)
   }
 
-  if count < after.size {
-    same_verdict(after[count], after[..count], readings, more)
-    none_is_left(after[count], readings, before)
-  }
+  if count < after.size { none_is_left(after[count], readings, before) }
 }

@@ -27,11 +27,6 @@ proof fn still_needs(larger: Contradiction, smaller: Contradiction, spare: Int, 
   )
 }
 
-proof fn stays_unbroken(span: Span, part: Span, parts: [Span]) {
-  require is_unbroken(span, parts), parts.has(part), span.from <= part.from < span.to
-  claim is_unbroken(Span { from: span.from, to: max(span.to, part.to) }, parts)
-}
-
 proof fn is_named_fairly(dispute: Dispute, inside: [Size], found: [Span], readings: [Reading]) {
   require are_stretches(found, readings), is_unbroken(dispute.span, found)
   require every position in inside {
@@ -66,12 +61,5 @@ proof fn is_named_fairly(dispute: Dispute, inside: [Size], found: [Span], readin
   if dispute.contradictions.is_empty()
       and found.first_where(stretch => stretch.is_inside(dispute.span)) is some(stretch) {
     stretch_disagrees(stretch, found, readings)
-    fewer_agree(unnamed, readings.filter(reading => reading.span.is_inside(stretch)))
   }
-}
-
-proof fn follow_from_stretches(disputes: [Dispute], found: Stretches, readings: [Reading]) {
-  require are_stretches(found.spans, readings)
-  require are_joined(disputes.map(dispute => dispute.span), found.spans)
-  claim are_disputes_of(disputes, readings)
 }

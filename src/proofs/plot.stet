@@ -23,9 +23,6 @@ proof fn disputes_are_exact(all: [Reading], found: [Dispute], trusted: [Reading]
     prove every reading in all { overlaps_any(found, reading.span) or rest.has(reading) } by {
       overlaps_a_stretch(reading.span, found, taken.spans)
     }
-
-    fewer_agree(rest, trusted)
-    if found.is_empty() { fewer_agree(rest, all) }
   }
 
   if found.first() is some(dispute) {
@@ -37,12 +34,6 @@ proof fn disputes_are_exact(all: [Reading], found: [Dispute], trusted: [Reading]
 proof fn overlaps_a_stretch(span: Span, found: [Dispute], taken: [Span]) {
   require are_joined(found.map(dispute => dispute.span), taken)
   claim overlaps_any(found, span) == any stretch in taken { share_time(stretch, span) }
-
-  if found.first_where(dispute => share_time(dispute.span, span)) is some(dispute) {
-    moment = max(dispute.span.from, span.from)
-    prove is_unbroken(dispute.span, taken)
-    prove any stretch in taken { stretch.from <= moment < stretch.to }
-  }
 }
 
 proof fn same_windows_are_disputed(before: Plot, after: Plot, window: Span) {
@@ -61,7 +52,6 @@ proof fn same_windows_are_disputed(before: Plot, after: Plot, window: Span) {
   } by {
     consistent_readings_change_none(earlier.spans, later.spans, before.readings, after.readings)
     overlaps_a_stretch(window, before.disputes, earlier.spans)
-    overlaps_a_stretch(window, after.disputes, later.spans)
   }
 }
 

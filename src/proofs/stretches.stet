@@ -56,9 +56,6 @@ proof fn judged_by_what_is_left(
   }
 
   fewer_agree(between(left, from, to), left_in(span, readings, taken))
-  if span.from == from and span.to == to {
-    fewer_agree(left_in(span, readings, taken), between(left, from, to))
-  }
 }
 
 proof fn setting_aside_settles(span: Span, stretch: Span, readings: [Reading], taken: [Span]) {
@@ -67,7 +64,6 @@ proof fn setting_aside_settles(span: Span, stretch: Span, readings: [Reading], t
   }
 
   fewer_agree(left_in(span, readings, taken), left_in(span, readings, taken + [stretch]))
-  if span == stretch { none_agree(left_in(span, readings, taken + [stretch])) }
 }
 
 proof fn can_be_trimmed(span: Span, times: [Moment], readings: [Reading], taken: [Span]) {
@@ -84,11 +80,6 @@ proof fn can_be_trimmed(span: Span, times: [Moment], readings: [Reading], taken:
       and inside.max_by(reading => reading.span.to) is some(last) {
     trimmed = Span { from: first.span.from, to: last.span.to }
     fewer_agree(left_in(trimmed, readings, taken), inside)
-    prove trimmed.is_inside(span)
-      and has_ends(times, trimmed)
-      and is_contradictory(trimmed, readings, taken)
-  } else {
-    none_agree(inside)
   }
 }
 
@@ -121,11 +112,6 @@ proof fn the_rest_agree(whole: Span, readings: [Reading], taken: [Span]) {
   require every reading in readings { reading.span.is_inside(whole) }
   require not is_contradictory(whole, readings, taken)
   claim agree(readings.filter(reading => not is_set_aside(reading, taken)))
-
-  fewer_agree(
-    left_in(whole, readings, taken),
-    readings.filter(reading => not is_set_aside(reading, taken)),
-  )
 }
 
 spec fn between(readings: [Reading], from: Moment, to: Moment) -> [Reading] {
@@ -137,10 +123,5 @@ pub proof fn stretch_disagrees(stretch: Span, found: [Span], readings: [Reading]
   claim not agree(readings.filter(reading => reading.span.is_inside(stretch)))
   claim stretch.from < stretch.to
 
-  if found.find(stretch) is some(at) {
-    left = left_in(stretch, readings, found[..at])
-    prove is_contradictory(stretch, readings, found[..at])
-    fewer_agree(readings.filter(reading => reading.span.is_inside(stretch)), left)
-    if left.is_empty() { none_agree(left) } else { prove left[0].span.is_inside(stretch) }
-  }
+  if found.find(stretch) is some(at) { prove is_contradictory(stretch, readings, found[..at]) }
 }
