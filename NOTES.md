@@ -7,7 +7,7 @@ None.
 1. The advertised figure never exceeds what the readings prove.
 2. The bounds are whole millimeters, and they are the least and the most that could have fallen by
    the readings that overlap no dispute: if those are right, the truth is never outside the bounds,
-   and they're no wider than those readings force them to be.
+   and they're no wider than those readings and their rises force them to be.
 3. Adding a reading that takes part in no contradiction never widens a figure or takes it away.
 4. Each dispute names contradictory readings that are wholly inside it, and enough that the others
    wholly inside it agree. No figure uses a reading that overlaps a dispute. Readings that agree are
@@ -16,6 +16,12 @@ None.
 6. A reading counts just the snow since its own board was last swept.
 7. If just one reading is wrong, and there's a dispute, no figure uses that reading.
 8. An overnight figure never takes in a whole day that has neither lift hours nor a shut mark.
+9. If the readings are within tolerance, and no board loses more than the logbook allows, there's no
+   dispute, and the snow that fell is within every window's bounds.
+10. Where readings agree, allowing for more loss never makes a dispute, raises an advertised figure
+    or lowers a most.
+11. A rise takes both of its readings: it's inside a stretch only if both are, and no figure uses it
+    if either overlaps a dispute.
 
 ## Other rules
 - A board that's read and swept at the same moment was read first, whichever line comes first.
@@ -24,7 +30,14 @@ None.
 - Lift hours that last too long are refused even on a shut day, after any mistake about the boards.
 - A depth or a tolerance is from 0 to 1,000,000,000 mm. A fraction is refused and not rounded.
 - Readings whose tolerances just touch agree.
-- A stretch's length is elapsed time, whatever the clocks do.
+- A stretch's length is elapsed time, whatever the clocks do. So is the time that a board has had
+  to settle.
+- A `settle` whose rate or limit is 0 allows no loss, and still counts as the logbook's one `settle`.
+- Thaws may overlap each other, or lie outside every reading.
+- A reading of 0 ± 0 mm has a most of 0 mm however much it may have settled, so it's cited without
+  "before settling".
+- A dispute's contradictions are listed by the start of the first line on their "At least" side,
+  which may be a rise.
 - No reading is named in two contradictions, so mending one contradiction can bring another to
   light. The order of the lines doesn't change which are named, except among readings with the same
   span, depth and tolerance.
