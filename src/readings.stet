@@ -16,13 +16,30 @@ pub fn Span.overlaps(self, other: Span) -> Bool { max(@from, other.from) < min(@
 
 pub fn Span.contains(self, inner: Span) -> Bool { @from <= inner.from and inner.to <= @to }
 
-// Says that `depth` of snow fell in `span`, give or take `tolerance`.
-pub data Reading { span: Span, depth: Millimeters, tolerance: Millimeters }
-  where span.from < span.to
+// Shares count 24ths of a percent, so that an hour of a whole percent a day isn't rounded.
+pub const whole_share = 2400
+
+pub type Share = Int where 0 <= it <= whole_share
+
+// Says that a board held `depth` of the snow that fell in `span`, give or take `tolerance`.
+pub data Reading {
+  span: Span,
+  depth: Millimeters,
+  tolerance: Millimeters,
+  share_left: Share = whole_share,  // How much of what fell is sure to be left. After a thaw, none.
+} where span.from < span.to
 
 pub fn Reading.least(self) -> Int { max(@depth - @tolerance, 0) }
 
-pub fn Reading.most(self) -> Int { @depth + @tolerance }
+pub fn Reading.most_on_board(self) -> Int { @depth + @tolerance }
+
+// The most that could have fallen, or none if the board may have lost any amount.
+pub fn Reading.most(self) -> Int? {
+  claim result == @most_fallen()
+
+  if @share_left == 0 { return none }
+  (@most_on_board() * whole_share).ceil_div(@share_left)
+}
 
 // The rest defines the words of the claims. A Weather is any way at all that snow could fall: any
 // number of falls, each of some millimeters at some microsecond.
@@ -47,11 +64,20 @@ pub spec fn Weather.only_adds(self) -> Bool {
   every fall in @falls { fall.depth >= 0 }
 }
 
-pub spec fn Weather.allows(self, reading: Reading) -> Bool {
-  -reading.tolerance <= @snow_in(reading.span) - reading.depth <= reading.tolerance
+// The depth and tolerance, divided by the share that's sure to be left, and rounded up.
+pub spec fn Reading.most_fallen(self) -> Int? {
+  opaque
+  if @share_left == 0 { return none }
+  ((@depth + @tolerance) * whole_share + @share_left - 1) / @share_left
 }
 
-// Snow only adds up, and each reading is within its tolerance of what fell.
+pub spec fn Weather.allows(self, reading: Reading) -> Bool {
+  snow = @snow_in(reading.span)
+  snow >= reading.depth - reading.tolerance
+    and if reading.most_fallen() is some(most) { snow <= most }
+}
+
+// Snow only adds up, and each reading allows for what fell.
 pub spec fn Weather.fits(self, readings: [Reading]) -> Bool {
   @only_adds() and every reading in readings { @allows(reading) }
 }
@@ -101,8 +127,13 @@ pub spec fn total_least(readings: [Reading]) -> Int {
   readings.sum(reading => max(reading.depth - reading.tolerance, 0))
 }
 
+pub spec fn all_have_a_most(readings: [Reading]) -> Bool {
+  every reading in readings { reading.most_fallen() is not none }
+}
+
+// It only means something if they all have a most.
 pub spec fn total_most(readings: [Reading]) -> Int {
-  readings.sum(reading => reading.depth + reading.tolerance)
+  readings.sum(reading => reading.most_fallen() else 0)
 }
 
 pub spec fn Weather.total_snow(self, readings: [Reading]) -> Int {
@@ -112,7 +143,7 @@ pub spec fn Weather.total_snow(self, readings: [Reading]) -> Int {
 // The deep readings need more snow than the shallow ones allow, and yet in any weather the shallow
 // ones get at least as much.
 pub spec fn contradict(deep: [Reading], shallow: [Reading]) -> Bool {
-  total_least(deep) > total_most(shallow) and every weather: Weather {
+  all_have_a_most(shallow) and total_least(deep) > total_most(shallow) and every weather: Weather {
     if weather.only_adds() { weather.total_snow(deep) <= weather.total_snow(shallow) }
   }
 }
@@ -150,6 +181,7 @@ pub proof fn contradiction_rules_out(deep: [Reading], shallow: [Reading], readin
 
 proof fn totals_bound_snow(weather: Weather, readings: [Reading]) {
   claim if weather.fits(readings) {
-    total_least(readings) <= weather.total_snow(readings) <= total_most(readings)
+    total_least(readings) <= weather.total_snow(readings)
+      and if all_have_a_most(readings) { weather.total_snow(readings) <= total_most(readings) }
   }
 }

@@ -12,7 +12,7 @@ import ./readings {
 }
 
 // The least and the most that could have fallen, in millimeters. There's no most if a part of the
-// window is outside every reading.
+// window is outside every reading that has one.
 pub data Bounds { least: Int, most: Int? }
 
 pub spec fn Bounds.reaches(self, amount: Int) -> Bool {
@@ -56,7 +56,7 @@ pub fn Contradiction.needed(self, readings: [Reading]) -> Int {
 pub fn Contradiction.allowed(self, readings: [Reading]) -> Int {
   claim if are_positions(@shallow, readings) { result == total_most(picked(readings, @shallow)) }
 
-  @shallow.sum(position => readings[position].most())
+  @shallow.sum(position => readings[position].most() else panic("a shallow reading has a most"))
 }
 
 pub spec fn Contradiction.is_real(self, readings: [Reading]) -> Bool {
@@ -101,7 +101,7 @@ pub fn Timeline.new(take readings: List<Reading>) -> Timeline fails Inconsistent
   limits = limits_of(readings, times)
   spec given = limits
   system = System.solve(times.size, limits) catch unsolvable {
-    contradictions = unsolvable.cycles.map(cycle => contradiction_of(cycle, readings.size))
+    contradictions = unsolvable.cycles.map(cycle => contradiction_of(cycle, readings))
     prove every at, found in contradictions { found.is_real(readings) } by {
       loop_is_contradiction(unsolvable.cycles[at], found, given, readings, times)
     }
@@ -201,6 +201,8 @@ fn node_at_or_before(times: [Int], moment: Moment) -> Size {
   times.partition_point(time => time <= moment.micros()) - 1
 }
 
+const no_limit = Limit { from: 0, to: 0, rise: 0 }
+
 // Lists each reading's most, then each reading's least, and then the limits that keep the levels
 // from falling. `contradiction_of` relies on that order.
 fn limits_of(readings: [Reading], times: [Int]) -> List<Limit> {
@@ -212,14 +214,16 @@ fn limits_of(readings: [Reading], times: [Int]) -> List<Limit> {
     + List.filled_by(times.size - 1, node => Limit { from: node + 1, to: node, rise: 0 })
 }
 
+// A reading with no most keeps its place in the list, with a limit that says nothing.
 fn upper_limit(reading: Reading, times: [Int]) -> Limit {
   proved require are_nodes(times), has_ends(times, reading)
   claim is_upper_limit(result, reading, times)
 
+  most = reading.most() else return no_limit
   Limit {
     from: node_at_or_after(times, reading.span.from),
     to: node_at_or_after(times, reading.span.to),
-    rise: reading.most(),
+    rise: most,
   }
 }
 
@@ -234,16 +238,16 @@ fn lower_limit(reading: Reading, times: [Int]) -> Limit {
   }
 }
 
-fn contradiction_of(cycle: [Size], reading_count: Size) -> Contradiction {
-  claim result.deep == deep_of(cycle.sorted(), reading_count)
-  claim result.shallow == shallow_of(cycle.sorted(), reading_count)
+fn contradiction_of(cycle: [Size], readings: [Reading]) -> Contradiction {
+  claim result.deep == deep_of(cycle.sorted(), readings.size)
+  claim result.shallow == shallow_of(cycle.sorted(), readings)
 
   var deep = List<Size>(), shallow = List<Size>()
   for position in cycle.sorted() {
-    if position < reading_count {
-      shallow.push(position)
-    } else if position < 2 * reading_count {
-      deep.push(position - reading_count)
+    if position < readings.size {
+      if readings[position].most() is not none { shallow.push(position) }
+    } else if position < 2 * readings.size {
+      deep.push(position - readings.size)
     }
   }
 

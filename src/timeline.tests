@@ -1,5 +1,5 @@
 import ./model { Drawn, hour_count }
-import ./samples { hours, reading }
+import ./samples { hours, losing, reading }
 
 fn bounds_of(take readings: List<Reading>, from: Int, to: Int) -> (Int, Int?) {
   bounds = Timeline.new(readings).bounds(hours(from, to))
@@ -44,6 +44,28 @@ test "a part can't be deeper than the whole" {
   }
 
   expect bounds_of([reading(0, 10, 50, 5), reading(2, 4, 60, 5)], 0, 10) == (55, 55)
+}
+
+test "snow that may have been lost raises a reading's most, rounded up, and leaves its least" {
+  expect bounds_of([losing(15, reading(0, 36, 330, 10))], 0, 36) == (320, 400)
+  expect bounds_of([losing(15, reading(0, 36, 331, 10))], 0, 36) == (321, 402)
+  expect bounds_of([losing(99, reading(0, 36, 0))], 0, 36) == (0, 0)
+  expect bounds_of([losing(99, reading(0, 36, 1_000_000_000, 1_000_000_000))], 0, 36)
+    == (0, 200_000_000_000)
+}
+
+test "a board that may have lost everything keeps its least, and has no most" {
+  expect bounds_of([losing(100, reading(0, 10, 40, 5))], 0, 10) == (35, none)
+  expect bounds_of([losing(100, reading(0, 10, 0))], 0, 10) == (0, none)
+  expect bounds_of([losing(100, reading(0, 10, 40, 5)), reading(2, 4, 900)], 0, 10) == (900, none)
+}
+
+test "a part can't be deeper than the whole was before it settled" {
+  whole = losing(15, reading(0, 36, 330, 10))
+  expect bounds_of([whole, reading(2, 4, 400)], 0, 36) == (400, 400)
+  found = Contradiction { deep: [1], shallow: [0] }
+  expect Timeline.new([whole, reading(2, 4, 401)]) fails Inconsistent { contradictions: [found] }
+  expect found.allowed([whole]) == 400
 }
 
 // Adds the readings one at a time, and leaves out each that contradicts those before it.

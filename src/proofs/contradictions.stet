@@ -3,8 +3,8 @@
 // ones and the steps between.
 part of timeline
 
-spec fn shallow_of(path: [Size], reading_count: Int) -> [Size] {
-  path.filter(position => position < reading_count)
+spec fn shallow_of(path: [Size], readings: [Reading]) -> [Size] {
+  path.filter(position => position < readings.size and readings[position].most_fallen() is not none)
 }
 
 spec fn deep_of(path: [Size], reading_count: Size) -> [Size] {
@@ -37,7 +37,7 @@ proof fn climbs_add_up(weather: Weather, times: [Int], path: [Size], limits: [Li
 proof fn sides_are_positions(path: [Size], readings: [Reading], count: Size) {
   require count == readings.size
   claim are_positions(deep_of(path, count), readings)
-  claim are_positions(shallow_of(path, count), readings)
+  claim are_positions(shallow_of(path, readings), readings)
 }
 
 proof fn sides_add_up(
@@ -51,10 +51,10 @@ proof fn sides_add_up(
   require are_nodes(times), are_limits_of(limits, readings, times), count == readings.size
   require every position in path { position < limits.size }
   require are_positions(deep_of(path, count), readings)
-  require are_positions(shallow_of(path, count), readings)
+  require are_positions(shallow_of(path, readings), readings)
 
   spec deep = picked(readings, deep_of(path, count))
-  spec shallow = picked(readings, shallow_of(path, count))
+  spec shallow = picked(readings, shallow_of(path, readings))
 
   claim total_rise(path, limits) == total_most(shallow) - total_least(deep)
   claim if weather.only_adds() {
@@ -67,7 +67,7 @@ proof fn sides_add_up(
     sides_are_positions(earlier, readings, count)
     sides_add_up(weather, earlier, limits, readings, count, times)
     earlier_deep = picked(readings, deep_of(earlier, count))
-    earlier_shallow = picked(readings, shallow_of(earlier, count))
+    earlier_shallow = picked(readings, shallow_of(earlier, readings))
     if last < count {
       prove is_upper_limit(limits[last], readings[last], times)
       prove deep == earlier_deep and shallow == earlier_shallow + [readings[last]]
@@ -92,7 +92,7 @@ proof fn loop_is_contradiction(
   require are_nodes(times), are_limits_of(limits, readings, times), readings.size <= 1 << 48
   require is_loop(cycle, limits), total_rise(cycle, limits) < 0
   require found.deep == deep_of(cycle.sorted(), readings.size)
-  require found.shallow == shallow_of(cycle.sorted(), readings.size)
+  require found.shallow == shallow_of(cycle.sorted(), readings)
   claim found.is_real(readings)
 
   sorted = cycle.sorted()

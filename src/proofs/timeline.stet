@@ -23,8 +23,8 @@ spec fn joins(limit: Limit, times: [Int], from: Moment, to: Moment) -> Bool {
 }
 
 spec fn is_upper_limit(limit: Limit, reading: Reading, times: [Int]) -> Bool {
-  joins(limit, times, reading.span.from, reading.span.to)
-    and limit.rise == reading.depth + reading.tolerance
+  most = reading.most_fallen() else return limit == no_limit
+  joins(limit, times, reading.span.from, reading.span.to) and limit.rise == most
 }
 
 spec fn is_lower_limit(limit: Limit, reading: Reading, times: [Int]) -> Bool {
@@ -103,9 +103,7 @@ proof fn levels_give_weather(timeline: Timeline, levels: [Int], places: [Int]) {
     prove is_step_limit(limits[2 * count + node], node)
   }
 
-  prove every at, reading in timeline.readings {
-    -reading.tolerance <= weather.snow_in(reading.span) - reading.depth <= reading.tolerance
-  } by {
+  prove every at, reading in timeline.readings { weather.allows(reading) } by {
     prove is_upper_limit(limits[at], reading, timeline.times)
     prove is_lower_limit(limits[count + at], reading, timeline.times)
   }
