@@ -2,6 +2,7 @@
 
 pub module
 
+import ./losses { Allowance }
 import ./readings { Millimeters, Reading, Span }
 
 // The board was cleared, or set out clean.
@@ -50,21 +51,26 @@ pub spec fn are_readings_of(
   found: [Reading],
   sweeps: [Sweep],
   measurements: [Measurement],
+  allowance: Allowance,
 ) -> Bool {
   found.size == measurements.size and every position, measurement in measurements {
     is_last_sweep(sweeps, measurement, found[position].span.from)
       and found[position].span.to == measurement.at
       and found[position].depth == measurement.depth
       and found[position].tolerance == measurement.tolerance
+      and found[position].share_left == allowance.sure_share(found[position].span)
   }
 }
 
 // Returns a reading for each measurement, in the same order. Neither list has to be sorted. A board
 // that's measured and swept at the same moment was measured first.
-pub fn to_readings(sweeps: [Sweep], measurements: [Measurement]) -> List<Reading>
-    fails NeverSwept | NeverRead {
+pub fn to_readings(
+  sweeps: [Sweep],
+  measurements: [Measurement],
+  allowance: Allowance = Allowance {},
+) -> List<Reading> fails NeverSwept | NeverRead {
   claim succeeds == match_up(sweeps, measurements)
-  claim if succeeds { are_readings_of(result, sweeps, measurements) }
+  claim if succeeds { are_readings_of(result, sweeps, measurements, allowance) }
   claim if fails NeverRead { position } { is_first_unread(position, sweeps, measurements) }
 
   in_order = sweeps.sorted_by(sweep => sweep.at)
@@ -72,7 +78,12 @@ pub fn to_readings(sweeps: [Sweep], measurements: [Measurement]) -> List<Reading
   for position, measurement in measurements {
     swept = last_sweep(in_order, measurement) else fail NeverSwept { position }
     span = Span { from: swept, to: measurement.at }
-    found.push(Reading { span, depth: measurement.depth, tolerance: measurement.tolerance })
+    found.push(Reading {
+      span,
+      depth: measurement.depth,
+      tolerance: measurement.tolerance,
+      share_left: allowance.share_left(span),
+    })
   }
 
   read_boards = Set.of(measurements.map(measurement => measurement.board))

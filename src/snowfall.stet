@@ -9,6 +9,7 @@ import zone { Zone }
 import ./boards { Measurement, NeverRead, NeverSwept, Sweep }
 import ./days
 import ./lifts { Lifts, TooLong, lasts_at_most_a_day }
+import ./losses { Allowance }
 import ./plot { Bounds, Plot, more_readings_never_widen }
 import ./readings {
   Reading, Span, Weather, adds_no_contradiction, agree, could_be_as_little,
@@ -27,6 +28,7 @@ pub data Records {
   measurements: List<Measurement> = [],
   lift_hours: List<Span> = [],
   shut_days: List<Date> = [],
+  allowance: Allowance = Allowance {},
 }
 
 pub type Figure =
@@ -53,7 +55,9 @@ pub fn Season.new(records: Records) -> Season fails NeverSwept | NeverRead | Too
       and every hours in records.lift_hours { lasts_at_most_a_day(hours) })
 
   claim if succeeds {
-    boards.are_readings_of(result.plot.readings, records.sweeps, records.measurements)
+    boards.are_readings_of(
+      result.plot.readings, records.sweeps, records.measurements, records.allowance,
+    )
   }
 
   claim if succeeds {
@@ -63,7 +67,7 @@ pub fn Season.new(records: Records) -> Season fails NeverSwept | NeverRead | Too
   claim if succeeds { identical(result.resort, records.resort) }
 
   Season {
-    plot: Plot(boards.to_readings(records.sweeps, records.measurements)),
+    plot: Plot(boards.to_readings(records.sweeps, records.measurements, records.allowance)),
     lifts: Lifts(records.lift_hours, records.shut_days, records.resort),
     resort: records.resort,
   }
@@ -130,6 +134,7 @@ pub spec fn Records.adds_to(self, earlier: Records) -> Bool {
   identical(@resort, earlier.resort)
     and @lift_hours == earlier.lift_hours
     and @shut_days == earlier.shut_days
+    and @allowance == earlier.allowance
     and every measurement in earlier.measurements {
       @measurements.has(measurement) and every at: Moment {
         if boards.is_last_sweep(earlier.sweeps, measurement, at) {

@@ -1,4 +1,5 @@
 import tzdata
+import ./losses { Settling }
 import ./samples { hour, hours }
 
 // One board, measured and swept at each visit.
@@ -44,6 +45,21 @@ test "a measurement that's added to the records narrows a figure" {
 
   expect Season(records).figure(:overnight(hour(30)))
     == :bounded(hours(16, 30), Bounds { least: 130, most: 205 })
+}
+
+test "each reading may have lost what the records allow since its own sweep" {
+  records = Records {
+    ..records_of([(36, 335), (60, 85), (70, 20)]),
+    allowance: Allowance { settling: Settling { rate: 10, limit: 30 }, thaws: [hours(60, 61)] },
+  }
+
+  (span, bounds) = each(
+    (hours(0, 36), Bounds { least: 330, most: 400 }),
+    (hours(36, 60), Bounds { least: 80, most: 100 }),
+    (hours(60, 70), Bounds { least: 15, most: none }),
+  )
+
+  expect Season(records).figure(:storm(span)) == :bounded(span, bounds)
 }
 
 test "nothing is advertised without a closing, or from disputed readings" {

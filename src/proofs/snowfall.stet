@@ -3,8 +3,8 @@ part of snowfall
 
 proof fn readings_are_kept(earlier: Records, later: Records, before: [Reading], after: [Reading]) {
   require later.adds_to(earlier)
-  require boards.are_readings_of(before, earlier.sweeps, earlier.measurements)
-  require boards.are_readings_of(after, later.sweeps, later.measurements)
+  require boards.are_readings_of(before, earlier.sweeps, earlier.measurements, earlier.allowance)
+  require boards.are_readings_of(after, later.sweeps, later.measurements, later.allowance)
   claim every reading in before { after.has(reading) }
 }
 

@@ -1,0 +1,38 @@
+// How much of its snow a board may have lost, by settling or in a thaw.
+
+pub module
+
+import ./readings { Share, Span, share_time, whole_share }
+
+pub type Percent = Int where 0 <= it <= 99
+
+// A board may have lost `rate` percent of what fell on it for each day since its sweep, and `limit`
+// percent at most.
+pub data Settling { rate: Percent, limit: Percent }
+
+// What the forecaster allows for. Every board may have lost any amount during a thaw.
+pub data Allowance { settling: Settling? = none, thaws: List<Span> = [] }
+
+// How much of the snow that fell in the span is sure to be on a board that was swept at its start.
+pub fn Allowance.share_left(self, span: Span) -> Share {
+  claim result == @sure_share(span)
+
+  if @thaws.any(thaw => thaw.overlaps(span)) { return 0 }
+  settling = @settling else return whole_share
+  hours = (span.to - span.from).micros().ceil_div(1h.micros())
+  whole_share - min(settling.rate * hours, settling.limit * 24)
+}
+
+pub spec fn hours_begun(span: Span) -> Int {
+  (span.to.micros() - span.from.micros() + 3_599_999_999) / 3_600_000_000
+}
+
+pub spec fn Allowance.has_thaw_in(self, span: Span) -> Bool {
+  any thaw in @thaws { share_time(thaw, span) }
+}
+
+pub spec fn Allowance.sure_share(self, span: Span) -> Int {
+  if @has_thaw_in(span) { return 0 }
+  settling = @settling else return 2400
+  max(2400 - settling.rate * hours_begun(span), 24 * (100 - settling.limit))
+}
