@@ -3,6 +3,7 @@ import time { Date }
 import tzdata
 import zone { Zone }
 import ./boards { Measurement, Sweep }
+import ./losses { Percent, Settling }
 import ./readings { Millimeters, Span }
 import ./snowfall { Records, Window }
 
@@ -70,6 +71,17 @@ fn Logbook.add(edit self, words: [Str], line_number: Int) fails Mistake {
       @lift_lines.push(line_number)
     }
     ["shut", date] => @records.shut_days.push(parse_date(date))
+    ["settle", rate, limit] => {
+      if @records.allowance.settling is not none {
+        fail Mistake { message: "settling has been allowed for already" }
+      }
+
+      @records.allowance.settling = Settling {
+        rate: parse_percent(rate),
+        limit: parse_percent(limit),
+      }
+    }
+    ["thaw", from, to] => @records.allowance.thaws.push(parse_span(from, to, resort))
     ["overnight", at] => @windows.push(:overnight(parse_time(at, resort)))
     ["daily", at] => @windows.push(:daily(parse_time(at, resort)))
     ["storm", from, to] => @windows.push(:storm(parse_span(from, to, resort)))
@@ -83,16 +95,23 @@ table usage(keyword: Str) -> Str {
   "read"      => "expected: read BOARD TIME DEPTH TOLERANCE"
   "lifts"     => "expected: lifts OPEN CLOSE"
   "shut"      => "expected: shut DATE"
+  "settle"    => "expected: settle RATE LIMIT"
+  "thaw"      => "expected: thaw FROM TO"
   "overnight" => "expected: overnight TIME"
   "daily"     => "expected: daily TIME"
   "storm"     => "expected: storm FROM TO"
-  else        => "expected sweep, read, lifts, shut, overnight, daily or storm"
+  else        => "expected sweep, read, lifts, shut, settle, thaw, overnight, daily or storm"
 }
 
 fn parse_millimeters(word: Str) -> Millimeters fails Mistake {
   if word.to_int() is some(number) and Millimeters.of(number) is some(amount) { return amount }
   limit = readings.max_millimeters.with_commas()
   fail Mistake { message: "{word} isn't a whole number of millimeters from 0 to {limit}" }
+}
+
+fn parse_percent(word: Str) -> Percent fails Mistake {
+  if word.to_int() is some(number) and Percent.of(number) is some(percent) { return percent }
+  fail Mistake { message: "{word} isn't a whole percentage from 0 to 99" }
 }
 
 fn parse_date(word: Str) -> Date fails Mistake {

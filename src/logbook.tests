@@ -12,6 +12,9 @@ test "every kind of entry is read, in the resort's time" {
     overnight 1970-01-02T06:00
     daily 1970-01-02T07:00:00
     storm 1970-01-01T09:00 1970-01-01T24:00
+    thaw 1970-01-01T12:00 1970-01-01T15:00
+    settle 0 99
+    thaw 1970-01-01T10:00 1970-01-01T10:00
     """)
 
   records = logbook.records
@@ -23,6 +26,8 @@ test "every kind of entry is read, in the resort's time" {
   expect records.lift_hours == [hours(1, 7)]
   expect logbook.lift_lines == [6]
   expect records.shut_days == [Date.from_day_number(1)]
+  expect records.allowance.settling == Settling { rate: 0, limit: 99 }
+  expect records.allowance.thaws == [hours(3, 6), hours(1, 1)]
   expect logbook.windows == [:overnight(hour(21)), :daily(hour(22)), :storm(hours(0, 15))]
 }
 
@@ -58,7 +63,7 @@ test "a malformed entry is refused" {
     == "2: expected: read BOARD TIME DEPTH TOLERANCE"
   expect entry_complaint("shut 2027-01-05 2027-01-06") == "2: expected: shut DATE"
   expect entry_complaint("snow")
-    == "2: expected sweep, read, lifts, shut, overnight, daily or storm"
+    == "2: expected sweep, read, lifts, shut, settle, thaw, overnight, daily or storm"
   expect entry_complaint("shut 2027-02-30") == "2: 2027-02-30 isn't a date such as 2027-01-05"
   expect entry_complaint("daily 2027-01-05")
     == "2: 2027-01-05 isn't a time such as 2027-01-05T06:00"
@@ -70,6 +75,20 @@ test "a depth is a whole number of millimeters" {
   word = each("-1", "2.5", "1000000001", "99999999999999999999", "trace")
   expect entry_complaint("read a 2027-01-05T06:00 {word} 0")
     == "2: {word} isn't a whole number of millimeters from 0 to 1,000,000,000"
+}
+
+test "settling is given once, in whole percentages" {
+  word = each("-1", "2.5", "100", "10%", "99999999999999999999")
+  expect entry_complaint(each("settle {word} 30", "settle 10 {word}"))
+    == "2: {word} isn't a whole percentage from 0 to 99"
+  expect entry_complaint("settle 10") == "2: expected: settle RATE LIMIT"
+  expect entry_complaint("settle 0 0\nsettle 0 0") == "3: settling has been allowed for already"
+}
+
+test "a thaw has two ends, in order" {
+  expect entry_complaint("thaw 2027-01-05T06:00") == "2: expected: thaw FROM TO"
+  expect entry_complaint("thaw 2027-01-05T06:00 2027-01-05T05:00")
+    == "2: 2027-01-05T05:00 is before 2027-01-05T06:00"
 }
 
 test "a time is never guessed when the clocks change" {

@@ -377,6 +377,129 @@ test "night skiing past midnight doesn't count as the next day's hours" with sce
   })
 }
 
+test "a storm board that has settled agrees with the daily boards" with scenarios {
+  input = """
+    zone America/Denver
+    settle 10 30
+    sweep new 2027-01-04T18:00
+    sweep storm 2027-01-04T18:00
+    read new 2027-01-05T06:00 150 5
+    sweep new 2027-01-05T06:00
+    read new 2027-01-05T16:00 100 5
+    sweep new 2027-01-05T16:00
+    read new 2027-01-06T06:00 130 5
+    read storm 2027-01-06T06:00 330 10
+    lifts 2027-01-05T09:00 2027-01-05T16:00
+    overnight 2027-01-06T06:00
+    daily 2027-01-06T06:00
+    storm 2027-01-04T18:00 2027-01-06T06:00
+    """
+
+  stdout = """
+    window     from              to                advertise  could have fallen
+    overnight  2027-01-05T16:00  2027-01-06T06:00     125 mm  125 to 144 mm
+    daily      2027-01-05T06:00  2027-01-06T06:00     220 mm  220 to 254 mm
+    storm      2027-01-04T18:00  2027-01-06T06:00     365 mm  365 to 400 mm
+
+    """
+
+  with_tool(() => {
+    expect run_command("", input: input) == CommandResult { stdout }
+  })
+}
+
+test "settling goes by elapsed hours, rounded up, wherever its entry stands" with scenarios {
+  input = """
+    zone America/Denver
+    sweep a 2027-03-01T06:00
+    read a 2027-03-02T18:00 330 10
+    sweep a 2027-03-02T18:00
+    read a 2027-03-04T06:01 330 10
+    sweep a 2027-03-04T06:01
+    read a 2027-03-13T06:00 690 10
+    sweep a 2027-03-13T06:00
+    read a 2027-03-14T07:00 890 10
+    sweep a 2027-03-14T07:00
+    read a 2027-03-15T07:00 0 0
+    storm 2027-03-01T06:00 2027-03-02T18:00
+    storm 2027-03-02T18:00 2027-03-04T06:01
+    storm 2027-03-04T06:01 2027-03-13T06:00
+    storm 2027-03-13T06:00 2027-03-14T07:00
+    daily 2027-03-15T07:00
+    settle 10 30
+    """
+
+  stdout = """
+    window  from              to                advertise  could have fallen
+    storm   2027-03-01T06:00  2027-03-02T18:00     320 mm  320 to 400 mm
+    storm   2027-03-02T18:00  2027-03-04T06:01     320 mm  320 to 402 mm
+    storm   2027-03-04T06:01  2027-03-13T06:00     680 mm  680 to 1000 mm
+    storm   2027-03-13T06:00  2027-03-14T07:00     880 mm  880 to 1000 mm
+    daily   2027-03-14T07:00  2027-03-15T07:00       0 mm  0 to 0 mm
+
+    """
+
+  with_tool(() => {
+    expect run_command("", input: input) == CommandResult { stdout }
+  })
+}
+
+test "a reading's room is what it was before settling" with scenarios {
+  input = """
+    zone UTC
+    settle 10 30
+    sweep new 2027-01-04T18:00
+    sweep storm 2027-01-04T18:00
+    read new 2027-01-05T06:00 210 5
+    sweep new 2027-01-05T06:00
+    read new 2027-01-06T06:00 201 5
+    sweep new 2027-01-06T06:00
+    read storm 2027-01-06T06:00 330 10
+    read new 2027-01-07T06:00 85 5
+    daily 2027-01-06T06:00
+    daily 2027-01-07T06:00
+    """
+
+  stdout = """
+    window  from              to                advertise  could have fallen
+    daily   2027-01-05T06:00  2027-01-06T06:00          -  unknown: the readings contradict each other
+    daily   2027-01-06T06:00  2027-01-07T06:00      80 mm  80 to 100 mm
+
+    No figure can use the readings from 2027-01-04T18:00 to 2027-01-06T06:00.
+      At least 401 mm fell according to
+        line 5: board new, 210 ± 5 mm from 2027-01-04T18:00 to 2027-01-05T06:00
+        line 7: board new, 201 ± 5 mm from 2027-01-05T06:00 to 2027-01-06T06:00
+      but there's room for at most 400 mm in
+        line 9: board storm, 330 ± 10 mm from 2027-01-04T18:00 to 2027-01-06T06:00, or 400 mm before settling
+
+    """
+
+  with_tool(() => { expect run_command("", input: input) == disputed(stdout) })
+}
+
+test "a reading whose most hasn't grown is cited as usual" with scenarios {
+  input = """
+    zone UTC
+    settle 10 30
+    sweep a 2027-01-01T00:00
+    read a 2027-01-01T10:00 40 5
+    read a 2027-01-02T00:00 0 0
+    """
+
+  explanation = """
+    No figure can use the readings from 2027-01-01T00:00 to 2027-01-02T00:00.
+      At least 35 mm fell according to
+        line 4: board a, 40 ± 5 mm from 2027-01-01T00:00 to 2027-01-01T10:00
+      but there's room for at most 0 mm in
+        line 5: board a, 0 ± 0 mm from 2027-01-01T00:00 to 2027-01-02T00:00
+
+    """
+
+  with_tool(() => {
+    expect run_command("", input: input).stdout.cut_text("\n\n").1 == explanation
+  })
+}
+
 test "seconds and offsets are printed where they're needed" with scenarios {
   input = "zone America/Denver\nstorm 2026-11-01T01:30-07:00 2026-11-01T06:00:15.5"
   with_tool(() => {
@@ -431,6 +554,21 @@ test "a sweep of a board that's never read is refused" with scenarios {
 
   with_tool(() => {
     expect run_command("", input: input) == refusal("line 4: board New is swept but never read")
+  })
+}
+
+test "a second settle is refused" with scenarios {
+  input = """
+    zone UTC
+    settle 10 30
+    sweep new 2027-01-04T06:00
+    read new 2027-01-05T06:00 210 5
+    settle 10 30
+    daily 2027-01-05T06:00
+    """
+
+  with_tool(() => {
+    expect run_command("", input: input) == refusal("line 5: settling has been allowed for already")
   })
 }
 

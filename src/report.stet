@@ -56,17 +56,28 @@ fn explain(contradiction: Contradiction, logbook: Logbook, season: Season) -> Te
   allowed = contradiction.allowed(all)
 
   var text = "  At least {needed} mm fell according to\n"
-  for position in contradiction.deep { text.add(cite(position, all[position], logbook)) }
+  for position in contradiction.deep { text.add("{cite(position, all[position], logbook)}\n") }
   text.add("  but there's room for at most {allowed} mm in\n")
-  for position in contradiction.shallow { text.add(cite(position, all[position], logbook)) }
+  for position in contradiction.shallow {
+    text.add("{cite(position, all[position], logbook)}{settling_text(all[position])}\n")
+  }
+
   text
+}
+
+fn settling_text(reading: Reading) -> Text {
+  if reading.most() is some(most) and most > reading.most_on_board() {
+    ", or {most} mm before settling"
+  } else {
+    ""
+  }
 }
 
 fn cite(position: Size, reading: Reading, logbook: Logbook) -> Text {
   line = logbook.measurement_lines[position]
   board = printf.replace_control_chars(logbook.records.measurements[position].board)
   span = span_text(reading.span, logbook.records.resort)
-  "    line {line}: board {board}, {reading.depth} ± {reading.tolerance} mm {span}\n"
+  "    line {line}: board {board}, {reading.depth} ± {reading.tolerance} mm {span}"
 }
 
 fn span_text(span: Span, resort: Zone) -> Text {
