@@ -10,6 +10,7 @@ import ./readings {
   Reading, Span, Weather, adds_no_contradiction, agree, contradiction_rules_out, could_be_as_much,
   fewer_agree, picked, share_time,
 }
+import ./rises { paired }
 import ./stretches { Stretches, are_stretches, consistent_readings_change_none, is_set_aside }
 import ./timeline { Timeline }
 
@@ -99,6 +100,7 @@ pub proof fn one_wrong_reading_is_never_used(plot: Plot, truth: Weather, wrong: 
   inside = plot.readings.filter(reading => reading.span.is_inside(dispute.span))
   contradiction_rules_out(
     picked(plot.readings, first.deep),
+    paired(plot.readings, first.rises),
     picked(plot.readings, first.shallow),
     inside,
   )

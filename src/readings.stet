@@ -27,6 +27,7 @@ pub data Reading {
   depth: Millimeters,
   tolerance: Millimeters,
   share_left: Share = whole_share,  // How much of what fell is sure to be left. After a thaw, none.
+  board: Text? = none,              // Without it, the reading takes part in no rise.
 } where span.from < span.to
 
 pub fn Reading.least(self) -> Int { max(@depth - @tolerance, 0) }
@@ -39,6 +40,15 @@ pub fn Reading.most(self) -> Int? {
 
   if @share_left == 0 { return none }
   (@most_on_board() * whole_share).ceil_div(@share_left)
+}
+
+pub fn Reading.board_name(self) -> Str {
+  if @board is some(name) { name } else { "" }
+}
+
+// A pile is the snow on one board from one sweep to the next.
+pub fn Reading.shares_pile(self, other: Reading) -> Bool {
+  @board is not none and @board == other.board and @span.from == other.span.from
 }
 
 // The rest defines the words of the claims. A Weather is any way at all that snow could fall: any
@@ -77,9 +87,31 @@ pub spec fn Weather.allows(self, reading: Reading) -> Bool {
     and if reading.most_fallen() is some(most) { snow <= most }
 }
 
-// Snow only adds up, and each reading allows for what fell.
+// They're of the same board since the same sweep, and this one isn't the later.
+pub spec fn Reading.leads_to(self, later: Reading) -> Bool {
+  @board is not none
+    and @board == later.board
+    and @span.from == later.span.from
+    and @span.to <= later.span.to
+}
+
+pub spec fn least_rise(earlier: Reading, later: Reading) -> Int {
+  max(later.depth - later.tolerance, 0) - (earlier.depth + earlier.tolerance)
+}
+
+pub spec fn Weather.snow_between(self, earlier: Reading, later: Reading) -> Int {
+  @fallen_before(later.span.to.micros()) - @fallen_before(earlier.span.to.micros())
+}
+
+pub spec fn Weather.allows_rise(self, earlier: Reading, later: Reading) -> Bool {
+  if earlier.leads_to(later) { @snow_between(earlier, later) >= least_rise(earlier, later) }
+}
+
+// Snow only adds up, each reading allows for what fell, and no board gained more than fell.
 pub spec fn Weather.fits(self, readings: [Reading]) -> Bool {
-  @only_adds() and every reading in readings { @allows(reading) }
+  @only_adds() and (every reading in readings { @allows(reading) }) and every earlier in readings {
+    every later in readings { @allows_rise(earlier, later) }
+  }
 }
 
 // The readings are consistent: they could all be right.
@@ -140,12 +172,28 @@ pub spec fn Weather.total_snow(self, readings: [Reading]) -> Int {
   readings.sum(reading => @snow_in(reading.span))
 }
 
-// The deep readings need more snow than the shallow ones allow, and yet in any weather the shallow
-// ones get at least as much.
-pub spec fn contradict(deep: [Reading], shallow: [Reading]) -> Bool {
-  all_have_a_most(shallow) and total_least(deep) > total_most(shallow) and every weather: Weather {
-    if weather.only_adds() { weather.total_snow(deep) <= weather.total_snow(shallow) }
-  }
+// The readings of a rise.
+pub spec data Pair { earlier: Reading, later: Reading }
+
+pub spec fn total_least_rise(rises: [Pair]) -> Int {
+  rises.sum(rise => least_rise(rise.earlier, rise.later))
+}
+
+pub spec fn Weather.total_between(self, rises: [Pair]) -> Int {
+  rises.sum(rise => @snow_between(rise.earlier, rise.later))
+}
+
+// The deep readings and the rises need more snow than the shallow readings allow, and yet in any
+// weather the shallow ones get at least as much.
+pub spec fn contradict(deep: [Reading], rises: [Pair], shallow: [Reading]) -> Bool {
+  all_have_a_most(shallow)
+    and (every rise in rises { rise.earlier.leads_to(rise.later) })
+    and total_least(deep) + total_least_rise(rises) > total_most(shallow)
+    and every weather: Weather {
+      if weather.only_adds() {
+        weather.total_snow(deep) + weather.total_between(rises) <= weather.total_snow(shallow)
+      }
+    }
 }
 
 pub proof fn fewer_agree(more: [Reading], fewer: [Reading]) {
@@ -167,8 +215,14 @@ pub proof fn consistent_readings_fit_in(kept: [Reading], added: [Reading], all: 
   }
 }
 
-pub proof fn contradiction_rules_out(deep: [Reading], shallow: [Reading], readings: [Reading]) {
-  require contradict(deep, shallow)
+pub proof fn contradiction_rules_out(
+  deep: [Reading],
+  rises: [Pair],
+  shallow: [Reading],
+  readings: [Reading],
+) {
+  require contradict(deep, rises, shallow)
+  require every rise in rises { readings.has(rise.earlier) and readings.has(rise.later) }
   require every reading in deep { readings.has(reading) }
   require every reading in shallow { readings.has(reading) }
   claim not agree(readings)

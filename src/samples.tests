@@ -13,3 +13,5 @@ pub fn reading(from: Int, to: Int, depth: Int, tolerance: Int = 0) -> Reading {
 pub fn losing(percent: Int, reading: Reading) -> Reading {
   Reading { ..reading, share_left: 24 * (100 - percent) }
 }
+
+pub fn on_board(board: Str, reading: Reading) -> Reading { Reading { ..reading, board } }

@@ -3,13 +3,19 @@
 // Each moment at which a reading starts or ends is a node, whose level is all the snow that had
 // fallen by then. A reading limits the difference of two levels both ways, and no level is below
 // the one before it. Nothing is assumed about when the snow fell between two nodes.
+//
+// A pile of n readings has some n² rises, so they don't get a limit each. Instead, each reading in
+// a pile has one more node, its floor, whose level is all the snow that had fallen and wasn't on
+// the board. The reading limits how far the floor is below the level at its time, and no floor is
+// below the one before it in the pile. That says just what the rises do.
 part proofs/timeline, proofs/contradictions
 
 import ./differences { Goal, Levels, Limit, System, is_loop, is_path, limit_at, total_rise }
 import ./readings {
   Fall, Reading, Span, Weather, agree, are_positions, contradict, could_be_as_little,
-  could_be_as_much, picked, total_least, total_most,
+  could_be_as_much, picked, total_least, total_least_rise, total_most,
 }
+import ./rises { Rise, are_among, in_piles, paired }
 
 // The least and the most that could have fallen, in millimeters. There's no most if a part of the
 // window is outside every reading that has one.
@@ -40,16 +46,28 @@ pub spec fn Bounds.are_tight(self, readings: [Reading], window: Span) -> Bool {
 }
 
 // Readings that can't all be right, by their positions. The spans of the shallow ones cover those
-// of the deep ones, and yet the deep ones need more snow than the shallow ones allow.
-pub data Contradiction { deep: List<Size>, shallow: List<Size> }
+// of the deep ones and the rises, which need more snow than the shallow ones allow.
+pub data Contradiction {
+  deep: List<Size>,
+  shallow: List<Size>,
+  rises: List<Rise> = [],  // In order of time.
+}
 
-pub fn Contradiction.positions(self) -> List<Size> { @deep + @shallow }
+pub fn Contradiction.positions(self) -> List<Size> {
+  @deep + @shallow + @rises.map(rise => rise.earlier) + @rises.map(rise => rise.later)
+}
 
-// The least snow that the deep readings add up to.
+pub spec fn Contradiction.named(self) -> [Size] {
+  @deep + @shallow + @rises.map(rise => rise.earlier) + @rises.map(rise => rise.later)
+}
+
+// The least snow that the deep readings and the rises add up to.
 pub fn Contradiction.needed(self, readings: [Reading]) -> Int {
-  claim if are_positions(@deep, readings) { result == total_least(picked(readings, @deep)) }
+  claim if are_positions(@deep, readings) and are_among(@rises, readings) {
+    result == total_least(picked(readings, @deep)) + total_least_rise(paired(readings, @rises))
+  }
 
-  @deep.sum(position => readings[position].least())
+  @deep.sum(position => readings[position].least()) + @rises.sum(rise => rise.least(readings))
 }
 
 // The most snow that the shallow readings add up to.
@@ -62,20 +80,21 @@ pub fn Contradiction.allowed(self, readings: [Reading]) -> Int {
 pub spec fn Contradiction.is_real(self, readings: [Reading]) -> Bool {
   are_positions(@deep, readings)
     and are_positions(@shallow, readings)
-    and contradict(picked(readings, @deep), picked(readings, @shallow))
+    and are_among(@rises, readings)
+    and contradict(picked(readings, @deep), paired(readings, @rises), picked(readings, @shallow))
 }
 
 pub spec fn Contradiction.names(self, position: Int) -> Bool {
-  any named in @deep + @shallow { named == position }
+  any named in @named() { named == position }
 }
 
 // Without any one of its readings, the others agree.
 pub spec fn Contradiction.is_minimal(self, readings: [Reading]) -> Bool {
-  every spare in @deep + @shallow { @needs(spare, readings) }
+  every spare in @named() { @needs(spare, readings) }
 }
 
 pub spec fn Contradiction.needs(self, spare: Int, readings: [Reading]) -> Bool {
-  others = (@deep + @shallow).filter(position => position != spare)
+  others = @named().filter(position => position != spare)
   are_positions(others, readings) and agree(picked(readings, others))
 }
 
@@ -84,10 +103,11 @@ pub data Inconsistent { contradictions: List<Contradiction> }
 
 pub type Timeline {
   pub readonly readings: List<Reading>,
-  times: List<Int>,  // Each node's time, in microseconds.
+  times: List<Int>,   // Each node's time, in microseconds.
+  piled: List<Size>,  // The reading of each floor. The floors are numbered after the other nodes.
   system: System,
 }
-  claim are_nodes(@times), @system.levels.size == @times.size
+  claim are_nodes(@times), @system.levels.size == @times.size + @piled.size
   claim are_limits_of(@system.limits, @readings, @times)
 
 pub fn Timeline.new(take readings: List<Reading>) -> Timeline fails Inconsistent {
@@ -98,10 +118,15 @@ pub fn Timeline.new(take readings: List<Reading>) -> Timeline fails Inconsistent
   }
 
   times = node_times(readings)
-  limits = limits_of(readings, times)
+  piled = in_piles(readings)
+  limits = limits_of(readings, times) + floor_limits(readings, times, piled)
   spec given = limits
-  system = System.solve(times.size, limits) catch unsolvable {
-    contradictions = unsolvable.cycles.map(cycle => contradiction_of(cycle, readings))
+  system = System.solve(times.size + piled.size, limits) catch unsolvable {
+    contradictions = unsolvable.cycles.map(cycle => Contradiction {
+      ..contradiction_of(cycle, readings),
+      rises: rises_in(cycle.map(position => limits[position]), readings, times.size, piled),
+    })
+
     prove every at, found in contradictions { found.is_real(readings) } by {
       loop_is_contradiction(unsolvable.cycles[at], found, given, readings, times)
     }
@@ -110,7 +135,7 @@ pub fn Timeline.new(take readings: List<Reading>) -> Timeline fails Inconsistent
     fail Inconsistent { contradictions }
   }
 
-  timeline = Timeline { readings, times, system }
+  timeline = Timeline { readings, times, piled, system }
   proof levels_give_weather(
     timeline,
     timeline.system.levels,
@@ -236,6 +261,43 @@ fn lower_limit(reading: Reading, times: [Int]) -> Limit {
     to: node_at_or_after(times, reading.span.from),
     rise: -reading.least(),
   }
+}
+
+// Lists three limits for each floor: the least and the most that was on the board, and the one that
+// keeps it from being below the floor before.
+fn floor_limits(readings: [Reading], times: [Int], piled: [Size]) -> List<Limit> {
+  var limits = List<Limit>()
+  for at, position in piled {
+    reading = readings[position]
+    floor = times.size + at
+    top = node_at_or_after(times, reading.span.to)
+    limits.push(Limit { from: top, to: floor, rise: -reading.least() })
+    limits.push(Limit { from: floor, to: top, rise: reading.most_on_board() })
+    limits.push(
+      if at > 0 and readings[piled[at - 1]].shares_pile(reading) {
+        Limit { from: floor, to: floor - 1, rise: 0 }
+      } else {
+        no_limit
+      }
+    )
+  }
+
+  limits
+}
+
+// Each run of floors in a loop is a rise, from the reading at one end to that at the other.
+fn rises_in(cycle: [Limit], readings: [Reading], first_floor: Size, piled: [Size]) -> List<Rise> {
+  start = cycle.find_where(limit => limit.to < first_floor) else panic("floors alone make no loop")
+  var found = List<Rise>(), earlier: Size = 0
+  for limit in cycle[start..] + cycle[..start] {
+    if limit.to < first_floor <= limit.from {
+      earlier = piled[limit.from - first_floor]
+    } else if limit.from < first_floor <= limit.to {
+      found.push(Rise { earlier, later: piled[limit.to - first_floor] })
+    }
+  }
+
+  found.sorted_by(rise => readings[rise.earlier].span.to)
 }
 
 fn contradiction_of(cycle: [Size], readings: [Reading]) -> Contradiction {

@@ -1,9 +1,14 @@
 import ./model { Drawn, hour_count }
-import ./samples { hours, losing, reading }
+import ./samples { hours, losing, on_board, reading }
 
 fn bounds_of(take readings: List<Reading>, from: Int, to: Int) -> (Int, Int?) {
   bounds = Timeline.new(readings).bounds(hours(from, to))
   (bounds.least, bounds.most)
+}
+
+fn contradictions_in(take readings: List<Reading>) -> List<Contradiction> {
+  _ = Timeline.new(readings) catch inconsistent { return inconsistent.contradictions }
+  []
 }
 
 test "a window that matches a reading gets its tolerance, but never less than 0" {
@@ -40,7 +45,7 @@ test "nothing falls in an empty window" {
 
 test "a part can't be deeper than the whole" {
   expect Timeline.new([reading(0, 10, 50, 5), reading(2, 4, 61, 5)]) fails Inconsistent {
-    contradictions: [Contradiction { deep: [1], shallow: [0] }],
+    contradictions: [Contradiction { deep: [1], shallow: [0], rises: [] }],
   }
 
   expect bounds_of([reading(0, 10, 50, 5), reading(2, 4, 60, 5)], 0, 10) == (55, 55)
@@ -64,8 +69,63 @@ test "a part can't be deeper than the whole was before it settled" {
   whole = losing(15, reading(0, 36, 330, 10))
   expect bounds_of([whole, reading(2, 4, 400)], 0, 36) == (400, 400)
   found = Contradiction { deep: [1], shallow: [0] }
-  expect Timeline.new([whole, reading(2, 4, 401)]) fails Inconsistent { contradictions: [found] }
+  expect contradictions_in([whole, reading(2, 4, 401)]) == [found]
   expect found.allowed([whole]) == 400
+}
+
+// A reading of board a, which was swept at hour 0 and may have lost everything.
+fn thawed(at: Int, depth: Int, tolerance: Int = 0) -> Reading {
+  on_board("a", losing(100, reading(0, at, depth, tolerance)))
+}
+
+test "a rise proves snow whatever the board lost, even across a rougher reading" {
+  readings: List<Reading> = [thawed(30, 650, 10), thawed(23, 570, 40), thawed(16, 500, 10)]
+  expect bounds_of(readings, 16, 30) == (130, none)
+  expect bounds_of(readings, 16, 23) == (20, none)
+  expect bounds_of(readings, 17, 30) == (30, none)
+}
+
+test "rises add up, and a fall between them takes nothing away" {
+  readings: List<Reading> = [thawed(1, 100), thawed(2, 150), thawed(3, 20), thawed(4, 50)]
+  expect bounds_of(readings, 1, 4) == (80, none)
+}
+
+test "a rise needs the same board and the same sweep" {
+  later = thawed(30, 650)
+  other = each(Reading { ..later, board: "b" }, Reading { ..later, span: hours(1, 30) })
+  expect bounds_of([thawed(16, 500), other], 16, 30) == (0, none)
+  expect bounds_of(
+    [Reading { ..thawed(16, 500), board: none }, Reading { ..later, board: none }],
+    16,
+    30,
+  ) == (0, none)
+}
+
+test "rises can't add up to more than another board has room for" {
+  readings: List<Reading> = [
+    thawed(3, 20),
+    thawed(4, 50),
+    thawed(1, 100),
+    thawed(2, 150),
+    reading(1, 4, 79),
+  ]
+  found = Contradiction {
+    deep: [],
+    shallow: [4],
+    rises: [Rise { earlier: 2, later: 3 }, Rise { earlier: 0, later: 1 }],
+  }
+
+  expect contradictions_in(readings) == [found]
+  expect found.needed(readings) == 80
+}
+
+test "a board can't rise in no time" {
+  expect bounds_of([thawed(5, 108, 9), thawed(5, 90, 9)], 0, 5) == (99, none)
+  expect Timeline.new([thawed(5, 109, 9), thawed(5, 90, 9)]) fails Inconsistent {
+    contradictions: [
+      Contradiction { deep: [], shallow: [], rises: [Rise { earlier: 1, later: 0 }] },
+    ],
+  }
 }
 
 // Adds the readings one at a time, and leaves out each that contradicts those before it.

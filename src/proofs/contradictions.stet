@@ -114,5 +114,10 @@ proof fn real_contradiction_rules_out(found: Contradiction, all: [Reading]) {
   require found.is_real(all)
   claim not agree(all)
 
-  readings.contradiction_rules_out(picked(all, found.deep), picked(all, found.shallow), all)
+  readings.contradiction_rules_out(
+    picked(all, found.deep),
+    paired(all, found.rises),
+    picked(all, found.shallow),
+    all,
+  )
 }

@@ -27,7 +27,12 @@ proof fn disputes_are_exact(all: [Reading], found: [Dispute], trusted: [Reading]
 
   if found.first() is some(dispute) {
     first = dispute.contradictions[0]
-    contradiction_rules_out(picked(all, first.deep), picked(all, first.shallow), all)
+    contradiction_rules_out(
+      picked(all, first.deep),
+      paired(all, first.rises),
+      picked(all, first.shallow),
+      all,
+    )
   }
 }
 
