@@ -4,7 +4,8 @@ pub module
 
 part proofs/disputes
 
-import ./readings { Reading, Span, Weather, agree, are_positions, fewer_agree, picked }
+import ./readings { Group, Reading, Span, agree, are_positions, fewer_agree, picked }
+import ./rises { Rise }
 import ./stretches { Stretches, are_stretches, stretch_disagrees }
 import ./timeline { Timeline }
 
@@ -13,14 +14,16 @@ pub type Contradiction = timeline.Contradiction
 // A stretch of time whose readings can't all be right, or several that overlap.
 //
 // Each contradiction needs every one of its readings, and no two share one. They're all wholly
-// inside the span, and without them the others that are wholly inside it agree.
+// inside the span, and without them the others that are wholly inside it agree. It has rises only
+// if its readings would agree without any.
 pub data Dispute { span: Span, contradictions: List<Contradiction> }
 
 pub spec fn Dispute.is_justified(self, readings: [Reading]) -> Bool {
   @contradictions.size > 0 and @names_enough(readings) and every found in @contradictions {
     found.is_real(readings)
       and found.is_minimal(readings)
-      and every position in found.deep + found.shallow {
+      and found.needs_its_rises(readings)
+      and every position in found.named() {
         position < readings.size and readings[position].span.is_inside(@span)
       }
   }
@@ -28,11 +31,11 @@ pub spec fn Dispute.is_justified(self, readings: [Reading]) -> Bool {
 
 // The readings inside it that it doesn't name could all be right.
 pub spec fn Dispute.names_enough(self, readings: [Reading]) -> Bool {
-  any weather: Weather {
-    weather.only_adds() and every position, reading in readings {
+  any others: Group {
+    agree(others.readings) and every position, reading in readings {
       not reading.span.is_inside(@span)
         or (any found in @contradictions { found.names(position) })
-        or weather.allows(reading)
+        or others.readings.has(reading)
     }
   }
 }
@@ -134,7 +137,7 @@ fn in_fixed_order(readings: [Reading], positions: [Size]) -> List<Size> {
 
   positions.sorted_by(position => {
     reading = readings[position]
-    (reading.span.from, reading.span.to, reading.depth, reading.tolerance)
+    (reading.span.from, reading.span.to, reading.depth, reading.tolerance, reading.board_name())
   })
 }
 
@@ -157,7 +160,8 @@ fn name_contradictions(readings: [Reading], inside: [Size]) -> List<Contradictio
       unnamed.has(position) or any found in named { found.names(position) }
     }
 
-    found = contradictions_among(readings, unnamed).map(rough => smallest_within(readings, rough))
+    found = contradictions_among(readings, unnamed)
+      .map(rough => plainest(readings, smallest_within(readings, rough)))
     if found.is_empty() { break }
 
     // The proof takes a long search without this step.
@@ -168,7 +172,7 @@ fn name_contradictions(readings: [Reading], inside: [Size]) -> List<Contradictio
     named.append(found)
   }
 
-  in_order = named.sorted_by(contradiction => readings[contradiction.deep[0]].span.from)
+  in_order = named.sorted_by(contradiction => contradiction.start(readings))
   proof fewer_positions_agree(readings, unnamed, left_unnamed(inside, in_order))
   in_order
 }
@@ -177,12 +181,12 @@ fn name_contradictions(readings: [Reading], inside: [Size]) -> List<Contradictio
 fn smallest_within(readings: [Reading], rough: Contradiction) -> Contradiction {
   proved require rough.is_real(readings)
   claim result.is_real(readings) and result.is_minimal(readings)
-  claim is_among(result, rough.deep + rough.shallow)
+  claim is_among(result, rough.named())
 
   var smallest = copy rough
   suspects = in_fixed_order(readings, rough.positions())
   for done, suspect in suspects {
-    invariant smallest.is_real(readings) and is_among(smallest, rough.deep + rough.shallow)
+    invariant smallest.is_real(readings) and is_among(smallest, rough.named())
     invariant every earlier in suspects[..done] {
       if smallest.names(earlier) { smallest.needs(earlier, readings) }
     }
@@ -201,12 +205,24 @@ fn smallest_within(readings: [Reading], rough: Contradiction) -> Contradiction {
       proof fewer_positions_agree(
         readings,
         others,
-        (smallest.deep + smallest.shallow).filter(position => position != suspect),
+        smallest.named().filter(position => position != suspect),
       )
     }
   }
 
   smallest
+}
+
+// Explains the same readings without rises, if they contradict each other even so.
+fn plainest(readings: [Reading], take found: Contradiction) -> Contradiction {
+  if found.rises.is_empty() { return found }
+
+  chosen = in_fixed_order(readings, found.positions())
+  _ = Timeline.new(chosen.map(position => readings[position].without_rises())) catch inconsistent {
+    return renumbered(inconsistent.contradictions[0], chosen)
+  }
+
+  found
 }
 
 // Returns some of the contradictions among the chosen readings, or none if they all agree.
@@ -237,5 +253,9 @@ fn renumbered(found: Contradiction, chosen: [Size]) -> Contradiction {
   Contradiction {
     deep: found.deep.map(at => chosen[at]),
     shallow: found.shallow.map(at => chosen[at]),
+    rises: found.rises.map(rise => Rise {
+      earlier: chosen[rise.earlier],
+      later: chosen[rise.later],
+    }),
   }
 }

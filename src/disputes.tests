@@ -1,5 +1,5 @@
 import ./model { Drawn }
-import ./samples { hours, reading }
+import ./samples { hours, losing, on_board, reading }
 
 test "only the readings that a contradiction needs are named, and only their stretch is in doubt" {
   readings = [
@@ -37,6 +37,35 @@ test "stretches that overlap are joined, and those that only touch aren't" {
 test "readings whose tolerances just touch agree" {
   expect find([reading(0, 10, 20, 5), reading(0, 10, 30, 5)]).is_empty()
   expect find([reading(0, 10, 20, 5), reading(0, 10, 31, 5)]).size == 1
+}
+
+// A reading of a board that may have lost half of what fell on it.
+fn settled(board: Str, from: Int, to: Int, depth: Int) -> Reading {
+  on_board(board, losing(50, reading(from, to, depth)))
+}
+
+test "a rise is inside a stretch only if both of its readings are" {
+  readings = [reading(10, 20, 60), settled("a", 0, 20, 600), settled("a", 0, 10, 500)]
+  found = Contradiction { deep: [], shallow: [0], rises: [Rise { earlier: 2, later: 1 }] }
+  expect find(readings) == [Dispute { span: hours(0, 20), contradictions: [found] }]
+}
+
+test "a rise is cited only if its readings would agree without it" {
+  (depth, found) = each(
+    (200, Contradiction { deep: [], shallow: [], rises: [Rise { earlier: 0, later: 1 }] }),
+    (201, Contradiction { deep: [1], shallow: [0] }),
+  )
+
+  expect find([settled("a", 0, 10, 100), settled("a", 0, 10, depth)])[0].contradictions == [found]
+}
+
+test "a contradiction with no deep reading is listed by the start of its first rise" {
+  rise = [settled("a", 0, 10, 500), settled("a", 0, 20, 600), reading(10, 20, 60)]
+  (from, is_rise_first) = each((5, false), (12, true))
+  [dispute] =
+    find(rise + [reading(from, from + 1, 9), reading(from, from + 1, 1)]) else panic("one dispute")
+  expect dispute.contradictions.map(found => found.deep.is_empty())
+    == [is_rise_first, not is_rise_first]
 }
 
 fn agree_in_model(drawn: [Drawn], positions: [Size]) -> Bool {

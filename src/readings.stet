@@ -46,6 +46,8 @@ pub fn Reading.board_name(self) -> Str {
   if @board is some(name) { name } else { "" }
 }
 
+pub fn Reading.without_rises(self) -> Reading { Reading { ..self, board: none } }
+
 // A pile is the snow on one board from one sweep to the next.
 pub fn Reading.shares_pile(self, other: Reading) -> Bool {
   @board is not none and @board == other.board and @span.from == other.span.from
@@ -117,6 +119,12 @@ pub spec fn Weather.fits(self, readings: [Reading]) -> Bool {
 // The readings are consistent: they could all be right.
 pub spec fn agree(readings: [Reading]) -> Bool {
   any weather: Weather { weather.fits(readings) }
+}
+
+pub spec fn agree_without_rises(readings: [Reading]) -> Bool {
+  any weather: Weather {
+    weather.only_adds() and every reading in readings { weather.allows(reading) }
+  }
 }
 
 pub spec data Group { readings: List<Reading> }

@@ -12,8 +12,8 @@ part proofs/timeline, proofs/contradictions
 
 import ./differences { Goal, Levels, Limit, System, is_loop, is_path, limit_at, total_rise }
 import ./readings {
-  Fall, Reading, Span, Weather, agree, are_positions, contradict, could_be_as_little,
-  could_be_as_much, picked, total_least, total_least_rise, total_most,
+  Fall, Reading, Span, Weather, agree, agree_without_rises, are_positions, contradict,
+  could_be_as_little, could_be_as_much, picked, total_least, total_least_rise, total_most,
 }
 import ./rises { Rise, are_among, in_piles, paired }
 
@@ -61,6 +61,15 @@ pub spec fn Contradiction.named(self) -> [Size] {
   @deep + @shallow + @rises.map(rise => rise.earlier) + @rises.map(rise => rise.later)
 }
 
+// When its first deep reading starts, or else its first rise.
+pub fn Contradiction.start(self, readings: [Reading]) -> Moment {
+  if @deep.first() is some(first) {
+    readings[first].span.from
+  } else {
+    @rises[0].span(readings).from
+  }
+}
+
 // The least snow that the deep readings and the rises add up to.
 pub fn Contradiction.needed(self, readings: [Reading]) -> Int {
   claim if are_positions(@deep, readings) and are_among(@rises, readings) {
@@ -96,6 +105,12 @@ pub spec fn Contradiction.is_minimal(self, readings: [Reading]) -> Bool {
 pub spec fn Contradiction.needs(self, spare: Int, readings: [Reading]) -> Bool {
   others = @named().filter(position => position != spare)
   are_positions(others, readings) and agree(picked(readings, others))
+}
+
+// It has no rises, or else its readings would agree without any.
+pub spec fn Contradiction.needs_its_rises(self, readings: [Reading]) -> Bool {
+  @rises.is_empty()
+    or (are_positions(@named(), readings) and agree_without_rises(picked(readings, @named())))
 }
 
 // There's at least one contradiction, and no two share a reading.

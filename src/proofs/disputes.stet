@@ -2,8 +2,7 @@
 part of disputes
 
 spec fn is_among(found: Contradiction, positions: [Size]) -> Bool {
-  (every position in found.deep { positions.has(position) })
-    and every position in found.shallow { positions.has(position) }
+  every position in found.named() { positions.has(position) }
 }
 
 spec fn left_unnamed(positions: [Size], named: [Contradiction]) -> [Size] {
@@ -17,13 +16,13 @@ proof fn fewer_positions_agree(all: [Reading], more: [Size], fewer: [Size]) {
 }
 
 proof fn still_needs(larger: Contradiction, smaller: Contradiction, spare: Int, all: [Reading]) {
-  require larger.needs(spare, all), is_among(smaller, larger.deep + larger.shallow)
+  require larger.needs(spare, all), is_among(smaller, larger.named())
   claim smaller.needs(spare, all)
 
   fewer_positions_agree(
     all,
-    (larger.deep + larger.shallow).filter(position => position != spare),
-    (smaller.deep + smaller.shallow).filter(position => position != spare),
+    larger.named().filter(position => position != spare),
+    smaller.named().filter(position => position != spare),
   )
 }
 
