@@ -3,7 +3,7 @@
 pub module
 
 import ./losses { Allowance }
-import ./readings { Millimeters, Reading, Span }
+import ./readings { Millimeters, Reading, Span, whole_share }
 
 // The board was cleared, or set out clean.
 pub data Sweep { board: Text, at: Moment }
@@ -59,6 +59,8 @@ pub spec fn are_readings_of(
       and found[position].depth == measurement.depth
       and found[position].tolerance == measurement.tolerance
       and found[position].share_left == allowance.sure_share(found[position].span)
+      and found[position].board
+        == if found[position].share_left < whole_share { measurement.board } else { none }
   }
 }
 
@@ -78,11 +80,14 @@ pub fn to_readings(
   for position, measurement in measurements {
     swept = last_sweep(in_order, measurement) else fail NeverSwept { position }
     span = Span { from: swept, to: measurement.at }
+    share_left = allowance.share_left(span)
     found.push(Reading {
       span,
       depth: measurement.depth,
       tolerance: measurement.tolerance,
-      share_left: allowance.share_left(span),
+      share_left,
+      // If the board can't have lost anything, its rises follow from its readings.
+      board: if share_left < whole_share { measurement.board } else { none },
     })
   }
 

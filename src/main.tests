@@ -500,6 +500,166 @@ test "a reading whose most hasn't grown is cited as usual" with scenarios {
   })
 }
 
+test "a settling board's rise is advertised" with scenarios {
+  input = """
+    zone America/Denver
+    settle 10 30
+    sweep storm 2027-01-02T06:00
+    read storm 2027-01-05T06:00 540 10
+    read storm 2027-01-05T16:00 500 10
+    read storm 2027-01-05T23:00 570 40
+    read storm 2027-01-06T06:00 650 10
+    lifts 2027-01-05T09:00 2027-01-05T16:00
+    overnight 2027-01-06T06:00
+    daily 2027-01-06T06:00
+    storm 2027-01-02T06:00 2027-01-06T06:00
+    """
+
+  stdout = """
+    window     from              to                advertise  could have fallen
+    overnight  2027-01-05T16:00  2027-01-06T06:00     130 mm  130 to 413 mm
+    daily      2027-01-05T06:00  2027-01-06T06:00     130 mm  130 to 413 mm
+    storm      2027-01-02T06:00  2027-01-06T06:00     660 mm  660 to 943 mm
+
+    """
+
+  with_tool(() => {
+    expect run_command("", input: input) == CommandResult { stdout }
+  })
+}
+
+test "a thaw takes away a reading's most, and leaves its least and its rises" with scenarios {
+  input = """
+    zone Europe/Zurich
+    thaw 2027-04-02T06:00 2027-04-02T15:00
+    thaw 2027-04-03T12:00 2027-04-03T12:00
+    sweep day 2027-04-01T06:00
+    sweep storm 2027-04-01T06:00
+    read day 2027-04-02T06:00 200 5
+    sweep day 2027-04-02T06:00
+    read storm 2027-04-02T16:00 40 5
+    read day 2027-04-03T06:00 60 5
+    read storm 2027-04-03T06:00 130 5
+    sweep day 2027-04-03T06:00
+    read day 2027-04-04T06:00 30 5
+    lifts 2027-04-02T09:00 2027-04-02T16:00
+    daily 2027-04-02T06:00
+    daily 2027-04-03T06:00
+    overnight 2027-04-03T06:00
+    daily 2027-04-04T06:00
+    storm 2027-04-01T06:00 2027-04-04T06:00
+    """
+
+  stdout = """
+    window     from              to                advertise  could have fallen
+    daily      2027-04-01T06:00  2027-04-02T06:00     195 mm  195 to 205 mm
+    daily      2027-04-02T06:00  2027-04-03T06:00      80 mm  80 mm or more
+    overnight  2027-04-02T16:00  2027-04-03T06:00      80 mm  80 mm or more
+    daily      2027-04-03T06:00  2027-04-04T06:00      25 mm  25 to 35 mm
+    storm      2027-04-01T06:00  2027-04-04T06:00     300 mm  300 mm or more
+
+    """
+
+  with_tool(() => {
+    expect run_command("", input: input) == CommandResult { stdout }
+  })
+}
+
+test "a rise that another board has no room for is cited" with scenarios {
+  input = """
+    zone UTC
+    settle 10 30
+    sweep storm 2027-01-02T06:00
+    sweep new 2027-01-05T16:00
+    read storm 2027-01-05T16:00 500 10
+    read new 2027-01-06T06:00 60 5
+    sweep new 2027-01-06T06:00
+    read storm 2027-01-06T06:00 650 10
+    read new 2027-01-07T06:00 85 5
+    read storm 2027-01-07T06:00 760 10
+    daily 2027-01-04T06:00
+    daily 2027-01-06T06:00
+    daily 2027-01-07T06:00
+    """
+
+  stdout = """
+    window  from              to                advertise  could have fallen
+    daily   2027-01-03T06:00  2027-01-04T06:00          -  unknown: the readings contradict each other
+    daily   2027-01-05T06:00  2027-01-06T06:00          -  unknown: the readings contradict each other
+    daily   2027-01-06T06:00  2027-01-07T06:00      80 mm  80 to 100 mm
+
+    No figure can use the readings from 2027-01-02T06:00 to 2027-01-06T06:00.
+      At least 130 mm fell according to
+        lines 5 and 8: board storm, up by at least 130 mm from 2027-01-05T16:00 to 2027-01-06T06:00
+      but there's room for at most 70 mm in
+        line 6: board new, 60 ± 5 mm from 2027-01-05T16:00 to 2027-01-06T06:00, or 70 mm before settling
+
+    """
+
+  with_tool(() => { expect run_command("", input: input) == disputed(stdout) })
+}
+
+test "a rise between readings at the same moment is cited" with scenarios {
+  input = """
+    zone UTC
+    settle 10 30
+    sweep storm 2027-01-02T06:00
+    read storm 2027-01-05T06:00 420 10
+    read storm 2027-01-05T06:00 300 10
+    sweep storm 2027-01-05T06:00
+    read storm 2027-01-06T06:00 90 9
+    read storm 2027-01-06T06:00 108 9
+    daily 2027-01-05T06:00
+    daily 2027-01-06T06:00
+    """
+
+  stdout = """
+    window  from              to                advertise  could have fallen
+    daily   2027-01-04T06:00  2027-01-05T06:00          -  unknown: the readings contradict each other
+    daily   2027-01-05T06:00  2027-01-06T06:00      99 mm  99 to 110 mm
+
+    No figure can use the readings from 2027-01-02T06:00 to 2027-01-05T06:00.
+      At least 100 mm fell according to
+        lines 5 and 4: board storm, up by at least 100 mm from 2027-01-05T06:00 to 2027-01-05T06:00
+      but no time passed
+
+    """
+
+  with_tool(() => { expect run_command("", input: input) == disputed(stdout) })
+}
+
+test "rises come after the deep readings, in order of time" with scenarios {
+  input = """
+    zone UTC
+    thaw 2027-01-01T00:00 2027-01-01T06:00
+    sweep a 2027-01-01T00:00
+    sweep b\u{1b} 2027-01-01T00:00
+    read a 2027-01-01T14:00 250 5
+    read a 2027-01-01T12:00 200 5
+    read b\u{1b} 2027-01-01T08:00 100 0
+    read b\u{1b} 2027-01-01T10:00 130 0
+    sweep c 2027-01-01T15:00
+    read c 2027-01-01T16:00 20 0
+    sweep d 2027-01-01T07:00
+    read d 2027-01-01T17:00 80 5
+    """
+
+  explanation = """
+    No figure can use the readings from 2027-01-01T00:00 to 2027-01-01T17:00.
+      At least 90 mm fell according to
+        line 10: board c, 20 ± 0 mm from 2027-01-01T15:00 to 2027-01-01T16:00
+        lines 7 and 8: board b\u{fffd}, up by at least 30 mm from 2027-01-01T08:00 to 2027-01-01T10:00
+        lines 6 and 5: board a, up by at least 40 mm from 2027-01-01T12:00 to 2027-01-01T14:00
+      but there's room for at most 85 mm in
+        line 12: board d, 80 ± 5 mm from 2027-01-01T07:00 to 2027-01-01T17:00
+
+    """
+
+  with_tool(() => {
+    expect run_command("", input: input).stdout.cut_text("\n\n").1 == explanation
+  })
+}
+
 test "seconds and offsets are printed where they're needed" with scenarios {
   input = "zone America/Denver\nstorm 2026-11-01T01:30-07:00 2026-11-01T06:00:15.5"
   with_tool(() => {

@@ -5,6 +5,7 @@ import zone { Zone }
 import ./disputes { Contradiction }
 import ./logbook { Logbook }
 import ./readings { Reading, Span }
+import ./rises { Rise }
 import ./snowfall { Figure, Season, Window }
 
 pub fn write(logbook: Logbook, season: Season) -> Text {
@@ -57,6 +58,9 @@ fn explain(contradiction: Contradiction, logbook: Logbook, season: Season) -> Te
 
   var text = "  At least {needed} mm fell according to\n"
   for position in contradiction.deep { text.add("{cite(position, all[position], logbook)}\n") }
+  for rise in contradiction.rises { text.add(cite_rise(rise, all, logbook)) }
+  if contradiction.shallow.is_empty() { return text + "  but no time passed\n" }
+
   text.add("  but there's room for at most {allowed} mm in\n")
   for position in contradiction.shallow {
     text.add("{cite(position, all[position], logbook)}{settling_text(all[position])}\n")
@@ -75,9 +79,20 @@ fn settling_text(reading: Reading) -> Text {
 
 fn cite(position: Size, reading: Reading, logbook: Logbook) -> Text {
   line = logbook.measurement_lines[position]
-  board = printf.replace_control_chars(logbook.records.measurements[position].board)
+  board = board_text(position, logbook)
   span = span_text(reading.span, logbook.records.resort)
   "    line {line}: board {board}, {reading.depth} ± {reading.tolerance} mm {span}"
+}
+
+fn cite_rise(rise: Rise, all: [Reading], logbook: Logbook) -> Text {
+  lines = "{logbook.measurement_lines[rise.earlier]} and {logbook.measurement_lines[rise.later]}"
+  board = board_text(rise.earlier, logbook)
+  span = span_text(rise.span(all), logbook.records.resort)
+  "    lines {lines}: board {board}, up by at least {rise.least(all)} mm {span}\n"
+}
+
+fn board_text(position: Size, logbook: Logbook) -> Text {
+  printf.replace_control_chars(logbook.records.measurements[position].board)
 }
 
 fn span_text(span: Span, resort: Zone) -> Text {
