@@ -1,4 +1,5 @@
 // A slow model of a tiny plot, which tries every way that the snow could have fallen.
+import ./losses { Percent }
 import ./readings { Reading }
 import ./samples { reading }
 
@@ -62,4 +63,59 @@ pub fn least_and_most(weathers: [Weather], from: Int, to: Int) -> (Int, Int?) {
   least = totals.min() else panic("some weather is possible")
   is_unlimited = weathers.any(weather => weather[from..to].has(plenty))
   (least, if is_unlimited { none } else { totals.max() })
+}
+
+pub type VisitHour = Int where 1 <= it <= hour_count
+
+// However it has settled in five hours, its most is less than `plenty`.
+pub data Visit { is_new: Bool, at: VisitHour, depth: Depth, tolerance: Tolerance }
+  where depth + tolerance <= 3
+
+// A logbook that allows for loss. Two boards are swept at hour 0, and the new one once more.
+pub data DrawnLog {
+  visits: [Visit; 5],
+  second_sweep: Hour,
+  rate: Percent,
+  limit: Percent,
+  thaw: (Hour, Hour),
+}
+
+pub fn DrawnLog.swept_before(self, visit: Visit) -> Int {
+  if visit.is_new and @second_sweep < visit.at { @second_sweep } else { 0 }
+}
+
+pub fn DrawnLog.thaw_hours(self) -> (Int, Int) { (min(@thaw.0, @thaw.1), max(@thaw.0, @thaw.1)) }
+
+pub fn DrawnLog.allows(self, visit: Visit, weather: Weather) -> Bool {
+  from = @swept_before(visit)
+  fell = snow(weather, from, visit.at)
+  if fell < visit.depth - visit.tolerance { return false }
+
+  (thaw_from, thaw_to) = @thaw_hours()
+  for hour in from..visit.at {
+    if thaw_from <= hour < thaw_to { return true }
+  }
+
+  // The most is rounded up, so a millimeter less has to leave less than may be on the board.
+  percent_lost = min(F64(@rate * (visit.at - from)) / 24.0, F64(@limit))
+  F64(fell - 1) * (100.0 - percent_lost) < F64(visit.depth + visit.tolerance) * 100.0
+}
+
+fn DrawnLog.allows_rise(self, earlier: Visit, later: Visit, weather: Weather) -> Bool {
+  if earlier.is_new != later.is_new or @swept_before(earlier) != @swept_before(later) {
+    return true
+  }
+
+  if (later.at, later.depth) < (earlier.at, earlier.depth) { return true }
+  snow(weather, earlier.at, later.at)
+    >= max(later.depth - later.tolerance, 0) - earlier.depth - earlier.tolerance
+}
+
+// Those of the weathers that these visits allow, and every two of them.
+pub fn DrawnLog.fitting(self, weathers: [Weather], visits: [Visit]) -> List<Weather> {
+  weathers.filter(
+    weather => visits.all(
+      visit => @allows(visit, weather) and visits.all(later => @allows_rise(visit, later, weather))
+    )
+  )
 }

@@ -1,5 +1,6 @@
 import tzdata
 import ./losses { Settling }
+import ./model { DrawnLog }
 import ./samples { hour, hours }
 
 // One board, measured and swept at each visit.
@@ -79,6 +80,69 @@ test "a day with no lift hours is reported before a dispute, unless the window e
   expect season.figure(:overnight(hour(each(48, 100)))) == :no_lift_hours(Date.from_day_number(1))
   expect season.figure(:overnight(hour(48))).advertised() is none
   expect season.figure(:storm(hours(16, 54))) == :disputed(hours(16, 54))
+}
+
+fn drawn_season(log: DrawnLog) -> Season {
+  (thaw_from, thaw_to) = log.thaw_hours()
+  settling = Settling { rate: log.rate, limit: log.limit }
+  var records = Records {
+    resort: Zone.new_utc(),
+    allowance: Allowance { settling, thaws: [hours(thaw_from, thaw_to)] },
+  }
+
+  for visit in log.visits {
+    board = if visit.is_new { "new" } else { "storm" }
+    records.sweeps.push(Sweep { board, at: hour(0) })
+    if visit.is_new {
+      records.sweeps.push(Sweep { board, at: hour(log.second_sweep) })
+    }
+
+    records.measurements.push(Measurement {
+      board,
+      at: hour(visit.at),
+      depth: visit.depth,
+      tolerance: visit.tolerance,
+    })
+  }
+
+  Season(records)
+}
+
+test "with loss, the bounds are the model's for the readings that overlap no dispute" (
+  log: DrawnLog,
+) {
+  plot = drawn_season(log).plot
+  all = model.possible_weathers([])
+  expect plot.disputes.is_empty() == not log.fitting(all, log.visits).is_empty()
+  undisputed =
+    log.visits.filter(visit => plot.bounds(hours(log.swept_before(visit), visit.at)) is not none)
+  weathers = log.fitting(all, undisputed)
+  for from in 0..=model.hour_count {
+    for to in from..=model.hour_count {
+      bounds = plot.bounds(hours(from, to)) else continue
+      expect (bounds.least, bounds.most) == model.least_and_most(weathers, from, to)
+    }
+  }
+}
+
+test "with loss, a contradiction has no spare reading or rise, and cites no reading twice" (
+  log: DrawnLog,
+) {
+  all = model.possible_weathers([])
+  var cited = List<Size>()
+  for found in drawn_season(log).plot.disputes.flat_map(dispute => dispute.contradictions) {
+    named = found.positions().map(at => log.visits[at])
+    expect log.fitting(all, named).is_empty()
+    for spare in 0..named.size {
+      expect not log.fitting(all, named[..spare] + named[spare + 1..]).is_empty()
+    }
+
+    agree_without_rises = all.any(weather => named.all(visit => log.allows(visit, weather)))
+    expect found.rises.is_empty() == not agree_without_rises
+    cited.append(found.positions())
+  }
+
+  expect Set.of(cited).size == cited.size
 }
 
 fn moment(timestamp: Str) -> Moment { time.parse(timestamp) else panic("that's a timestamp") }
