@@ -14,6 +14,7 @@ import sys
 import time
 from collections import Counter
 from datetime import datetime, timedelta
+from fractions import Fraction
 
 DAYS = int(sys.argv[1]) if len(sys.argv) > 1 else 730
 STEPS_PER_DAY = 24 * 6
@@ -184,6 +185,53 @@ for board, at in zip(itertools.cycle(["odd", "even"]), visits):
 lines.append(f"read season {stamp(visits[-1] + 47)} {10 * len(visits) + 11} 0")
 [text] = checked_contradictions(run("boards swept in turn", lines, 1, is_timed=True), lines)
 assert f"line {len(lines)}:" in text
+
+
+def settling_logbook(days_unswept, allowance):
+    """Two boards lose all that `settle 10 30` allows, and half of the rest in each thaw."""
+    end = min(DAYS, 167) * STEPS_PER_DAY
+    thaws = range(20 * STEPS_PER_DAY + 6, end, 50 * STEPS_PER_DAY)
+    lines = ["zone UTC", allowance, *(f"thaw {stamp(at)} {stamp(at + 3)}" for at in thaws)]
+    draw = random.Random(days_unswept)
+    for board, first, steps in [("new", 0, 12), ("storm", 1, days_unswept * STEPS_PER_DAY)]:
+        for swept in range(first, end - 12, steps):
+            lines.append(f"sweep {board} {stamp(swept)}")
+            held = 0
+            for at in range(swept + 12, min(swept + steps, end) + 1, 12):
+                percent_left = 100 - min(Fraction(10 * (at - swept), STEPS_PER_DAY), 30)
+                held += fallen[at] - fallen[at - 12]
+                held = min(held, (fallen[at] - fallen[swept]) * Fraction(percent_left, 100))
+                if any(at - 12 < thaw < at for thaw in thaws):
+                    held /= 2
+                depth = max(0, round(held) + draw.randint(-4, 4))
+                lines.append(f"read {board} {stamp(at)} {depth} 5")
+    return lines + [f"daily {stamp(day * STEPS_PER_DAY)}" for day in range(1, min(DAYS, 168))]
+
+
+def checked_rows(report):
+    return [checked_row(row) for row in report.splitlines()[1:]]
+
+
+# A board that's left for weeks, or all season, has up to two million rises.
+for days_unswept in [3, 28, 167]:
+    name = f"settling, unswept for {days_unswept} days"
+    lines = settling_logbook(days_unswept, "settle 20 60")
+    looser = checked_rows(run(f"{name}, allowing for more", lines, 0, is_timed=True))
+    lines = settling_logbook(days_unswept, "settle 10 30")
+    bounds = checked_rows(run(name, lines, 0, is_timed=True))
+    assert bounds != looser
+    for (least, most), (loose_least, loose_most) in zip(bounds, looser):
+        assert loose_least <= least and most <= loose_most
+
+    typos = random.Random(3).sample([at for at, x in enumerate(lines) if x.startswith("read")], 6)
+    for at in typos:
+        *head, depth, tolerance = lines[at].split()
+        typo = int(depth) // 10 if at % 2 else int(depth) + 900
+        lines[at] = " ".join([*head, str(typo), tolerance])
+    report = run(f"{name}, with a few typos", lines, 1, is_timed=True)
+    for text in report.split("At least")[1:]:
+        cited = re.findall(r"(?:lines?|and) (\d+)", text)
+        assert set(typos) & {int(number) - 1 for number in cited}, text
 
 
 def routine(reading_count):
