@@ -4,8 +4,11 @@ pub module
 
 part proofs/disputes
 
-import ./readings { Group, Reading, Span, agree, are_positions, fewer_agree, picked }
-import ./rises { Rise }
+import ./readings {
+  Group, Reading, Span, Weather, agree, agree_without_rises, total_least, total_most, are_positions,
+  fewer_agree, picked,
+}
+import ./rises { Rise, paired }
 import ./stretches { Stretches, are_stretches, stretch_disagrees }
 import ./timeline { Timeline }
 
@@ -20,12 +23,9 @@ pub data Dispute { span: Span, contradictions: List<Contradiction> }
 
 pub spec fn Dispute.is_justified(self, readings: [Reading]) -> Bool {
   @contradictions.size > 0 and @names_enough(readings) and every found in @contradictions {
-    found.is_real(readings)
-      and found.is_minimal(readings)
-      and found.needs_its_rises(readings)
-      and every position in found.named() {
-        position < readings.size and readings[position].span.is_inside(@span)
-      }
+    found.is_fair(readings) and every position in found.named() {
+      position < readings.size and readings[position].span.is_inside(@span)
+    }
   }
 }
 
@@ -143,31 +143,30 @@ fn in_fixed_order(readings: [Reading], positions: [Size]) -> List<Size> {
 
 fn name_contradictions(readings: [Reading], inside: [Size]) -> List<Contradiction> {
   proved require are_positions(inside, readings)
-  claim every found in result {
-    found.is_real(readings) and found.is_minimal(readings) and is_among(found, inside)
-  }
-
+  claim every found in result { found.is_fair(readings) and is_among(found, inside) }
   claim agree(picked(readings, left_unnamed(inside, result)))
 
   var named = List<Contradiction>(), unnamed = copy inside
   loop {
-    invariant every found in named {
-      found.is_real(readings) and found.is_minimal(readings) and is_among(found, inside)
-    }
-
+    invariant every found in named { found.is_fair(readings) and is_among(found, inside) }
     invariant every position in unnamed { inside.has(position) }
     invariant every position in inside {
       unnamed.has(position) or any found in named { found.names(position) }
     }
 
-    found = contradictions_among(readings, unnamed)
-      .map(rough => plainest(readings, smallest_within(readings, rough)))
+    found = contradictions_among(readings, unnamed).map(rough => refined(readings, rough))
     if found.is_empty() { break }
 
     // The proof takes a long search without this step.
     prove every one in found { is_among(one, unnamed) }
 
     taken = Set.of(found.flat_map(contradiction => contradiction.positions()))
+    prove every position in unnamed {
+      if taken.has(position) {
+        any one in found { one.names(position) }
+      }
+    }
+
     unnamed.retain(position => not taken.has(position))
     named.append(found)
   }
@@ -175,6 +174,13 @@ fn name_contradictions(readings: [Reading], inside: [Size]) -> List<Contradictio
   in_order = named.sorted_by(contradiction => contradiction.start(readings))
   proof fewer_positions_agree(readings, unnamed, left_unnamed(inside, in_order))
   in_order
+}
+
+fn refined(readings: [Reading], rough: Contradiction) -> Contradiction {
+  proved require rough.is_real(readings)
+  claim result.is_fair(readings), is_among(result, rough.named())
+
+  plainest(readings, smallest_within(readings, rough))
 }
 
 // Leaves out each reading that the others contradict one another without.
@@ -215,13 +221,23 @@ fn smallest_within(readings: [Reading], rough: Contradiction) -> Contradiction {
 
 // Explains the same readings without rises, if they contradict each other even so.
 fn plainest(readings: [Reading], take found: Contradiction) -> Contradiction {
+  proved require found.is_real(readings), found.is_minimal(readings)
+  claim result.is_fair(readings), is_among(result, (old found).named())
+
   if found.rises.is_empty() { return found }
 
+  alone = readings.map(reading => reading.without_rises())
   chosen = in_fixed_order(readings, found.positions())
-  _ = Timeline.new(chosen.map(position => readings[position].without_rises())) catch inconsistent {
-    return renumbered(inconsistent.contradictions[0], chosen)
+  if contradictions_among(alone, chosen).first() is some(plain) {
+    proof holds_with_boards(plain, alone, readings)
+    prove every spare in plain.named() { plain.needs(spare, readings) } by {
+      still_needs(found, plain, spare, readings)
+    }
+
+    return plain
   }
 
+  proof agree_without_boards(found.named(), chosen, alone, readings)
   found
 }
 
@@ -240,6 +256,7 @@ fn contradictions_among(readings: [Reading], chosen: [Size]) -> List<Contradicti
       prove picked(readings, found.deep) == picked(picked(readings, chosen), among_chosen.deep)
         and picked(readings, found.shallow)
           == picked(picked(readings, chosen), among_chosen.shallow)
+        and paired(readings, found.rises) == paired(picked(readings, chosen), among_chosen.rises)
     }
 
     return all

@@ -90,7 +90,12 @@ pub proof fn more_readings_never_widen(before: Plot, after: Plot, window: Span) 
 // If what really fell fits every reading but one, and there's a dispute, no figure uses that one.
 pub proof fn one_wrong_reading_is_never_used(plot: Plot, truth: Weather, wrong: Size) {
   require wrong < plot.readings.size, truth.only_adds(), not plot.disputes.is_empty()
-  require every position, reading in plot.readings { position == wrong or truth.allows(reading) }
+  require every position, reading in plot.readings {
+    position == wrong
+      or (truth.allows(reading) and every other, later in plot.readings {
+        other == wrong or truth.allows_rise(reading, later)
+      })
+  }
 
   claim not plot.trusted().has(plot.readings[wrong])
   claim truth.fits(plot.trusted())

@@ -89,12 +89,12 @@ pub spec fn Weather.allows(self, reading: Reading) -> Bool {
     and if reading.most_fallen() is some(most) { snow <= most }
 }
 
-// They're of the same board since the same sweep, and this one isn't the later.
+pub spec fn in_same_pile(a: Reading, b: Reading) -> Bool {
+  a.board is not none and a.board == b.board and a.span.from == b.span.from
+}
+
 pub spec fn Reading.leads_to(self, later: Reading) -> Bool {
-  @board is not none
-    and @board == later.board
-    and @span.from == later.span.from
-    and @span.to <= later.span.to
+  in_same_pile(self, later) and @span.to <= later.span.to
 }
 
 pub spec fn least_rise(earlier: Reading, later: Reading) -> Int {
@@ -237,6 +237,7 @@ pub proof fn contradiction_rules_out(
 
   prove every weather: Weather { not weather.fits(readings) } by {
     totals_bound_snow(weather, deep)
+    if weather.fits(readings) { rises_bound_snow(weather, rises) }
     totals_bound_snow(weather, shallow)  // So the deep ones would get more snow than these.
   }
 }
@@ -246,4 +247,12 @@ proof fn totals_bound_snow(weather: Weather, readings: [Reading]) {
     total_least(readings) <= weather.total_snow(readings)
       and if all_have_a_most(readings) { weather.total_snow(readings) <= total_most(readings) }
   }
+}
+
+proof fn rises_bound_snow(weather: Weather, rises: [Pair]) {
+  require every rise in rises {
+    rise.earlier.leads_to(rise.later) and weather.allows_rise(rise.earlier, rise.later)
+  }
+
+  claim total_least_rise(rises) <= weather.total_between(rises)
 }

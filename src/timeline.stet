@@ -8,14 +8,18 @@
 // a pile has one more node, its floor, whose level is all the snow that had fallen and wasn't on
 // the board. The reading limits how far the floor is below the level at its time, and no floor is
 // below the one before it in the pile. That says just what the rises do.
-part proofs/timeline, proofs/contradictions
+part proofs/timeline, proofs/contradictions, proofs/floors
 
 import ./differences { Goal, Levels, Limit, System, is_loop, is_path, limit_at, total_rise }
 import ./readings {
-  Fall, Reading, Span, Weather, agree, agree_without_rises, are_positions, contradict,
-  could_be_as_little, could_be_as_much, picked, total_least, total_least_rise, total_most,
+  Fall, Pair, Reading, Span, Weather, agree, agree_without_rises, all_have_a_most, are_positions,
+  contradict, could_be_as_little, could_be_as_much, in_same_pile, picked, total_least,
+  total_least_rise, total_most,
 }
-import ./rises { Rise, are_among, in_piles, paired }
+import ./rises {
+  Rise, are_among, are_floors, are_piled, floors_give_rises, in_piles, is_floor, lowest_floors,
+  paired, rises_give_floors,
+}
 
 // The least and the most that could have fallen, in millimeters. There's no most if a part of the
 // window is outside every reading that has one.
@@ -54,10 +58,13 @@ pub data Contradiction {
 }
 
 pub fn Contradiction.positions(self) -> List<Size> {
+  claim result == @named()
+
   @deep + @shallow + @rises.map(rise => rise.earlier) + @rises.map(rise => rise.later)
 }
 
 pub spec fn Contradiction.named(self) -> [Size] {
+  opaque
   @deep + @shallow + @rises.map(rise => rise.earlier) + @rises.map(rise => rise.later)
 }
 
@@ -113,6 +120,11 @@ pub spec fn Contradiction.needs_its_rises(self, readings: [Reading]) -> Bool {
     or (are_positions(@named(), readings) and agree_without_rises(picked(readings, @named())))
 }
 
+pub spec fn Contradiction.is_fair(self, readings: [Reading]) -> Bool {
+  opaque
+  @is_real(readings) and @is_minimal(readings) and @needs_its_rises(readings)
+}
+
 // There's at least one contradiction, and no two share a reading.
 pub data Inconsistent { contradictions: List<Contradiction> }
 
@@ -123,7 +135,7 @@ pub type Timeline {
   system: System,
 }
   claim are_nodes(@times), @system.levels.size == @times.size + @piled.size
-  claim are_limits_of(@system.limits, @readings, @times)
+  claim are_piled(@piled, @readings), are_limits_of(@system.limits, @readings, @times, @piled)
 
 pub fn Timeline.new(take readings: List<Reading>) -> Timeline fails Inconsistent {
   claim succeeds == agree(old readings)
@@ -134,16 +146,13 @@ pub fn Timeline.new(take readings: List<Reading>) -> Timeline fails Inconsistent
 
   times = node_times(readings)
   piled = in_piles(readings)
-  limits = limits_of(readings, times) + floor_limits(readings, times, piled)
+  limits = limits_of(readings, times, piled)
   spec given = limits
   system = System.solve(times.size + piled.size, limits) catch unsolvable {
-    contradictions = unsolvable.cycles.map(cycle => Contradiction {
-      ..contradiction_of(cycle, readings),
-      rises: rises_in(cycle.map(position => limits[position]), readings, times.size, piled),
-    })
+    contradictions = unsolvable.cycles.map(cycle => contradiction_of(cycle, readings, times, piled))
 
     prove every at, found in contradictions { found.is_real(readings) } by {
-      loop_is_contradiction(unsolvable.cycles[at], found, given, readings, times)
+      loop_is_contradiction(unsolvable.cycles[at], found, given, readings, times, piled)
     }
 
     proof real_contradiction_rules_out(contradictions[0], readings)
@@ -244,14 +253,19 @@ fn node_at_or_before(times: [Int], moment: Moment) -> Size {
 const no_limit = Limit { from: 0, to: 0, rise: 0 }
 
 // Lists each reading's most, then each reading's least, and then the limits that keep the levels
-// from falling. `contradiction_of` relies on that order.
-fn limits_of(readings: [Reading], times: [Int]) -> List<Limit> {
+// from falling. After those come the limits up from each floor, those down to each, and those that
+// keep the floors from falling. `contradiction_of` relies on that order.
+fn limits_of(readings: [Reading], times: [Int], piled: [Size]) -> List<Limit> {
   proved require are_nodes(times), every reading in readings { has_ends(times, reading) }
-  claim are_limits_of(result, readings, times)
+  proved require are_positions(piled, readings)
+  claim are_limits_of(result, readings, times, piled)
 
   readings.map(reading => upper_limit(reading, times))
     + readings.map(reading => lower_limit(reading, times))
     + List.filled_by(times.size - 1, node => Limit { from: node + 1, to: node, rise: 0 })
+    + List.filled_by(piled.size, at => up_limit(readings[piled[at]], at, times))
+    + List.filled_by(piled.size, at => down_limit(readings[piled[at]], at, times))
+    + List.filled_by(piled.size, at => floor_step(readings, piled, at, times))
 }
 
 // A reading with no most keeps its place in the list, with a limit that says nothing.
@@ -278,46 +292,46 @@ fn lower_limit(reading: Reading, times: [Int]) -> Limit {
   }
 }
 
-// Lists three limits for each floor: the least and the most that was on the board, and the one that
-// keeps it from being below the floor before.
-fn floor_limits(readings: [Reading], times: [Int], piled: [Size]) -> List<Limit> {
-  var limits = List<Limit>()
-  for at, position in piled {
-    reading = readings[position]
-    floor = times.size + at
-    top = node_at_or_after(times, reading.span.to)
-    limits.push(Limit { from: top, to: floor, rise: -reading.least() })
-    limits.push(Limit { from: floor, to: top, rise: reading.most_on_board() })
-    limits.push(
-      if at > 0 and readings[piled[at - 1]].shares_pile(reading) {
-        Limit { from: floor, to: floor - 1, rise: 0 }
-      } else {
-        no_limit
-      }
-    )
-  }
+// From a reading's floor up to its time, there's at most its depth and tolerance.
+fn up_limit(reading: Reading, at: Size, times: [Int]) -> Limit {
+  proved require are_nodes(times), has_ends(times, reading)
+  claim is_up_limit(result, reading, at, times)
 
-  limits
+  Limit {
+    from: times.size + at,
+    to: node_at_or_after(times, reading.span.to),
+    rise: reading.most_on_board(),
+  }
 }
 
-// Each run of floors in a loop is a rise, from the reading at one end to that at the other.
-fn rises_in(cycle: [Limit], readings: [Reading], first_floor: Size, piled: [Size]) -> List<Rise> {
-  start = cycle.find_where(limit => limit.to < first_floor) else panic("floors alone make no loop")
-  var found = List<Rise>(), earlier: Size = 0
-  for limit in cycle[start..] + cycle[..start] {
-    if limit.to < first_floor <= limit.from {
-      earlier = piled[limit.from - first_floor]
-    } else if limit.from < first_floor <= limit.to {
-      found.push(Rise { earlier, later: piled[limit.to - first_floor] })
-    }
-  }
+fn down_limit(reading: Reading, at: Size, times: [Int]) -> Limit {
+  proved require are_nodes(times), has_ends(times, reading)
+  claim is_down_limit(result, reading, at, times)
 
-  found.sorted_by(rise => readings[rise.earlier].span.to)
+  Limit {
+    from: node_at_or_after(times, reading.span.to),
+    to: times.size + at,
+    rise: -reading.least(),
+  }
 }
 
-fn contradiction_of(cycle: [Size], readings: [Reading]) -> Contradiction {
+fn floor_step(readings: [Reading], piled: [Size], at: Size, times: [Int]) -> Limit {
+  proved require are_positions(piled, readings), at < piled.size
+  claim is_floor_step(result, picked(readings, piled), at, times)
+
+  if at == 0 or not readings[piled[at - 1]].shares_pile(readings[piled[at]]) { return no_limit }
+  Limit { from: times.size + at, to: times.size + at - 1, rise: 0 }
+}
+
+fn contradiction_of(
+  cycle: [Size],
+  readings: [Reading],
+  times: [Int],
+  piled: [Size],
+) -> Contradiction {
   claim result.deep == deep_of(cycle.sorted(), readings.size)
   claim result.shallow == shallow_of(cycle.sorted(), readings)
+  claim are_rises_of(result.rises, cycle, first_floor_limit(readings, times), piled)
 
   var deep = List<Size>(), shallow = List<Size>()
   for position in cycle.sorted() {
@@ -328,5 +342,31 @@ fn contradiction_of(cycle: [Size], readings: [Reading]) -> Contradiction {
     }
   }
 
-  Contradiction { deep, shallow }
+  rises = rises_in(cycle, 2 * readings.size + times.size - 1, piled)
+  Contradiction { deep, shallow, rises: rises.sorted_by(rise => readings[rise.earlier].span.to) }
+}
+
+// Each run of floors in a loop is a rise. The floors' limits start at position `first`.
+fn rises_in(cycle: [Size], first: Int, piled: [Size]) -> List<Rise> {
+  claim are_rises_of(result, cycle, first, piled)
+
+  // Starting at a limit that leads to a time keeps each run in one piece.
+  start = cycle.find_where(position => position < first + piled.size)
+    else panic("floors alone make no loop")
+  path = cycle[start..] + cycle[..start]
+  var found = List<Rise>(), earlier: Size = 0
+  for done, position in path {
+    invariant found == rises_of(path[..done], first, piled)
+      and earlier == last_earlier(path[..done], first, piled)
+
+    at = position - first
+    if 0 <= at < piled.size {
+      earlier = piled[at]
+    } else if piled.size <= at < 2 * piled.size {
+      found.push(Rise { earlier, later: piled[at - piled.size] })
+    }
+  }
+
+  prove found == rises_of(turned(cycle, start), first, piled)
+  found
 }

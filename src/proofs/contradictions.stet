@@ -1,6 +1,6 @@
 // Why a loop of limits that adds up to less than 0 is a contradiction. In any weather, the levels
 // end the loop where they began. They climb along its shallow readings, and drop along its deep
-// ones and the steps between.
+// ones, its rises and the steps between.
 part of timeline
 
 spec fn shallow_of(path: [Size], readings: [Reading]) -> [Size] {
@@ -13,8 +13,9 @@ spec fn deep_of(path: [Size], reading_count: Size) -> [Size] {
   if reading_count <= last < 2 * reading_count { earlier + [last - reading_count] } else { earlier }
 }
 
+// A loop leaves each floor that it comes to, so the floors' levels don't matter.
 spec fn level_at(weather: Weather, times: [Int], node: Int) -> Int {
-  weather.fallen_before(times.get(node) else 0)
+  if times.get(node) is some(time) { weather.fallen_before(time) } else { 0 }
 }
 
 spec fn climb(weather: Weather, times: [Int], limit: Limit) -> Int {
@@ -47,8 +48,9 @@ proof fn sides_add_up(
   readings: [Reading],
   count: Size,
   times: [Int],
+  piled: [Size],
 ) {
-  require are_nodes(times), are_limits_of(limits, readings, times), count == readings.size
+  require are_nodes(times), are_limits_of(limits, readings, times, piled), count == readings.size
   require every position in path { position < limits.size }
   require are_positions(deep_of(path, count), readings)
   require are_positions(shallow_of(path, readings), readings)
@@ -56,24 +58,36 @@ proof fn sides_add_up(
   spec deep = picked(readings, deep_of(path, count))
   spec shallow = picked(readings, shallow_of(path, readings))
 
-  claim total_rise(path, limits) == total_most(shallow) - total_least(deep)
+  spec first = first_floor_limit(readings, times)
+
+  claim total_rise(path, limits)
+    == total_most(shallow) - total_least(deep) + floor_rise(path, limits, first)
   claim if weather.only_adds() {
     total_climb(weather, times, path, limits)
-      <= weather.total_snow(shallow) - weather.total_snow(deep)
+      <= weather.total_snow(shallow)
+        - weather.total_snow(deep)
+        + floor_climb(weather, times, path, limits, first)
   }
 
   if path.last() is some(last) {
     earlier = path[..path.size - 1]
     sides_are_positions(earlier, readings, count)
-    sides_add_up(weather, earlier, limits, readings, count, times)
+    sides_add_up(weather, earlier, limits, readings, count, times, piled)
     earlier_deep = picked(readings, deep_of(earlier, count))
     earlier_shallow = picked(readings, shallow_of(earlier, readings))
     if last < count {
       prove is_upper_limit(limits[last], readings[last], times)
-      prove deep == earlier_deep and shallow == earlier_shallow + [readings[last]]
+      prove deep == earlier_deep
+      if readings[last].most_fallen() is none {
+        prove shallow == earlier_shallow
+      } else {
+        prove shallow == earlier_shallow + [readings[last]]
+      }
     } else if last < 2 * count {
       prove is_lower_limit(limits[last], readings[last - count], times)
       prove deep == earlier_deep + [readings[last - count]] and shallow == earlier_shallow
+    } else if last >= first {
+      prove deep == earlier_deep and shallow == earlier_shallow
     } else {
       prove is_step_limit(limits[last], last - 2 * count)
       prove deep == earlier_deep and shallow == earlier_shallow
@@ -88,8 +102,11 @@ proof fn loop_is_contradiction(
   limits: [Limit],
   readings: [Reading],
   times: [Int],
+  piled: [Size],
 ) {
-  require are_nodes(times), are_limits_of(limits, readings, times), readings.size <= 1 << 48
+  require are_nodes(times), are_piled(piled, readings), readings.size <= 1 << 48
+  require are_limits_of(limits, readings, times, piled)
+  require are_rises_of(found.rises, cycle, first_floor_limit(readings, times), piled)
   require is_loop(cycle, limits), total_rise(cycle, limits) < 0
   require found.deep == deep_of(cycle.sorted(), readings.size)
   require found.shallow == shallow_of(cycle.sorted(), readings)
@@ -97,15 +114,23 @@ proof fn loop_is_contradiction(
 
   sorted = cycle.sorted()
   sides_are_positions(sorted, readings, readings.size)
-  sides_add_up(Weather { falls: [] }, sorted, limits, readings, readings.size, times)
+  first = first_floor_limit(readings, times)
+  sides_add_up(Weather { falls: [] }, sorted, limits, readings, readings.size, times, piled)
+  loop_gives_rises(found.rises, Weather { falls: [] }, cycle, limits, readings, times, piled)
+  prove floor_rise(sorted, limits, first) == floor_rise(cycle, limits, first)
+  prove all_have_a_most(picked(readings, found.shallow))
   prove every weather: Weather {
     if weather.only_adds() {
       weather.total_snow(picked(readings, found.deep))
+          + weather.total_between(paired(readings, found.rises))
         <= weather.total_snow(picked(readings, found.shallow))
     }
   } by {
     climbs_add_up(weather, times, cycle, limits)
-    sides_add_up(weather, sorted, limits, readings, readings.size, times)
+    sides_add_up(weather, sorted, limits, readings, readings.size, times, piled)
+    loop_gives_rises(found.rises, weather, cycle, limits, readings, times, piled)
+    prove floor_climb(weather, times, sorted, limits, first)
+      == floor_climb(weather, times, cycle, limits, first)
     prove total_climb(weather, times, sorted, limits) == total_climb(weather, times, cycle, limits)
   }
 }

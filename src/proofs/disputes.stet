@@ -26,6 +26,54 @@ proof fn still_needs(larger: Contradiction, smaller: Contradiction, spare: Int, 
   )
 }
 
+spec fn are_without_boards(alone: [Reading], all: [Reading]) -> Bool {
+  alone.size == all.size and every at, reading in alone {
+    reading.board is none
+      and reading.span == all[at].span
+      and reading.depth == all[at].depth
+      and reading.tolerance == all[at].tolerance
+      and reading.share_left == all[at].share_left
+  }
+}
+
+proof fn totals_ignore_boards(positions: [Size], alone: [Reading], all: [Reading]) {
+  require are_without_boards(alone, all), are_positions(positions, all)
+  claim total_least(picked(alone, positions)) == total_least(picked(all, positions))
+  claim total_most(picked(alone, positions)) == total_most(picked(all, positions))
+  claim every weather: Weather {
+    weather.total_snow(picked(alone, positions)) == weather.total_snow(picked(all, positions))
+  }
+
+  prove every at, reading in alone { reading.most_fallen() == all[at].most_fallen() }
+}
+
+proof fn holds_with_boards(found: Contradiction, alone: [Reading], all: [Reading]) {
+  require are_without_boards(alone, all), found.is_real(alone)
+  claim found.is_real(all), found.rises.is_empty()
+
+  prove found.rises.is_empty() by {
+    if found.rises.size > 0 { prove paired(alone, found.rises)[0].earlier.board is none }
+  }
+
+  prove every at, reading in alone { reading.most_fallen() == all[at].most_fallen() }
+
+  totals_ignore_boards(found.deep, alone, all)
+  totals_ignore_boards(found.shallow, alone, all)
+}
+
+proof fn agree_without_boards(named: [Size], chosen: [Size], alone: [Reading], all: [Reading]) {
+  require are_without_boards(alone, all), are_positions(chosen, all), agree(picked(alone, chosen))
+  require every position in named { chosen.has(position) }
+  claim are_positions(named, all), agree_without_rises(picked(all, named))
+
+  prove every at, reading in alone { reading.most_fallen() == all[at].most_fallen() }
+  prove every weather: Weather {
+    if weather.fits(picked(alone, chosen)) {
+      every reading in picked(all, named) { weather.allows(reading) }
+    }
+  }
+}
+
 proof fn is_named_fairly(dispute: Dispute, inside: [Size], found: [Span], readings: [Reading]) {
   require are_stretches(found, readings), is_unbroken(dispute.span, found)
   require every position in inside {
@@ -38,9 +86,7 @@ proof fn is_named_fairly(dispute: Dispute, inside: [Size], found: [Span], readin
     }
   }
 
-  require every one in dispute.contradictions {
-    one.is_real(readings) and one.is_minimal(readings) and is_among(one, inside)
-  }
+  require every one in dispute.contradictions { one.is_fair(readings) and is_among(one, inside) }
 
   require agree(picked(readings, left_unnamed(inside, dispute.contradictions)))
   claim dispute.is_justified(readings)
@@ -52,6 +98,8 @@ proof fn is_named_fairly(dispute: Dispute, inside: [Size], found: [Span], readin
       or unnamed.has(reading)
   }
 
+  others = Group { readings: unnamed }
+  prove agree(others.readings)
   prove dispute.names_enough(readings)
   prove any stretch in found {
     stretch.is_inside(dispute.span) and stretch.from == dispute.span.from

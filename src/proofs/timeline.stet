@@ -36,26 +36,79 @@ spec fn is_step_limit(limit: Limit, node: Int) -> Bool {
   limit.from == node + 1 and limit.to == node and limit.rise == 0
 }
 
-spec fn are_limits_of(limits: [Limit], readings: [Reading], times: [Int]) -> Bool {
-  count = readings.size
-  times.size >= 1 and limits.size == 2 * count + times.size - 1 and every at, limit in limits {
-    if at < count {
-      is_upper_limit(limit, readings[at], times)
-    } else if at < 2 * count {
-      is_lower_limit(limit, readings[at - count], times)
-    } else {
-      is_step_limit(limit, at - 2 * count)
-    }
+spec fn is_up_limit(limit: Limit, reading: Reading, at: Int, times: [Int]) -> Bool {
+  limit.from == times.size + at
+    and times.get(limit.to) == reading.span.to.micros()
+    and limit.rise == reading.depth + reading.tolerance
+}
+
+spec fn is_down_limit(limit: Limit, reading: Reading, at: Int, times: [Int]) -> Bool {
+  times.get(limit.from) == reading.span.to.micros()
+    and limit.to == times.size + at
+    and limit.rise == min(reading.tolerance - reading.depth, 0)
+}
+
+spec fn is_floor_step(limit: Limit, piled: [Reading], at: Int, times: [Int]) -> Bool {
+  if 0 < at < piled.size and in_same_pile(piled[at - 1], piled[at]) {
+    is_step_limit(limit, times.size + at - 1)
+  } else {
+    limit == no_limit
   }
 }
 
-spec fn levels_of(weather: Weather, times: [Int]) -> Levels {
-  Levels { values: times.map(time => weather.fallen_before(time)) }
+spec fn are_limits_of(limits: [Limit], readings: [Reading], times: [Int], piled: [Size]) -> Bool {
+  count = readings.size
+  first = first_floor_limit(readings, times)
+  times.size >= 1
+    and are_positions(piled, readings)
+    and limits.size == first + 3 * piled.size
+    and every at, limit in limits {
+      if at < count {
+        is_upper_limit(limit, readings[at], times)
+      } else if at < 2 * count {
+        is_lower_limit(limit, readings[at - count], times)
+      } else if at < first {
+        is_step_limit(limit, at - 2 * count)
+      } else if at < first + piled.size {
+        is_up_limit(limit, readings[piled[at - first]], at - first, times)
+      } else if at < first + 2 * piled.size {
+        is_down_limit(
+          limit,
+          readings[piled[at - first - piled.size]],
+          at - first - piled.size,
+          times,
+        )
+      } else {
+        is_floor_step(limit, picked(readings, piled), at - first - 2 * piled.size, times)
+      }
+    }
 }
 
 proof fn weather_gives_levels(timeline: Timeline, weather: Weather) {
   require weather.fits(timeline.readings)
-  claim timeline.system.allows(levels_of(weather, timeline.times).values)
+  claim any levels: Levels {
+    timeline.system.allows(levels.values)
+      and every node, time in timeline.times { levels.values[node] == weather.fallen_before(time) }
+  }
+
+  piled = picked(timeline.readings, timeline.piled)
+  rises_give_floors(weather, piled)
+  floors = lowest_floors(weather, piled)
+  levels = Levels { values: timeline.times.map(time => weather.fallen_before(time)) + floors }
+  first = first_floor_limit(timeline.readings, timeline.times)
+  prove every node, time in timeline.times { levels.values[node] == weather.fallen_before(time) }
+  prove every at in 0..floors.size { levels.values[timeline.times.size + at] == floors[at] }
+  prove every at, limit in timeline.system.limits { differences.meets(levels.values, limit) } by {
+    if at >= first + 2 * piled.size {
+      prove is_floor(floors, at - first - 2 * piled.size, weather, piled)
+    } else if at >= first + piled.size {
+      prove is_floor(floors, at - first - piled.size, weather, piled)
+    } else if at >= first {
+      prove is_floor(floors, at - first, weather, piled)
+    }
+  }
+
+  prove timeline.system.allows(levels.values)
 }
 
 // All the snow between each node and the next falls at one time, which `places` gives.
@@ -107,6 +160,32 @@ proof fn levels_give_weather(timeline: Timeline, levels: [Int], places: [Int]) {
     prove is_upper_limit(limits[at], reading, timeline.times)
     prove is_lower_limit(limits[count + at], reading, timeline.times)
   }
+
+  levels_give_rises(timeline, levels, weather)
+}
+
+proof fn levels_give_rises(timeline: Timeline, levels: [Int], weather: Weather) {
+  require timeline.system.allows(levels)
+  require every node, time in timeline.times {
+    weather.fallen_before(time) == levels[node] - levels[0]
+  }
+
+  claim every earlier in timeline.readings {
+    every later in timeline.readings { weather.allows_rise(earlier, later) }
+  }
+
+  times = timeline.times
+  limits = timeline.system.limits
+  first = first_floor_limit(timeline.readings, times)
+  piled = picked(timeline.readings, timeline.piled)
+  floors = range_list(0, piled.size).map(at => levels[times.size + at] - levels[0])
+  prove every at in 0..piled.size { is_floor(floors, at, weather, piled) } by {
+    prove is_up_limit(limits[first + at], piled[at], at, times)
+    prove is_down_limit(limits[first + piled.size + at], piled[at], at, times)
+    prove is_floor_step(limits[first + 2 * piled.size + at], piled, at, times)
+  }
+
+  floors_give_rises(weather, piled, floors)
 }
 
 // `first` and `last` are the nearest nodes to the window's ends, going inward.
