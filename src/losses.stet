@@ -2,7 +2,7 @@
 
 pub module
 
-import ./readings { Share, Span, share_time, whole_share }
+import ./readings { Reading, Share, Span, share_time, whole_share }
 
 pub type Percent = Int where 0 <= it <= 99
 
@@ -35,4 +35,22 @@ pub spec fn Allowance.sure_share(self, span: Span) -> Int {
   if @has_thaw_in(span) { return 0 }
   settling = @settling else return 2400
   max(2400 - settling.rate * hours_begun(span), 24 * (100 - settling.limit))
+}
+
+// A board that holds this much of what fell in the span has lost no more than is allowed.
+pub spec fn Allowance.permits(self, span: Span, fallen: Int, held: Int) -> Bool {
+  lost = fallen - held
+  if not 0 <= held <= fallen { return false }
+  if @has_thaw_in(span) { return true }
+  settling = @settling else return lost == 0
+  100 * 24 * lost <= fallen * settling.rate * hours_begun(span)
+    and 100 * lost <= fallen * settling.limit
+}
+
+pub proof fn permitted_loss_fits(allowance: Allowance, reading: Reading, fallen: Int, held: Int) {
+  require reading.share_left == allowance.sure_share(reading.span)
+  require allowance.permits(reading.span, fallen, held), held <= reading.depth + reading.tolerance
+  claim if reading.most_fallen() is some(most) { fallen <= most }
+
+  prove fallen * reading.share_left <= held * 2400
 }

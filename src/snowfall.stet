@@ -9,7 +9,7 @@ import zone { Zone }
 import ./boards { Measurement, NeverRead, NeverSwept, Sweep }
 import ./days
 import ./lifts { Lifts, TooLong, lasts_at_most_a_day }
-import ./losses { Allowance }
+import ./losses { Allowance, permitted_loss_fits }
 import ./plot { Bounds, Plot, more_readings_never_widen }
 import ./readings {
   Reading, Span, Weather, adds_no_contradiction, agree, could_be_as_little,
@@ -185,5 +185,54 @@ pub proof fn overnight_takes_in_no_unknown_day(records: Records, at: Moment, dat
     first = records.resort.to_local(span.from).date
     last = records.resort.to_local(span.to).date
     if first.day_number() <= date.day_number() < last.day_number() { records.accounts_for(date) }
+  }
+}
+
+// This is what really happened: the snow fell so, and `held` has the true depth at each
+// measurement. Each is within its tolerance, no board lost more than is allowed, and none gained
+// more than fell.
+pub spec fn Records.are_true_of(self, truth: Weather, held: [Int]) -> Bool {
+  truth.only_adds()
+    and held.size == @measurements.size
+    and every position, measurement in @measurements {
+      -measurement.tolerance <= held[position] - measurement.depth <= measurement.tolerance
+        and every span: Span {
+          if @is_since_sweep(span, measurement) {
+            @allowance.permits(span, truth.snow_in(span), held[position])
+              and every other, later in @measurements {
+                if later.board == measurement.board
+                    and later.at >= measurement.at
+                    and boards.is_last_sweep(@sweeps, later, span.from) {
+                  held[other] - held[position]
+                    <= truth.fallen_before(later.at.micros())
+                      - truth.fallen_before(measurement.at.micros())
+                }
+              }
+          }
+        }
+    }
+}
+
+pub spec fn Records.is_since_sweep(self, span: Span, measurement: Measurement) -> Bool {
+  boards.is_last_sweep(@sweeps, measurement, span.from) and span.to == measurement.at
+}
+
+// True records have no dispute, and the snow that fell is within every window's bounds.
+pub proof fn true_records_give_true_bounds(
+  records: Records,
+  truth: Weather,
+  held: [Int],
+  window: Window,
+) {
+  require records.are_true_of(truth, held)
+
+  claim if Season(records) returns season { season.plot.disputes.is_empty() }
+  claim if Season(records) returns season and season.figure(window) returns :bounded(span, bounds) {
+    bounds.least <= truth.snow_in(span) and bounds.reaches(truth.snow_in(span))
+  }
+
+  if Season(records) returns season {
+    truth_fits(records, truth, held, season.plot.readings)
+    prove truth.fits(season.plot.trusted())
   }
 }
