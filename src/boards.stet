@@ -2,8 +2,8 @@
 
 pub module
 
-import ./losses { Allowance }
-import ./readings { Millimeters, Reading, Span, whole_share }
+import ./losses { Allowance, share_never_grows }
+import ./readings { Millimeters, Reading, Span, Weather, least_rise, whole_share }
 
 // The board was cleared, or set out clean.
 pub data Sweep { board: Text, at: Moment }
@@ -97,6 +97,33 @@ pub fn to_readings(
   }
 
   found
+}
+
+// The rise between any two measurements of a board since the same sweep counts, even where their
+// readings don't name the board.
+pub proof fn every_rise_counts(
+  found: [Reading],
+  sweeps: [Sweep],
+  measurements: [Measurement],
+  allowance: Allowance,
+  earlier: Size,
+  later: Size,
+  weather: Weather,
+) {
+  require are_readings_of(found, sweeps, measurements, allowance)
+  require earlier < found.size, later < found.size
+
+  spec a = found[earlier]
+  spec b = found[later]
+
+  require measurements[earlier].board == measurements[later].board
+  require a.span.from == b.span.from, a.span.to <= b.span.to
+  require weather.allows(a), weather.allows(b), weather.allows_rise(a, b)
+  require weather.snow_in(b.span) >= 0
+
+  claim weather.snow_between(a, b) >= least_rise(a, b)
+
+  share_never_grows(allowance, a.span, allowance, b.span)
 }
 
 fn last_sweep(sweeps: [Sweep], measurement: Measurement) -> Moment? {

@@ -54,3 +54,25 @@ pub proof fn permitted_loss_fits(allowance: Allowance, reading: Reading, fallen:
 
   prove fallen * reading.share_left <= held * 2400
 }
+
+// Neither the rate nor the limit is lower, and each of the other's thaws is inside one of these.
+pub spec fn Allowance.covers(self, stricter: Allowance) -> Bool {
+  (if stricter.settling is some(less) {
+    @settling is some(more) and more.rate >= less.rate and more.limit >= less.limit
+  })
+    and every thaw in stricter.thaws {
+      any longer in @thaws { thaw.is_inside(longer) }
+    }
+}
+
+pub proof fn share_never_grows(
+  stricter: Allowance,
+  shorter: Span,
+  looser: Allowance,
+  longer: Span,
+) {
+  require looser.covers(stricter), shorter.is_inside(longer)
+  claim looser.sure_share(longer) <= stricter.sure_share(shorter) <= whole_share
+
+  prove 0 <= hours_begun(shorter) <= hours_begun(longer)
+}

@@ -87,6 +87,24 @@ pub proof fn more_readings_never_widen(before: Plot, after: Plot, window: Span) 
   }
 }
 
+pub proof fn looser_readings_never_narrow(strict: Plot, loose: Plot, window: Span) {
+  require agree(strict.readings)
+  require every weather: Weather {
+    if weather.fits(strict.readings) { weather.fits(loose.readings) }
+  }
+
+  claim loose.disputes.is_empty()
+  claim if strict.bounds(window) returns some(narrow) and loose.bounds(window) returns later {
+    later is some(wide) and narrow.is_within(wide)
+  }
+
+  prove strict.trusted() == strict.readings and loose.trusted() == loose.readings
+
+  if strict.bounds(window) is some(narrow) and loose.bounds(window) is some(wide) {
+    tight_is_within_safe(narrow, wide, strict.readings, window)
+  }
+}
+
 // If what really fell fits every reading but one, and there's a dispute, no figure uses that one.
 pub proof fn one_wrong_reading_is_never_used(plot: Plot, truth: Weather, wrong: Size) {
   require wrong < plot.readings.size, truth.only_adds(), not plot.disputes.is_empty()

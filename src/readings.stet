@@ -204,6 +204,14 @@ pub spec fn contradict(deep: [Reading], rises: [Pair], shallow: [Reading]) -> Bo
     }
 }
 
+pub proof fn smaller_share_allows_more(weather: Weather, strict: Reading, loose: Reading) {
+  require loose.span == strict.span,
+    loose.depth == strict.depth,
+    loose.tolerance == strict.tolerance
+  require loose.share_left <= strict.share_left
+  claim if weather.allows(strict) { weather.allows(loose) }
+}
+
 pub proof fn fewer_agree(more: [Reading], fewer: [Reading]) {
   require every reading in fewer { more.has(reading) }
   claim if agree(more) { agree(fewer) }

@@ -9,11 +9,11 @@ import zone { Zone }
 import ./boards { Measurement, NeverRead, NeverSwept, Sweep }
 import ./days
 import ./lifts { Lifts, TooLong, lasts_at_most_a_day }
-import ./losses { Allowance, permitted_loss_fits }
-import ./plot { Bounds, Plot, more_readings_never_widen }
+import ./losses { Allowance, permitted_loss_fits, share_never_grows }
+import ./plot { Bounds, Plot, looser_readings_never_narrow, more_readings_never_widen }
 import ./readings {
   Reading, Span, Weather, adds_no_contradiction, agree, could_be_as_little,
-  takes_part_in_contradiction,
+  smaller_share_allows_more, takes_part_in_contradiction,
 }
 
 pub type Window =
@@ -234,5 +234,40 @@ pub proof fn true_records_give_true_bounds(
   if Season(records) returns season {
     truth_fits(records, truth, held, season.plot.readings)
     prove truth.fits(season.plot.trusted())
+  }
+}
+
+// Where readings agree, allowing for more loss never makes a dispute, raises an advertised figure
+// or lowers a most.
+pub proof fn more_loss_never_narrows(strict: Records, loose: Records, window: Window) {
+  require identical(loose, Records { ..strict, allowance: loose.allowance })
+  require loose.allowance.covers(strict.allowance)
+
+  claim if Season(strict) returns before
+      and Season(loose) returns after
+      and before.plot.disputes.is_empty() {
+    after.plot.disputes.is_empty()
+  }
+
+  claim if Season(strict) returns before
+      and Season(loose) returns after
+      and before.plot.disputes.is_empty()
+      and before.figure(window) returns :bounded(span, narrow)
+      and after.figure(window) returns new_figure {
+    new_figure is :bounded(new_span, wide) and new_span == span and narrow.is_within(wide)
+  }
+
+  if Season(strict) returns before
+      and Season(loose) returns after
+      and before.plot.disputes.is_empty() {
+    prove every weather: Weather {
+      if weather.fits(before.plot.readings) { weather.fits(after.plot.readings) }
+    } by {
+      still_fits(weather, strict, loose.allowance, before.plot.readings, after.plot.readings)
+    }
+
+    if before.figure(window) returns :bounded(span, _) {
+      looser_readings_never_narrow(before.plot, after.plot, span)
+    }
   }
 }

@@ -27,3 +27,32 @@ proof fn truth_fits(records: Records, truth: Weather, held: [Int], found: [Readi
     permitted_loss_fits(records.allowance, reading, truth.snow_in(reading.span), held[position])
   }
 }
+
+proof fn still_fits(
+  weather: Weather,
+  records: Records,
+  looser: Allowance,
+  before: [Reading],
+  after: [Reading],
+) {
+  require looser.covers(records.allowance), weather.fits(before)
+  require boards.are_readings_of(before, records.sweeps, records.measurements, records.allowance)
+  require boards.are_readings_of(after, records.sweeps, records.measurements, looser)
+  claim weather.fits(after)
+
+  prove every position, reading in after { reading.span == before[position].span }
+  prove every position, reading in after { weather.allows(reading) } by {
+    share_never_grows(records.allowance, reading.span, looser, reading.span)
+    smaller_share_allows_more(weather, before[position], reading)
+  }
+
+  prove every earlier in 0..after.size {
+    every later in 0..after.size { weather.allows_rise(after[earlier], after[later]) }
+  } by {
+    if after[earlier].leads_to(after[later]) {
+      boards.every_rise_counts(
+        before, records.sweeps, records.measurements, records.allowance, earlier, later, weather,
+      )
+    }
+  }
+}
