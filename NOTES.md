@@ -32,7 +32,7 @@ None.
 - Readings whose tolerances just touch agree.
 - A stretch's length is elapsed time, whatever the clocks do. So is the time that a board has had
   to settle.
-- A `settle` whose rate or limit is 0 allows no loss, and still counts as the logbook's one `settle`.
+- A `settle` whose rate or limit is 0 allows no loss, and a second one is still refused.
 - Thaws may overlap each other, or lie outside every reading.
 - A reading of 0 ± 0 mm has a most of 0 mm however much it may have settled, so it's cited without
   "before settling".

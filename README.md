@@ -5,8 +5,8 @@ that were measured at irregular times. For each window it gives the least and th
 have fallen, in whole millimeters. The least is the figure to advertise. It assumes nothing about
 when the snow fell between two visits, and it names readings that contradict each other.
 
-Snow is taken not to settle, so a board that's left for two days holds what two daily boards would.
-The tolerance has to allow for settling and wind.
+Figures are for the snow as it fell. Boards are taken to lose none of it, unless the logbook allows
+for [settling or thaws](#snow-that-settles-or-thaws).
 
 ## The command
 
@@ -34,6 +34,8 @@ and `#` starts a comment. The zone comes first, and the rest may be in any order
 | `read BOARD TIME DEPTH TOLERANCE` | The snow on the board, in whole millimeters. It doesn't clear the board |
 | `lifts OPEN CLOSE` | Lift hours. They may overlap, and are refused if they last more than 24 elapsed hours |
 | `shut DATE` | The lifts stayed shut all day, whatever hours begin on that date. Hours from the day before may still end after midnight |
+| `settle RATE LIMIT` | A board may have lost up to RATE percent of what fell on it for each day since its sweep, and LIMIT percent at most. Both are whole numbers from 0 to 99. There may be just one, and it covers every reading |
+| `thaw FROM TO` | Every board may have lost any amount between these times |
 | `overnight TIME` | A window from the last real closing up to TIME |
 | `daily TIME` | A window from the same clock time on the day before up to TIME |
 | `storm FROM TO` | A window between any two times |
@@ -49,6 +51,35 @@ An overnight window needs to know what the lifts did. Every local date from that
 through the day before the window ends must have a lift opening on it, or be marked shut. Otherwise
 its row has no start and no figure, and says `unknown: no lift hours for 2027-01-07` with the
 earliest such date, even if the window is disputed too. That doesn't change the exit code.
+
+### Snow that settles or thaws
+
+In [examples/settling.log](examples/settling.log), a board that's swept at each visit gathers 380 mm
+in 36 hours, and the storm board beside it reads 330 ± 10. That would be a contradiction, but the
+logbook says `settle 10 30`, so
+
+    tmp/main examples/settling.log
+
+prints
+
+    window     from              to                advertise  could have fallen
+    overnight  2027-01-05T16:00  2027-01-06T06:00     125 mm  125 to 144 mm
+    daily      2027-01-05T06:00  2027-01-06T06:00     220 mm  220 to 254 mm
+    storm      2027-01-04T18:00  2027-01-06T06:00     365 mm  365 to 400 mm
+
+A reading's least is still its depth less its tolerance. Its most is its depth plus its tolerance,
+divided by the share that's sure to be left, and rounded up. The time since the sweep is rounded up
+to whole hours. Here the storm board may have lost 15%, so 320 to 400 mm fell on it. A reading whose
+span overlaps a thaw has no most. Touching isn't overlapping, and a thaw of no length does nothing.
+
+A board gains depth only from snowfall, so any two of its readings since the same sweep prove a
+*rise*: at least the later one's least, less the earlier one's depth and tolerance, fell between
+them. 500 ± 10 at closing and 650 ± 10 next morning advertise 130 mm, whatever the board lost. Of
+two readings at the same moment, the deeper counts as the later.
+
+Allow for no more than the boards really lose, because **an allowance can hide a typo**: a wrong
+reading may then contradict nothing, and make a figure too high. **Snow that's blown onto a board
+isn't allowed for.** It counts as snowfall, unless the tolerance covers it.
 
 ### Readings that contradict each other
 
@@ -69,6 +100,16 @@ ends with
       but there's room for at most 140 mm in
         line 11: board storm, 130 ± 10 mm from 2027-01-04T06:00 to 2027-01-05T16:00
 
+Where a board may have settled, its line on the "room for" side ends like `, or 400 mm before
+settling`, and the total uses that. Rises are cited only if the readings would agree without any, as
+in
+
+      At least 130 mm fell according to
+        lines 5 and 8: board storm, up by at least 130 mm from 2027-01-05T16:00 to 2027-01-06T06:00
+
+If both readings are from the same moment, the other side is `but no time passed`. A rise is inside
+a stretch only if both of its readings are, and no figure uses it if either overlaps a dispute.
+
 If there's a dispute and just one reading is wrong, no figure uses it. Where several readings are
 wrong, one can escape, since the readings that would show it up may have been set aside. A wrong
 reading that contradicts nothing can't be noticed at all.
@@ -78,10 +119,11 @@ reading that contradicts nothing can't be noticed at all.
 The exit code is 0 if the readings agree, 1 if some don't, 2 if the input can't be used, 3 if
 output was lost, and 141 if the output's pipe was closed.
 
-A season of 4,000 readings takes about a tenth of a second, even with a few typos. Time grows with
-the readings times the windows, so ten unbroken years in one logbook take about ten seconds. It also
-grows with the square of a contradiction's readings, so one that needs all 4,000 takes 5 to 10
-seconds.
+A season of 4,000 readings takes about a tenth of a second, even with a few typos, settling and a
+board that's never swept again. Time grows with the readings times the windows, so ten unbroken
+years in one logbook take about ten seconds. It also grows with the square of a contradiction's
+readings, so one that needs all 4,000 takes 5 to 10 seconds. With settling, those two take about
+twice as long.
 
 ## The library
 
@@ -102,18 +144,27 @@ the sweeps, measurements and lift hours in a `snowfall.Records`, and then:
 the entry's position in its list. A window with no bounds is `:disputed(span)`, `:no_closing` or
 `:no_lift_hours(date)`.
 
-If your readings already have their spans, use `Plot(readings).bounds(span)` from src/plot.stet.
+To allow for loss, give the records an allowance from src/losses.stet:
+
+    allowance: Allowance { settling: Settling { rate: 10, limit: 30 }, thaws: [warm_afternoon] }
+
+A contradiction has `deep` readings and `rises` on one side, and `shallow` readings on the other.
+
+If your readings already have their spans, use `Plot(readings).bounds(span)` from src/plot.stet. To
+allow for loss there, set each reading's `share_left` to `allowance.share_left(span)`, and name its
+`board` so that its rises count. `reading.most()` is none after a thaw.
 
 ## What's proved, and what's tested
 
-Readings *agree* if some snowfall is within the tolerance of every one. A reading is *consistent* if
-it takes part in no contradiction: any others that agree without it agree with it too. It's
-*undisputed* if it overlaps no dispute. The proofs count snow in whole millimeters, and cover the
-library's calls that return, for any records.
+A snowfall *fits* some readings if it's from the least to the most of each, and meets every rise
+between two of them. They *agree* if some snowfall fits. A reading is *consistent* if it takes part
+in no contradiction: any others that agree without it agree with it too. It's *undisputed* if it
+overlaps no dispute. The proofs count snow in whole millimeters, and cover the library's calls that
+return, for any records.
 
 Proved about figures:
 - The advertised figure is never more than fell, however the snow was spread over time, provided
-  that the undisputed readings are within their tolerances. It's all that those readings prove.
+  that it fits the undisputed readings. It's all that those readings prove.
 - The bounds are exact. Every snowfall that fits the undisputed readings is within them, and no
   narrower bounds would do.
 - A window gets no bounds just when it overlaps a dispute, or is overnight and has no earlier
@@ -124,15 +175,25 @@ Proved about figures:
   a contradiction may widen figures, take them away or restore them.
 - If just one reading is wrong, and there's a dispute, no figure uses that reading.
 
+Proved about loss:
+- Each reading's most follows the rules above for settling and thaws, and the rise between any two
+  readings of a board since the same sweep counts.
+- If the readings are within tolerance, no board loses more than the records allow and none gains
+  more than fell, there's no dispute, and the snow that fell is within every window's bounds.
+- Where readings agree, a higher rate or limit, or more or longer thaws, never make a dispute, take
+  a figure away, raise an advertised figure or lower a most.
+
 Proved about disputes:
 - There's a dispute just when the readings don't agree.
 - The disputes are just the stretches that the rule above takes, joined where they overlap, and are
   listed in order of time.
 - Each dispute names a contradiction. It names only readings that are wholly inside it, and enough
   that the others wholly inside it agree.
-- Each contradiction is real: its deep readings add up to more than its shallow ones allow, though
-  the shallow ones get at least as much of any snowfall. `needed` and `allowed` are those totals.
-- Without any one of a contradiction's readings, its others agree.
+- Each contradiction is real: its deep readings and rises add up to more than its shallow readings
+  allow, though the shallow ones get at least as much of any snowfall. `needed` and `allowed` are
+  those totals.
+- Without any one of a contradiction's readings, its others agree. It has rises only if its readings
+  would agree without any.
 - The undisputed readings agree, and no figure rests on a reading that's named.
 
 Proved about times:
@@ -150,6 +211,7 @@ Proved about times:
 
 Only tested:
 - That no reading is named twice, and that the order of the lines doesn't change which are named.
+- That a contradiction's rises are in order of time.
 - That going by those dates keeps every whole day with no hours and no shut mark out of an overnight
   figure, even as the clocks change.
 - That each real time zone meets the condition above, from 1800 to 2100.
@@ -157,9 +219,10 @@ Only tested:
   and lines it prints for a contradiction.
 - That the program finishes and doesn't crash, on damaged input and on two years of readings.
 - That it names a few typos in a season of 4,000 readings in good time, and a season-long
-  contradiction too, for patrol routines drawn at random.
+  contradiction too, for patrol routines drawn at random. The typos are tried with settling and
+  thaws too, and a board that's left unswept for up to a season.
 
 The bounds and the disputes are also compared with a model that tries every snowfall on a tiny plot,
-and the stretches with a search that tries every one.
+with loss and without, and the stretches with a search that tries every one.
 
 Checked at run time: overflow, indexes, and that no span ends before it starts.

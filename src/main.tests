@@ -3,6 +3,7 @@ import tasks
 import server/scenarios { CommandResult, run_command, start_command }
 
 const january: Str = embed "../examples/january.log"
+const settling: Str = embed "../examples/settling.log"
 
 fn with_tool(scene: fn()) {
   scenarios.run(main, autostart: false, files: [("january.log", january)], scene)
@@ -405,6 +406,7 @@ test "a storm board that has settled agrees with the daily boards" with scenario
 
   with_tool(() => {
     expect run_command("", input: input) == CommandResult { stdout }
+    expect run_command("", input: settling) == CommandResult { stdout }
   })
 }
 
@@ -763,7 +765,7 @@ test "the length of lift hours is elapsed time, whatever the clocks do" with sce
 
 // Changes one byte of a valid input, or truncates the input there.
 test "damaged input doesn't hang or crash the program" (position: u16, new_byte: u8?) {
-  var input = copy january.bytes
+  var input = copy each(january, settling).bytes
   index = Int(position) * 7 % input.size
   if new_byte is some(byte) { input[index] = byte } else { input.truncate(index) }
   _ = tasks.isolated(limits: tasks.Limits { cpu: :total(1s), memory: 1 << 28 }, () => {
