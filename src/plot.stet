@@ -5,7 +5,7 @@ pub module
 part proofs/plot
 
 import ./differences { Goal }
-import ./disputes { Dispute, are_disputes_of, are_joined, is_named, is_unbroken }
+import ./disputes { Contradiction, Dispute, are_disputes_of, are_joined, is_named, is_unbroken }
 import ./readings {
   Reading, Span, Weather, adds_no_contradiction, agree, contradiction_rules_out, could_be_as_much,
   fewer_agree, picked, share_time,
@@ -121,12 +121,7 @@ pub proof fn one_wrong_reading_is_never_used(plot: Plot, truth: Weather, wrong: 
   dispute = plot.disputes[0]
   first = dispute.contradictions[0]
   inside = plot.readings.filter(reading => reading.span.is_inside(dispute.span))
-  contradiction_rules_out(
-    picked(plot.readings, first.deep),
-    paired(plot.readings, first.rises),
-    picked(plot.readings, first.shallow),
-    inside,
-  )
+  named_readings_disagree(first, plot.readings, inside)
   prove not truth.fits(inside)
 }
 

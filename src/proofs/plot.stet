@@ -25,15 +25,24 @@ proof fn disputes_are_exact(all: [Reading], found: [Dispute], trusted: [Reading]
     }
   }
 
-  if found.first() is some(dispute) {
-    first = dispute.contradictions[0]
-    contradiction_rules_out(
-      picked(all, first.deep),
-      paired(all, first.rises),
-      picked(all, first.shallow),
-      all,
-    )
+  if found.first() is some(dispute) { named_readings_disagree(dispute.contradictions[0], all, all) }
+}
+
+proof fn named_readings_disagree(found: Contradiction, all: [Reading], among: [Reading]) {
+  require found.is_real(all)
+  require every position in found.named() { position < all.size and among.has(all[position]) }
+  claim not agree(among)
+
+  prove every rise in found.rises {
+    found.named().has(rise.earlier) and found.named().has(rise.later)
   }
+
+  contradiction_rules_out(
+    picked(all, found.deep),
+    paired(all, found.rises),
+    picked(all, found.shallow),
+    among,
+  )
 }
 
 proof fn overlaps_a_stretch(span: Span, found: [Dispute], taken: [Span]) {
