@@ -122,8 +122,8 @@ output was lost, and 141 if the output's pipe was closed.
 A season of 4,000 readings takes about a tenth of a second, even with a few typos, settling and a
 board that's never swept again. Time grows with the readings times the windows, so ten unbroken
 years in one logbook take about ten seconds. It also grows with the square of a contradiction's
-readings, so one that needs all 4,000 takes 5 to 10 seconds. With settling, those two take about
-twice as long.
+readings, so one that needs all 4,000 takes 5 to 10 seconds. Settling doubles that, and makes the
+ten years take two or three minutes, so keep a logbook for each season.
 
 ## The library
 
