@@ -123,6 +123,7 @@ pub proof fn every_rise_counts(
 
   claim weather.snow_between(a, b) >= least_rise(a, b)
 
+  // If the earlier one may have lost snow, so may the later, and both name the board.
   share_never_grows(allowance, a.span, allowance, b.span)
 }
 

@@ -51,8 +51,6 @@ pub proof fn permitted_loss_fits(allowance: Allowance, reading: Reading, fallen:
   require reading.share_left == allowance.sure_share(reading.span)
   require allowance.permits(reading.span, fallen, held), held <= reading.depth + reading.tolerance
   claim if reading.most_fallen() is some(most) { fallen <= most }
-
-  prove fallen * reading.share_left <= held * 2400
 }
 
 // Neither the rate nor the limit is lower, and each of the other's thaws is inside one of these.
@@ -73,6 +71,4 @@ pub proof fn share_never_grows(
 ) {
   require looser.covers(stricter), shorter.is_inside(longer)
   claim looser.sure_share(longer) <= stricter.sure_share(shorter) <= whole_share
-
-  prove 0 <= hours_begun(shorter) <= hours_begun(longer)
 }

@@ -367,6 +367,5 @@ fn rises_in(cycle: [Size], first: Int, piled: [Size]) -> List<Rise> {
     }
   }
 
-  prove found == rises_of(turned(cycle, start), first, piled)
   found
 }

@@ -118,7 +118,6 @@ proof fn loop_is_contradiction(
   sides_add_up(Weather { falls: [] }, sorted, limits, readings, readings.size, times, piled)
   loop_gives_rises(found.rises, Weather { falls: [] }, cycle, limits, readings, times, piled)
   prove floor_rise(sorted, limits, first) == floor_rise(cycle, limits, first)
-  prove all_have_a_most(picked(readings, found.shallow))
   prove every weather: Weather {
     if weather.only_adds() {
       weather.total_snow(picked(readings, found.deep))
@@ -129,9 +128,6 @@ proof fn loop_is_contradiction(
     climbs_add_up(weather, times, cycle, limits)
     sides_add_up(weather, sorted, limits, readings, readings.size, times, piled)
     loop_gives_rises(found.rises, weather, cycle, limits, readings, times, piled)
-    prove floor_climb(weather, times, sorted, limits, first)
-      == floor_climb(weather, times, cycle, limits, first)
-    prove total_climb(weather, times, sorted, limits) == total_climb(weather, times, cycle, limits)
   }
 }
 

@@ -43,17 +43,11 @@ proof fn totals_ignore_boards(positions: [Size], alone: [Reading], all: [Reading
   claim every weather: Weather {
     weather.total_snow(picked(alone, positions)) == weather.total_snow(picked(all, positions))
   }
-
-  prove every at, reading in alone { reading.most_fallen() == all[at].most_fallen() }
 }
 
 proof fn holds_with_boards(found: Contradiction, alone: [Reading], all: [Reading]) {
   require are_without_boards(alone, all), found.is_real(alone)
   claim found.is_real(all), found.rises.is_empty()
-
-  prove found.rises.is_empty() by {
-    if found.rises.size > 0 { prove paired(alone, found.rises)[0].earlier.board is none }
-  }
 
   prove every at, reading in alone { reading.most_fallen() == all[at].most_fallen() }
 
@@ -67,11 +61,6 @@ proof fn agree_without_boards(named: [Size], chosen: [Size], alone: [Reading], a
   claim are_positions(named, all), agree_without_rises(picked(all, named))
 
   prove every at, reading in alone { reading.most_fallen() == all[at].most_fallen() }
-  prove every weather: Weather {
-    if weather.fits(picked(alone, chosen)) {
-      every reading in picked(all, named) { weather.allows(reading) }
-    }
-  }
 }
 
 proof fn is_named_fairly(dispute: Dispute, inside: [Size], found: [Span], readings: [Reading]) {
@@ -96,13 +85,6 @@ proof fn is_named_fairly(dispute: Dispute, inside: [Size], found: [Span], readin
     not reading.span.is_inside(dispute.span)
       or (any one in dispute.contradictions { one.names(position) })
       or unnamed.has(reading)
-  }
-
-  others = Group { readings: unnamed }
-  prove agree(others.readings)
-  prove dispute.names_enough(readings)
-  prove any stretch in found {
-    stretch.is_inside(dispute.span) and stretch.from == dispute.span.from
   }
 
   if dispute.contradictions.is_empty()

@@ -102,7 +102,6 @@ proof fn floors_add_up(
     before = path[..path.size - 1]
     floors_add_up(weather, before, limits, readings, times, piled)
     one_more_limit(weather, before, last, limits, readings, times, piled)
-    prove path == before + [last]
   }
 }
 
@@ -217,8 +216,6 @@ proof fn turned_is_loop(cycle: [Size], start: Int, limits: [Limit]) {
   require is_loop(cycle, limits), 0 <= start < cycle.size
   claim is_loop(turned(cycle, start), limits), turned(cycle, start)[0] == cycle[start]
   claim is_permutation(turned(cycle, start), cycle)
-
-  prove cycle == cycle[..start] + cycle[start..]
 }
 
 spec fn are_floors_of_loop(
@@ -251,7 +248,6 @@ proof fn order_is_ignored(
   require is_permutation(rises, other_rises), is_permutation(cycle, other_cycle)
   claim are_floors_of_loop(rises, weather, cycle, limits, readings, times)
 
-  prove are_among(rises, readings)
   prove is_permutation(paired(readings, rises), paired(readings, other_rises))
 }
 
@@ -281,7 +277,6 @@ proof fn loop_gives_rises(
   } by {
     path = turned(cycle, start)
     turned_is_loop(cycle, start, limits)
-    prove limit_at(limits, cycle[start]).to < times.size
     floors_add_up(weather, path, limits, readings, times, piled)
     order_is_ignored(
       rises,

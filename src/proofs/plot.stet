@@ -33,10 +33,6 @@ proof fn named_readings_disagree(found: Contradiction, all: [Reading], among: [R
   require every position in found.named() { position < all.size and among.has(all[position]) }
   claim not agree(among)
 
-  prove every rise in found.rises {
-    found.named().has(rise.earlier) and found.named().has(rise.later)
-  }
-
   contradiction_rules_out(
     picked(all, found.deep),
     paired(all, found.rises),

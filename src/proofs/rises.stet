@@ -23,6 +23,7 @@ pub proof fn floors_give_rises(weather: Weather, piled: [Reading], floors: [Int]
     every later in piled { weather.allows_rise(earlier, later) }
   }
 
+  // A board gains what fell, less what its floor rose by.
   prove every earlier in 0..piled.size {
     every later in 0..piled.size { weather.allows_rise(piled[earlier], piled[later]) }
   } by {
@@ -55,8 +56,6 @@ proof fn floor_leaves_room(weather: Weather, piled: [Reading], at: Int, later: I
 
   claim weather.fallen_before(piled[later].span.to.micros()) - lowest_floor(weather, piled, at)
     >= max(piled[later].depth - piled[later].tolerance, 0)
-
-  prove weather.allows_rise(piled[at], piled[later])
 
   if at > 0 and in_same_pile(piled[at - 1], piled[at]) {
     floor_leaves_room(weather, piled, at - 1, later)

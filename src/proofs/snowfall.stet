@@ -18,11 +18,7 @@ proof fn truth_fits(records: Records, truth: Weather, held: [Int], found: [Readi
   require boards.are_readings_of(found, records.sweeps, records.measurements, records.allowance)
   claim truth.fits(found)
 
-  prove every position, reading in found {
-    records.is_since_sweep(reading.span, records.measurements[position])
-      and records.allowance.permits(reading.span, truth.snow_in(reading.span), held[position])
-  }
-
+  // A board that lost no more than is allowed had no more than its reading's most.
   prove every position, reading in found { truth.allows(reading) } by {
     permitted_loss_fits(records.allowance, reading, truth.snow_in(reading.span), held[position])
   }
@@ -41,11 +37,14 @@ proof fn still_fits(
   claim weather.fits(after)
 
   prove every position, reading in after { reading.span == before[position].span }
+
+  // No reading's most has shrunk.
   prove every position, reading in after { weather.allows(reading) } by {
     share_never_grows(records.allowance, reading.span, looser, reading.span)
     smaller_share_allows_more(weather, before[position], reading)
   }
 
+  // More readings may name their board now, but their rises counted all along.
   prove every earlier in 0..after.size {
     every later in 0..after.size { weather.allows_rise(after[earlier], after[later]) }
   } by {

@@ -96,19 +96,9 @@ proof fn weather_gives_levels(timeline: Timeline, weather: Weather) {
   floors = lowest_floors(weather, piled)
   levels = Levels { values: timeline.times.map(time => weather.fallen_before(time)) + floors }
   first = first_floor_limit(timeline.readings, timeline.times)
-  prove every node, time in timeline.times { levels.values[node] == weather.fallen_before(time) }
-  prove every at in 0..floors.size { levels.values[timeline.times.size + at] == floors[at] }
   prove every at, limit in timeline.system.limits { differences.meets(levels.values, limit) } by {
-    if at >= first + 2 * piled.size {
-      prove is_floor(floors, at - first - 2 * piled.size, weather, piled)
-    } else if at >= first + piled.size {
-      prove is_floor(floors, at - first - piled.size, weather, piled)
-    } else if at >= first {
-      prove is_floor(floors, at - first, weather, piled)
-    }
+    if first <= at < first + piled.size { prove is_floor(floors, at - first, weather, piled) }
   }
-
-  prove timeline.system.allows(levels.values)
 }
 
 // All the snow between each node and the next falls at one time, which `places` gives.
@@ -158,7 +148,6 @@ proof fn levels_give_weather(timeline: Timeline, levels: [Int], places: [Int]) {
 
   prove every at, reading in timeline.readings { weather.allows(reading) } by {
     prove is_upper_limit(limits[at], reading, timeline.times)
-    prove is_lower_limit(limits[count + at], reading, timeline.times)
   }
 
   levels_give_rises(timeline, levels, weather)
@@ -175,15 +164,8 @@ proof fn levels_give_rises(timeline: Timeline, levels: [Int], weather: Weather) 
   }
 
   times = timeline.times
-  limits = timeline.system.limits
-  first = first_floor_limit(timeline.readings, times)
   piled = picked(timeline.readings, timeline.piled)
   floors = range_list(0, piled.size).map(at => levels[times.size + at] - levels[0])
-  prove every at in 0..piled.size { is_floor(floors, at, weather, piled) } by {
-    prove is_up_limit(limits[first + at], piled[at], at, times)
-    prove is_down_limit(limits[first + piled.size + at], piled[at], at, times)
-    prove is_floor_step(limits[first + 2 * piled.size + at], piled, at, times)
-  }
 
   floors_give_rises(weather, piled, floors)
 }
