@@ -1,10 +1,15 @@
 # Notes
 
 ## Open questions
-None.
+- **May a figure in centimeters or inches be rounded up?** The ticket for `advertise` asks for the
+  whole number that's "as near to the figure in millimeters as it can be, and to the lower on a
+  tie". Where the nearest is above the figure, that clashes with SPEC.md and rule 1: readings that
+  prove 148 mm would advertise 15 cm. So a figure is always rounded down, to the nearest that the
+  readings prove. 148 mm is `14 cm`, and 9 mm in centimeters or 25 mm in inches is `trace`. Every
+  example in the ticket comes out as it says. To round up, the owner would have to loosen rule 1.
 
 ## Rules that must always hold
-1. The advertised figure never exceeds what the readings prove.
+1. The advertised figure never exceeds what the readings prove, in any unit.
 2. The bounds are whole millimeters, and they are the least and the most that could have fallen by
    the readings that overlap no dispute: if those are right, the truth is never outside the bounds,
    and they're no wider than those readings and their rises force them to be.
@@ -22,6 +27,10 @@ None.
     or lowers a most.
 11. A rise takes both of its readings: it's inside a stretch only if both are, and no figure uses it
     if either overlaps a dispute.
+12. The unit changes nothing in a report but its "advertise" column.
+13. An advertised figure is less than one of its units away from the figure in millimeters.
+14. Of two windows, the one with more millimeters never advertises less. A trace is more than 0, and
+    less than 1 of the unit.
 
 ## Other rules
 - A board that's read and swept at the same moment was read first, whichever line comes first.
@@ -33,6 +42,7 @@ None.
 - A stretch's length is elapsed time, whatever the clocks do. So is the time that a board has had
   to settle.
 - A `settle` whose rate or limit is 0 allows no loss, and a second one is still refused.
+- A unit is written in lower case, so `advertise CM` is refused.
 - Thaws may overlap each other, or lie outside every reading.
 - A reading of 0 ± 0 mm has a most of 0 mm however much it may have settled, so it's cited without
   "before settling".
