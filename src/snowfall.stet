@@ -15,6 +15,7 @@ import ./readings {
   Reading, Span, Weather, adds_no_contradiction, agree, could_be_as_little,
   smaller_share_allows_more, takes_part_in_contradiction,
 }
+import ./units { Amount, Unit }
 
 pub type Window =
   | overnight(Moment)  // From the last real closing up to this moment.
@@ -43,6 +44,16 @@ pub fn Figure.advertised(self) -> Int? {
     :bounded(_, bounds) => bounds.least
     :disputed(_) | :no_closing | :no_lift_hours(_) => none
   }
+}
+
+// The same figure, rounded down to a whole number of the unit.
+pub fn Figure.advertised_in(self, unit: Unit) -> Amount? {
+  claim match @advertised() {
+    some(millimeters) => result is some(amount) and amount.is_rounded_down_from(millimeters, unit)
+    none => result is none
+  }
+
+  unit.amount(try @advertised())
 }
 
 // The plot's readings are in the order of the measurements, so a position in one of its disputes
@@ -105,6 +116,15 @@ pub fn Season.figure(self, window: Window) -> Figure {
 
   bounds = @plot.bounds(span) else return :disputed(span)
   :bounded(span, bounds)
+}
+
+// In no unit does the resort advertise snow that might not have fallen, even a trace.
+pub proof fn no_unit_overstates(season: Season, window: Window, unit: Unit, weather: Weather) {
+  require weather.fits(season.plot.trusted())
+
+  claim if season.figure(window) returns figure and figure.advertised_in(unit) is some(amount) {
+    figure is :bounded(span, _) and amount.is_met_by(weather.snow_in(span))
+  }
 }
 
 pub spec fn Season.is_span_of(self, span: Span, window: Window) -> Bool {

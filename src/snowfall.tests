@@ -21,6 +21,16 @@ test "snow that may have fallen before the lifts closed isn't advertised" {
   expect figure.advertised() == 115
 }
 
+test "a figure is advertised in any unit, if there is one" {
+  season = Season(records_of([(10, 153), (20, 14)]))
+  deep = season.figure(:storm(hours(0, 10)))
+  expect deep.advertised_in(:millimeters) == :whole(148, :millimeters)
+  expect deep.advertised_in(:centimeters) == :whole(14, :centimeters)
+  expect deep.advertised_in(:inches) == :whole(5, :inches)
+  expect season.figure(:storm(hours(10, 20))).advertised_in(:centimeters) == :trace
+  expect season.figure(:overnight(hour(20))).advertised_in(each(Unit.all)) is none
+}
+
 test "after a shut day, snow since closing counts from the last real closing" {
   records = Records {
     ..records_of([(16, 10), (40, 300), (54, 50)]),
