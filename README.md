@@ -36,6 +36,7 @@ and `#` starts a comment. The zone comes first, and the rest may be in any order
 | `shut DATE` | The lifts stayed shut all day, whatever hours begin on that date. Hours from the day before may still end after midnight |
 | `settle RATE LIMIT` | A board may have lost up to RATE percent of what fell on it for each day since its sweep, and LIMIT percent at most. Both are whole numbers from 0 to 99. There may be just one, and it covers every reading |
 | `thaw FROM TO` | Every board may have lost any amount between these times |
+| `advertise UNIT` | The unit to advertise in: `mm`, `cm` or `in`. There may be just one, and it covers every window. Without it, the unit is `mm` |
 | `overnight TIME` | A window from the last real closing up to TIME |
 | `daily TIME` | A window from the same clock time on the day before up to TIME |
 | `storm FROM TO` | A window between any two times |

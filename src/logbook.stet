@@ -6,10 +6,12 @@ import ./boards { Measurement, Sweep }
 import ./losses { Percent, Settling }
 import ./readings { Millimeters, Span }
 import ./snowfall { Records, Window }
+import ./units { Unit }
 
 pub data Logbook {
   records: Records,
   windows: List<Window> = [],
+  unit: Unit? = none,  // The unit to advertise in, if an entry names one.
   // The line number of each entry in the records' lists.
   sweep_lines: List<Int> = [],
   measurement_lines: List<Int> = [],
@@ -82,6 +84,13 @@ fn Logbook.add(edit self, words: [Str], line_number: Int) fails Mistake {
       }
     }
     ["thaw", from, to] => @records.allowance.thaws.push(parse_span(from, to, resort))
+    ["advertise", unit] => {
+      if @unit is not none {
+        fail Mistake { message: "the unit to advertise in has been named already" }
+      }
+
+      @unit = parse_unit(unit)
+    }
     ["overnight", at] => @windows.push(:overnight(parse_time(at, resort)))
     ["daily", at] => @windows.push(:daily(parse_time(at, resort)))
     ["storm", from, to] => @windows.push(:storm(parse_span(from, to, resort)))
@@ -97,10 +106,11 @@ table usage(keyword: Str) -> Str {
   "shut"      => "expected: shut DATE"
   "settle"    => "expected: settle RATE LIMIT"
   "thaw"      => "expected: thaw FROM TO"
+  "advertise" => "expected: advertise UNIT"
   "overnight" => "expected: overnight TIME"
   "daily"     => "expected: daily TIME"
   "storm"     => "expected: storm FROM TO"
-  else        => "expected sweep, read, lifts, shut, settle, thaw, overnight, daily or storm"
+  else        => "expected sweep, read, lifts, shut, settle, thaw, advertise, overnight, daily or storm"
 }
 
 fn parse_millimeters(word: Str) -> Millimeters fails Mistake {
@@ -112,6 +122,11 @@ fn parse_millimeters(word: Str) -> Millimeters fails Mistake {
 fn parse_percent(word: Str) -> Percent fails Mistake {
   if word.to_int() is some(number) and Percent.of(number) is some(percent) { return percent }
   fail Mistake { message: "{word} isn't a whole percentage from 0 to 99" }
+}
+
+fn parse_unit(word: Str) -> Unit fails Mistake {
+  Unit.all.first_where(unit => unit.symbol == word)
+    else fail Mistake { message: "{word} isn't mm, cm or in" }
 }
 
 fn parse_date(word: Str) -> Date fails Mistake {

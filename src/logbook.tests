@@ -15,6 +15,7 @@ test "every kind of entry is read, in the resort's time" {
     thaw 1970-01-01T12:00 1970-01-01T15:00
     settle 0 99
     thaw 1970-01-01T10:00 1970-01-01T10:00
+    advertise in
     """)
 
   records = logbook.records
@@ -28,6 +29,7 @@ test "every kind of entry is read, in the resort's time" {
   expect records.shut_days == [Date.from_day_number(1)]
   expect records.allowance.settling == Settling { rate: 0, limit: 99 }
   expect records.allowance.thaws == [hours(3, 6), hours(1, 1)]
+  expect logbook.unit == :inches
   expect logbook.windows == [:overnight(hour(21)), :daily(hour(22)), :storm(hours(0, 15))]
 }
 
@@ -51,7 +53,8 @@ fn complaint(text: Str) -> Text {
 fn entry_complaint(entry: Str) -> Text { complaint("zone America/Denver\n{entry}") }
 
 test "the zone is named first, and once" {
-  expect complaint(each("", "daily 2027-01-05T06:00", "zone")) == "1: {zone_comes_first}"
+  expect complaint(each("", "daily 2027-01-05T06:00", "zone", "advertise cm\nzone UTC"))
+    == "1: {zone_comes_first}"
   expect complaint("zone Mars/Olympus") == "1: there's no time zone called Mars/Olympus"
   expect entry_complaint("zone UTC") == "2: the time zone has been named already"
 }
@@ -63,7 +66,7 @@ test "a malformed entry is refused" {
     == "2: expected: read BOARD TIME DEPTH TOLERANCE"
   expect entry_complaint("shut 2027-01-05 2027-01-06") == "2: expected: shut DATE"
   expect entry_complaint("snow")
-    == "2: expected sweep, read, lifts, shut, settle, thaw, overnight, daily or storm"
+    == "2: expected sweep, read, lifts, shut, settle, thaw, advertise, overnight, daily or storm"
   expect entry_complaint("shut 2027-02-30") == "2: 2027-02-30 isn't a date such as 2027-01-05"
   expect entry_complaint("daily 2027-01-05")
     == "2: 2027-01-05 isn't a time such as 2027-01-05T06:00"
@@ -89,6 +92,14 @@ test "a thaw has two ends, in order" {
   expect entry_complaint("thaw 2027-01-05T06:00") == "2: expected: thaw FROM TO"
   expect entry_complaint("thaw 2027-01-05T06:00 2027-01-05T05:00")
     == "2: 2027-01-05T05:00 is before 2027-01-05T06:00"
+}
+
+test "the unit is named once, and is one of three" {
+  word = each("ft", "CM", "inches", "centimeters", "10")
+  expect entry_complaint("advertise {word}") == "2: {word} isn't mm, cm or in"
+  expect entry_complaint(each("advertise", "advertise cm in")) == "2: expected: advertise UNIT"
+  expect entry_complaint("advertise mm\nadvertise {each("mm", "cm")}")
+    == "3: the unit to advertise in has been named already"
 }
 
 test "a time is never guessed when the clocks change" {

@@ -7,10 +7,14 @@ import ./logbook { Logbook }
 import ./readings { Reading, Span }
 import ./rises { Rise }
 import ./snowfall { Figure, Season, Window }
+import ./units { Unit }
 
 pub fn write(logbook: Logbook, season: Season) -> Text {
+  unit = logbook.unit else :millimeters
   var rows: List<List<Text>> = [["window", "from", "to", "advertise", "could have fallen"]]
-  for window in logbook.windows { rows.push(row(window, season.figure(window), season.resort)) }
+  for window in logbook.windows {
+    rows.push(row(window, season.figure(window), season.resort, unit))
+  }
 
   var report = unicode.format_table(rows, [:left, :left, :left, :right, :left])
   for dispute in season.plot.disputes {
@@ -23,7 +27,7 @@ pub fn write(logbook: Logbook, season: Season) -> Text {
   report
 }
 
-fn row(window: Window, figure: Figure, resort: Zone) -> List<Text> {
+fn row(window: Window, figure: Figure, resort: Zone, unit: Unit) -> List<Text> {
   (kind, to) = match window {
     :overnight(at) => ("overnight", at)
     :daily(at) => ("daily", at)
@@ -35,7 +39,7 @@ fn row(window: Window, figure: Figure, resort: Zone) -> List<Text> {
     :no_closing | :no_lift_hours(_) => "-"
   }
 
-  advertised = if figure.advertised() is some(amount) { "{amount} mm" } else { "-" }
+  advertised = if figure.advertised_in(unit) is some(amount) { "{amount}" } else { "-" }
   [kind, from, time_text(to, resort), advertised, bounds_text(figure)]
 }
 
