@@ -43,6 +43,15 @@ fn row(window: Window, figure: Figure, resort: Zone, unit: Unit) -> List<Text> {
   [kind, from, time_text(to, resort), advertised, bounds_text(figure)]
 }
 
+// The unit changes no cell of a row but the one under "advertise".
+pub proof fn unit_changes_one_cell(window: Window, figure: Figure, resort: Zone, unit: Unit) {
+  claim if row(window, figure, resort, :millimeters) returns plain
+      and row(window, figure, resort, unit) returns converted {
+    converted.size == plain.size
+      and every column in 0..plain.size { column == 3 or converted[column] == plain[column] }
+  }
+}
+
 fn bounds_text(figure: Figure) -> Text {
   match figure {
     :bounded(_, bounds) => match bounds.most {

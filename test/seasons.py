@@ -125,7 +125,25 @@ def checked_contradictions(report, lines):
     return contradictions
 
 
+def check_units(name, lines, exit_code):
+    """Checks that a unit changes just the "advertise" column, and never overstates a figure."""
+    plain = run(name, lines, exit_code)
+    assert run(f"{name}, in mm", [*lines, "advertise mm"], exit_code) == plain
+    plain_table, _, plain_disputes = plain.partition("\n\n")
+    for unit, length in {"cm": 10, "in": Fraction("25.4")}.items():
+        report = run(f"{name}, in {unit}", [*lines, f"advertise {unit}"], exit_code)
+        table, _, disputes = report.partition("\n\n")
+        assert disputes == plain_disputes
+        for row, plain_row in itertools.zip_longest(table.splitlines(), plain_table.splitlines()):
+            cells = re.split("  +", plain_row)
+            if cells[3].endswith(" mm"):
+                figure = int(cells[3].split()[0])
+                cells[3] = "trace" if 0 < figure < length else f"{figure // length} {unit}"
+            assert re.split("  +", row) == cells, (row, plain_row)
+
+
 lines = logbook()
+check_units("units", lines, 0)
 every_board = checked_bounds(run("three boards", lines, 0))
 two_boards = checked_bounds(run("two boards", [x for x in lines if " day " not in x], 0))
 assert every_board != two_boards
@@ -229,6 +247,7 @@ for days_unswept in [3, 28, 167]:
         typo = int(depth) // 10 if at % 2 else int(depth) + 900
         lines[at] = " ".join([*head, str(typo), tolerance])
     report = run(f"{name}, with a few typos", lines, 1, is_timed=True)
+    check_units(f"{name}, with a few typos", lines, 1)
     for text in report.split("At least")[1:]:
         cited = re.findall(r"(?:lines?|and) (\d+)", text)
         assert set(typos) & {int(number) - 1 for number in cited}, text
