@@ -2,8 +2,9 @@
 
 A Stet library, with a small command, that works out overnight, daily and storm snowfall from boards
 that were measured at irregular times. For each window it gives the least and the most that could
-have fallen, in whole millimeters. The least is the figure to advertise. It assumes nothing about
-when the snow fell between two visits, and it names readings that contradict each other.
+have fallen, in whole millimeters. The least is the figure to advertise, which can be given in
+[centimeters or inches](#advertising-in-centimeters-or-inches). It assumes nothing about when the
+snow fell between two visits, and it names readings that contradict each other.
 
 Figures are for the snow as it fell. Boards are taken to lose none of it, unless the logbook allows
 for [settling or thaws](#snow-that-settles-or-thaws).
@@ -52,6 +53,26 @@ An overnight window needs to know what the lifts did. Every local date from that
 through the day before the window ends must have a lift opening on it, or be marked shut. Otherwise
 its row has no start and no figure, and says `unknown: no lift hours for 2027-01-07` with the
 earliest such date, even if the window is disputed too. That doesn't change the exit code.
+
+### Advertising in centimeters or inches
+
+[examples/inches.log](examples/inches.log) says `advertise in`, so
+
+    tmp/main examples/inches.log
+
+prints
+
+    window     from              to                advertise  could have fallen
+    overnight  2027-01-11T16:00  2027-01-12T06:00       9 in  250 to 260 mm
+    daily      2027-01-11T06:00  2027-01-12T06:00      10 in  270 to 290 mm
+    storm      2027-01-11T06:00  2027-01-11T16:00      trace  20 to 30 mm
+
+An inch is exactly 25.4 mm. **A figure is always rounded down** to a whole number of the unit, even
+where the next is nearer. 250 mm is 9.8 inches, and the readings don't prove that 10 fell. A figure
+that's above 0 but less than one unit is a `trace`, and 0 mm is `0 cm` or `0 in`.
+
+Only the "advertise" column changes. Depths, tolerances, bounds and contradictions stay in
+millimeters.
 
 ### Snow that settles or thaws
 
@@ -139,11 +160,15 @@ the sweeps, measurements and lift hours in a `snowfall.Records`, and then:
     season = Season(records)
     figure = season.figure(:overnight(morning))  // :bounded(span, bounds), or why there are none.
     figure.advertised()                          // The millimeters to publish, if there are any.
+    figure.advertised_in(:inches)              // The same, rounded down to a unit.
     season.plot.disputes                         // The contradictions, by position in the measurements.
 
 `Season(records)` fails with `boards.NeverSwept`, `boards.NeverRead` or `lifts.TooLong`, which give
 the entry's position in its list. A window with no bounds is `:disputed(span)`, `:no_closing` or
 `:no_lift_hours(date)`.
+
+The units are `:millimeters`, `:centimeters` and `:inches`, from src/units.stet. An amount in one is
+`:whole(count, unit)` or `:trace`, and `"{amount}"` writes it as the report does.
 
 To allow for loss, give the records an allowance from src/losses.stet:
 
@@ -175,6 +200,16 @@ Proved about figures:
   too, if each earlier measurement still counts from the same one. A reading that does take part in
   a contradiction may widen figures, take them away or restore them.
 - If just one reading is wrong, and there's a dispute, no figure uses that reading.
+
+Proved about units:
+- In every unit, the advertised figure is never more than fell, on the same condition as above. A
+  trace is advertised only if some snow fell.
+- A window has a figure in a unit just when it has one in millimeters. It's never above that one,
+  and is less than one unit below it. It's a trace just when that one is above 0 and under one unit.
+- Of two figures, the one with more millimeters never advertises less. A trace counts as between 0
+  and 1.
+- The unit changes no cell of a window's row but the advertised one. That it leaves the rest of the
+  report and the exit code alone is only tested, and so is how an amount is written.
 
 Proved about loss:
 - Each reading's most follows the rules above for settling and thaws, and the rise between any two

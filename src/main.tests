@@ -4,6 +4,7 @@ import server/scenarios { CommandResult, run_command, start_command }
 
 const january: Str = embed "../examples/january.log"
 const settling: Str = embed "../examples/settling.log"
+const inches: Str = embed "../examples/inches.log"
 
 fn with_tool(scene: fn()) {
   scenarios.run(main, autostart: false, files: [("january.log", january)], scene)
@@ -813,6 +814,20 @@ test "millimeters may be named as the unit" with scenarios {
   })
 }
 
+test "the example in inches advertises no more than is proved" with scenarios {
+  stdout = """
+    window     from              to                advertise  could have fallen
+    overnight  2027-01-11T16:00  2027-01-12T06:00       9 in  250 to 260 mm
+    daily      2027-01-11T06:00  2027-01-12T06:00      10 in  270 to 290 mm
+    storm      2027-01-11T06:00  2027-01-11T16:00      trace  20 to 30 mm
+
+    """
+
+  with_tool(() => {
+    expect run_command("", input: inches) == CommandResult { stdout }
+  })
+}
+
 test "seconds and offsets are printed where they're needed" with scenarios {
   input = "zone America/Denver\nstorm 2026-11-01T01:30-07:00 2026-11-01T06:00:15.5"
   with_tool(() => {
@@ -946,7 +961,7 @@ test "the length of lift hours is elapsed time, whatever the clocks do" with sce
 
 // Changes one byte of a valid input, or truncates the input there.
 test "damaged input doesn't hang or crash the program" (position: u16, new_byte: u8?) {
-  var input = copy each(january, settling).bytes
+  var input = copy each(january, settling, inches).bytes
   index = Int(position) * 7 % input.size
   if new_byte is some(byte) { input[index] = byte } else { input.truncate(index) }
   _ = tasks.isolated(limits: tasks.Limits { cpu: :total(1s), memory: 1 << 28 }, () => {
