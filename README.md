@@ -182,34 +182,40 @@ allow for loss there, set each reading's `share_left` to `allowance.share_left(s
 
 ## What's proved, and what's tested
 
-A snowfall *fits* some readings if it's from the least to the most of each, and meets every rise
-between two of them. They *agree* if some snowfall fits. A reading is *consistent* if it takes part
-in no contradiction: any others that agree without it agree with it too. It's *undisputed* if it
-overlaps no dispute. The proofs count snow in whole millimeters, and cover the library's calls that
-return, for any records.
+The proofs are about the library's answers, for any records, with snow counted in whole millimeters.
+They take the sweeps, times and lift hours as they were logged, so a mistake in those can still make
+a figure too high. That the command reads a logbook rightly and prints those answers is only tested.
+So is getting an answer at all, without a crash or a long wait.
+
+The rules below use four words:
+- A snowfall *fits* some readings if it could have given them all: each board got between its
+  reading's least and most, and at least as much fell as each rise shows.
+- Readings *agree* if some snowfall fits them.
+- A reading is *consistent* if it takes part in no contradiction, even one that the report doesn't
+  name. So a true reading that shows up a wrong one isn't consistent.
+- A reading is *undisputed* if it overlaps no dispute.
 
 Proved about figures:
-- The advertised figure is never more than fell, however the snow was spread over time, provided
-  that it fits the undisputed readings. It's all that those readings prove.
+- If the snow that fell fits the undisputed readings, the advertised figure is never more than fell,
+  however the snow was spread over time. In millimeters, it's all that those readings prove.
 - The bounds are exact. Every snowfall that fits the undisputed readings is within them, and no
   narrower bounds would do.
 - A window gets no bounds just when it overlaps a dispute, or is overnight and has no earlier
   closing or lacks a day's lift hours.
-- Adding consistent readings to a plot, or consistent measurements to a season's records, never
-  widens a window's bounds or takes them away, even if they overlap a dispute. Sweeps may be added
-  too, if each earlier measurement still counts from the same one. A reading that does take part in
-  a contradiction may widen figures, take them away or restore them.
+- Adding consistent readings never widens a window's bounds or takes them away, even if they overlap
+  a dispute. Sweeps may be added too, if each reading that was there still counts from the same
+  sweep. A reading that isn't consistent may widen figures, take them away or restore them.
 - If just one reading is wrong, and there's a dispute, no figure uses that reading.
 
 Proved about units:
 - In every unit, the advertised figure is never more than fell, on the same condition as above. A
   trace is advertised only if some snow fell.
-- A window has a figure in a unit just when it has one in millimeters. It's never above that one,
-  and is less than one unit below it. It's a trace just when that one is above 0 and under one unit.
+- A window has a figure in every unit or in none. It's the figure in millimeters, rounded down to a
+  whole unit. It's a trace just when the millimeters are above 0 and under one unit.
 - Of two figures, the one with more millimeters never advertises less. A trace counts as between 0
   and 1.
-- The unit changes no cell of a window's row but the advertised one. That it leaves the rest of the
-  report and the exit code alone is only tested, and so is how an amount is written.
+- The unit changes nothing in a report but its "advertise" column. That's proved for the cells of
+  each window's row, and only tested for the rest of the report and the exit code.
 
 Proved about loss:
 - Each reading's most follows the rules above for settling and thaws, and the rise between any two
@@ -225,9 +231,9 @@ Proved about disputes:
   listed in order of time.
 - Each dispute names a contradiction. It names only readings that are wholly inside it, and enough
   that the others wholly inside it agree.
-- Each contradiction is real: its deep readings and rises add up to more than its shallow readings
-  allow, though the shallow ones get at least as much of any snowfall. `needed` and `allowed` are
-  those totals.
+- Each contradiction is real. Its "At least" side adds up to more than its "room for" side allows,
+  though any snow that counts on the first side counts on the second too. The library's `needed` and
+  `allowed` are those totals.
 - Without any one of a contradiction's readings, its others agree. It has rises only if its readings
   would agree without any.
 - The undisputed readings agree, and no figure rests on a reading that's named.
@@ -238,21 +244,22 @@ Proved about times:
   some lift hours last more than 24 hours.
 - An overnight window starts at the last moment when a lift stopped and no other ran on. The hours
   that begin on a shut day don't count.
-- An overnight window has a figure only if every date from its closing's through the day before its
-  end has an opening or a shut mark. Otherwise the earliest that has neither is named.
-- A daily window starts when the resort's clocks last showed the same time on the day before, and
-  takes in no earlier clock time. If they skipped that time, it starts when they would have shown
-  it. The proof asks that the clocks changed at most once in the last two days, and by at most a
-  day.
+- An overnight window has a figure only if each date has a lift opening or a shut mark, from the day
+  of the closing through the day before the window ends. Otherwise the earliest that has neither is
+  named. The day on which it ends isn't checked, so enter that day's hours before you ask for an
+  evening's figure.
+- A daily window starts when the resort's clocks last showed the same time on the day before. If
+  they skipped that time, it starts when they would have shown it. This is proved where the clocks
+  changed at most once in the last two days, and by at most a day.
 
 Only tested:
 - That no reading is named twice, and that the order of the lines doesn't change which are named.
 - That a contradiction's rises are in order of time.
-- That going by those dates keeps every whole day with no hours and no shut mark out of an overnight
-  figure, even as the clocks change.
-- That each real time zone meets the condition above, from 1800 to 2100.
-- The command: reading the logbook, the exit code and writing the report, including which totals
-  and lines it prints for a contradiction.
+- That an overnight figure takes in no whole day without lift hours or a shut mark, even as the
+  clocks change. The proof goes by dates alone.
+- That each real time zone meets the condition for daily windows, from 1800 to 2100.
+- The command: reading the logbook, the exit code and writing the report, including each amount and
+  its unit, and the totals and lines of a contradiction.
 - That the program finishes and doesn't crash, on damaged input and on two years of readings.
 - That it names a few typos in a season of 4,000 readings in good time, and a season-long
   contradiction too, for patrol routines drawn at random. The typos are tried with settling and
