@@ -82,3 +82,78 @@ question in NOTES.md. It follows SPEC.md, so I don't count it as a bug.
 - Odd times, zones, numbers and units, years 0000 and 9999, CRLF, the same entries twice, a link, a
   folder, and the report piped back in.
 - The library from a new project, as README.md says, with an allowance, each unit and a bare `Plot`.
+
+## 2027-01-07, at 3d57c3e
+
+A second review, which looked where the first didn't. One bug, which is about speed, and may be the
+same as the one above. That one hasn't been fixed. No wrong figure and no crash was found.
+
+### Bug: a season also takes minutes if a sensor dies, or a board's sweeps aren't logged
+
+Nothing has to melt, so there's no thaw to enter. In the script above, set `step` to 2 or 1, and put
+one of these in place of its last line. In the first, the stake's sensor dies after 50 days, and
+reports 0 from then on. In the second, the board is swept every week, and nobody logs that.
+
+    print(f"read stake {at(h)} {fell(h) if h <= 50 * 24 else 0} 5")
+    print(f"read stake {at(h)} {fell(h) - fell((h - 1) // 168 * 168)} 5")
+
+**The right answer** is the dispute and its contradictions, with exit code 1, within seconds.
+README.md's slowest case for 4,000 readings is 5 to 10 seconds, or twice that with settling. With a
+stake that reads true, 8,016 readings with settling take 0.2 s.
+
+**What the program did,** with up to four running at once on four cores:
+
+| Fault | Readings | As it is | With `settle 10 30` |
+|-|-|-|-|
+| Dead sensor | 4,008 | 65 s | 103 s |
+| Dead sensor | 8,016 | no output after 280 s, when I stopped it | the same |
+| Sweeps not logged | 4,008 | 3 s | 4 s |
+| Sweeps not logged | 8,016 | 29 s | 105 s |
+
+Run alone, the 65-second case takes 45 s. With random storms and 4,008 readings, the dead sensor took
+72 s. With those storms and `settle 10 80`, the missing sweeps took 60 s, and with a sensor that gives
+its distance to the snow, and not the depth, there was no output after 100 s.
+
+### More gaps for the owner to decide
+
+The documents allow each of these, so they aren't bugs. Each exits with 0 and gives no warning. As
+above, the lifts closed on January 4th at 16:00, and the figure is for `overnight 2027-01-05T06:00`.
+Tolerances are ± 5 unless they're given.
+
+7. **With settling or a thaw, a sensor's jitter adds up as snowfall.** A stake that was swept on the
+   1st is read every ten minutes through a dry night, and shows 990 and 1010 by turns. It ends at
+   990, as it began. With `settle 10 30`, or a thaw on the 2nd, the figure is **420 mm**, since each
+   of the 42 rises counts. Even 994 and 1006, just 1 mm outside the tolerance, give 84 mm. With no
+   allowance, both are disputes. README.md warns of one typo, but not that errors add up.
+8. **With settling, an old board hardly checks a new one.** Wind puts 200 mm on the swept board,
+   while a board that was swept on the 1st reads 600 both at closing and next morning. That's a
+   dispute, but with `settle 10 30` the figure is 195 mm. In the same way, a lone board that reads
+   540, then 450 at closing (a typo), and then 540 advertises 80 mm.
+9. **A thaw may be any length, so a mistyped date turns the checks off.** Two boards that were swept
+   at closing read 500 (a typo) and 50. With `thaw 2027-01-02T10:00 2027-01-02T14:00`, that's a
+   dispute. If the thaw's end is typed as `2027-02-02T14:00`, the figure is 495 mm. Lift hours are
+   refused for the same slip.
+10. **A hyphen for the colon is read as an offset.** `2027-01-04T16-00` is taken as 16:00 in UTC,
+    which is 09:00 in Denver. As the end of lift hours that began at 08:30, it added the day's 200 mm
+    to the night, and turned 15 mm into 210 mm. The row does show 09:00 as its start.
+11. **A logbook that's cut short in its last number is accepted.** A last reading of `110 25`, cut to
+    `110 2` with no line ending, turned 85 mm into 108 mm.
+12. **A reading that's a minute late advertises nothing.** A board that was swept at closing reads
+    400 at 06:01. The figure is `0 cm`, beside "0 to 405 mm". That follows SPEC.md, but whoever takes
+    only the "advertise" column can't tell it from a night that's known to be dry.
+
+### What I tried
+
+- 69 seasons for speed: 23 kinds of routine or season-long fault, each plain, with settling and with
+  a thaw. The faults included the wrong unit, a stuck, dead, late or noisy sensor, and missing
+  sweeps. Apart from those above, none took over 8 s.
+- 30,000 random logbooks with up to 12 boards and 858 entries, with many ties and readings at the
+  same moment. None crashed or hung. The 7,386 that were built from a known snowfall had no dispute,
+  and it was within every bound. In the 15,488 with disputes, no reading was named twice, no rise was
+  0 or less, contradictions and rises were in order, and shuffling the lines didn't change the report,
+  apart from line numbers and board names.
+- The library at the first and last `Moment`, with an endless thaw, the greatest depth, an empty
+  board name, no records at all, and 2,000 readings at one moment.
+- 37 ways of writing a time, 8 of writing a date, and odd zone names.
+- A closed input, output or error stream, a full disk, a pipe as the file, odd file names, UTF-16,
+  Latin-1, trailing zero bytes, and two logbooks joined.
