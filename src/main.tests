@@ -568,6 +568,91 @@ test "a thaw takes away a reading's most, and leaves its least and its rises" wi
   })
 }
 
+test "a thaw doesn't excuse a drop that came after it" with scenarios {
+  input = """
+    zone America/Denver
+    lifts 2027-01-04T08:30 2027-01-04T16:00
+    sweep storm 2027-01-01T06:00
+    thaw 2027-01-03T10:00 2027-01-03T14:00
+    read storm 2027-01-04T06:00 500 10
+    read storm 2027-01-04T16:00 50 10
+    read storm 2027-01-05T06:00 500 10
+    overnight 2027-01-05T06:00
+    """
+
+  stdout = """
+    window     from              to                advertise  could have fallen
+    overnight  2027-01-04T16:00  2027-01-05T06:00       0 mm  0 mm or more
+
+    No figure can use the readings from 2027-01-01T06:00 to 2027-01-04T16:00.
+      At least 490 mm lay on the board according to
+        line 5: board storm, 500 ± 10 mm from 2027-01-01T06:00 to 2027-01-04T06:00
+      but with no thaw since, there's room for at most 60 mm in
+        line 6: board storm, 50 ± 10 mm from 2027-01-01T06:00 to 2027-01-04T16:00
+
+    """
+
+  with_tool(() => { expect run_command("", input: input) == disputed(stdout) })
+}
+
+test "after a thaw, a board may still lose all that settling allows" with scenarios {
+  input = """
+    zone America/Denver
+    lifts 2027-01-04T08:30 2027-01-04T16:00
+    settle 10 30
+    advertise cm
+    sweep storm 2027-01-01T06:00
+    read storm 2027-01-03T06:00 900 10
+    thaw 2027-01-03T10:00 2027-01-03T14:00
+    read storm 2027-01-04T06:00 510 10
+    read storm 2027-01-04T16:00 340 10
+    read storm 2027-01-05T06:00 508 10
+    overnight 2027-01-05T06:00
+    """
+
+  stdout = """
+    window     from              to                advertise  could have fallen
+    overnight  2027-01-04T16:00  2027-01-05T06:00      14 cm  148 mm or more
+
+    """
+
+  with_tool(() => {
+    expect run_command("", input: input) == CommandResult { stdout }
+  })
+}
+
+test "a drop after a thaw is cited with its room before settling" with scenarios {
+  input = """
+    zone America/Denver
+    lifts 2027-01-04T08:30 2027-01-04T16:00
+    settle 10 30
+    sweep storm 2027-01-01T06:00
+    thaw 2027-01-03T10:00 2027-01-04T06:00
+    read storm 2027-01-04T06:00 510 10
+    read storm 2027-01-04T16:00 339 10
+    read storm 2027-01-05T06:00 508 10
+    sweep new 2027-01-04T16:00
+    read new 2027-01-05T06:00 20 5
+    overnight 2027-01-05T06:00
+    daily 2027-01-05T06:00
+    """
+
+  stdout = """
+    window     from              to                advertise  could have fallen
+    overnight  2027-01-04T16:00  2027-01-05T06:00      15 mm  15 to 27 mm
+    daily      2027-01-04T06:00  2027-01-05T06:00          -  unknown: the readings contradict each other
+
+    No figure can use the readings from 2027-01-01T06:00 to 2027-01-04T16:00.
+      At least 500 mm lay on the board according to
+        line 6: board storm, 510 ± 10 mm from 2027-01-01T06:00 to 2027-01-04T06:00
+      but with no thaw since, there's room for at most 499 mm in
+        line 7: board storm, 339 ± 10 mm from 2027-01-01T06:00 to 2027-01-04T16:00, or 499 mm before settling
+
+    """
+
+  with_tool(() => { expect run_command("", input: input) == disputed(stdout) })
+}
+
 test "a rise that another board has no room for is cited" with scenarios {
   input = """
     zone UTC
