@@ -32,7 +32,10 @@ pub spec fn Allowance.has_thaw_in(self, span: Span) -> Bool {
 }
 
 pub spec fn Allowance.sure_share(self, span: Span) -> Int {
-  if @has_thaw_in(span) { return 0 }
+  if @has_thaw_in(span) { 0 } else { @sure_share_without_thaws(span) }
+}
+
+pub spec fn Allowance.sure_share_without_thaws(self, span: Span) -> Int {
   settling = @settling else return 2400
   max(2400 - settling.rate * hours_begun(span), 24 * (100 - settling.limit))
 }

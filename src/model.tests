@@ -91,14 +91,34 @@ pub fn DrawnLog.allows(self, visit: Visit, weather: Weather) -> Bool {
   fell = snow(weather, from, visit.at)
   if fell < visit.depth - visit.tolerance { return false }
 
+  @thaws_between(from, visit.at) or @has_room_for(fell, visit)
+}
+
+fn DrawnLog.thaws_between(self, from: Int, to: Int) -> Bool {
   (thaw_from, thaw_to) = @thaw_hours()
-  for hour in from..visit.at {
+  for hour in from..to {
     if thaw_from <= hour < thaw_to { return true }
   }
 
-  // The most is rounded up, so a millimeter less has to leave less than may be on the board.
-  percent_lost = min(F64(@rate * (visit.at - from)) / 24.0, F64(@limit))
-  F64(fell - 1) * (100.0 - percent_lost) < F64(visit.depth + visit.tolerance) * 100.0
+  false
+}
+
+// The most is rounded up, so a millimeter less has to leave less than may be on the board.
+fn DrawnLog.has_room_for(self, snow: Int, visit: Visit) -> Bool {
+  percent_lost = min(F64(@rate * (visit.at - @swept_before(visit))) / 24.0, F64(@limit))
+  F64(snow - 1) * (100.0 - percent_lost) < F64(visit.depth + visit.tolerance) * 100.0
+}
+
+// Whether one of the visits found less on a thawed board than an earlier one left room for.
+pub fn DrawnLog.has_drop(self, visits: [Visit]) -> Bool {
+  visits.any(earlier => visits.any(later => {
+    earlier.is_new == later.is_new
+      and @swept_before(earlier) == @swept_before(later)
+      and earlier.at < later.at
+      and @thaws_between(@swept_before(earlier), earlier.at)
+      and not @thaws_between(earlier.at, later.at)
+      and not @has_room_for(earlier.depth - earlier.tolerance, later)
+  }))
 }
 
 fn DrawnLog.allows_rise(self, earlier: Visit, later: Visit, weather: Weather) -> Bool {
@@ -113,6 +133,8 @@ fn DrawnLog.allows_rise(self, earlier: Visit, later: Visit, weather: Weather) ->
 
 // Those of the weathers that these visits allow, and every two of them.
 pub fn DrawnLog.fitting(self, weathers: [Weather], visits: [Visit]) -> List<Weather> {
+  if @has_drop(visits) { return [] }
+
   weathers.filter(
     weather => visits.all(
       visit => @allows(visit, weather) and visits.all(later => @allows_rise(visit, later, weather))

@@ -13,7 +13,7 @@ import ./losses { Allowance, permitted_loss_fits, share_never_grows }
 import ./plot { Bounds, Plot, looser_readings_never_narrow, more_readings_never_widen }
 import ./readings {
   Reading, Span, Weather, adds_no_contradiction, agree, could_be_as_little,
-  smaller_share_allows_more, takes_part_in_contradiction,
+  smaller_share_allows_more, takes_part_in_contradiction, whole_share,
 }
 import ./units { Amount, Unit }
 
@@ -254,6 +254,34 @@ pub proof fn true_records_give_true_bounds(
   if Season(records) returns season {
     truth_fits(records, truth, held, season.plot.readings)
     prove truth.fits(season.plot.trusted())
+  }
+}
+
+// If a board drops by more than settling allows, with no thaw between the two measurements, there's
+// a dispute, and no figure rests on them both. It doesn't matter what thaws came before.
+pub proof fn no_thaw_excuses_a_later_drop(
+  records: Records,
+  earlier: Size,
+  later: Size,
+  span: Span,
+) {
+  require earlier < records.measurements.size, later < records.measurements.size
+
+  spec a = records.measurements[earlier]
+  spec b = records.measurements[later]
+
+  require a.board == b.board, span.from < a.at < b.at, records.is_since_sweep(span, b)
+  require not records.allowance.has_thaw_in(Span { from: a.at, to: b.at })
+
+  // A most is rounded up, so even a millimeter less than the earlier least would leave too much.
+  require (a.depth - a.tolerance - 1) * records.allowance.sure_share_without_thaws(span)
+    >= (b.depth + b.tolerance) * whole_share
+
+  claim if Season(records) returns season {
+    plot = season.plot
+    not plot.disputes.is_empty()
+      and not (plot.trusted().has(plot.readings[earlier])
+        and plot.trusted().has(plot.readings[later]))
   }
 }
 

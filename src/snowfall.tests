@@ -147,12 +147,37 @@ test "with loss, a contradiction has no spare reading or rise, and cites no read
       expect not log.fitting(all, named[..spare] + named[spare + 1..]).is_empty()
     }
 
-    agree_without_rises = all.any(weather => named.all(visit => log.allows(visit, weather)))
+    agree_without_rises =
+      not log.has_drop(named) and all.any(weather => named.all(visit => log.allows(visit, weather)))
     expect found.rises.is_empty() == not agree_without_rises
     cited.append(found.positions())
   }
 
   expect Set.of(cited).size == cited.size
+}
+
+type HourOfDay = Int where 0 <= it <= 12
+type Length = Int where 0 <= it <= 3
+
+test "only a thaw between two readings excuses a drop, however many others there are" (
+  thaws: [(HourOfDay, Length); 3],
+  earlier: HourOfDay,
+  gap: Length,
+) {
+  (from, to) = (hour(earlier + 1), hour(earlier + gap + 2))
+  allowance = Allowance { thaws: thaws[..].map(((at, length)) => hours(at - 1, at - 1 + length)) }
+  records = Records {
+    resort: Zone.new_utc(),
+    sweeps: [Sweep { board: "storm", at: hour(0) }],
+    measurements: [
+      Measurement { board: "storm", at: to, depth: 479, tolerance: 10 },
+      Measurement { board: "storm", at: from, depth: 500, tolerance: 10 },
+    ],
+    allowance,
+  }
+
+  expect Season(records).plot.disputes.is_empty()
+    == allowance.thaws.any(thaw => thaw.overlaps(Span { from, to }))
 }
 
 fn moment(timestamp: Str) -> Moment { time.parse(timestamp) else panic("that's a timestamp") }
