@@ -31,6 +31,8 @@
 13. An advertised figure is less than one of its units away from the figure in millimeters.
 14. Of two windows, the one with more millimeters never advertises less. A trace is more than 0, and
     less than 1 of the unit.
+15. A thaw never excuses a drop between two readings that both come after it. The logbook allows no
+    greater loss there than settling does.
 
 ## Other rules
 - A board that's read and swept at the same moment was read first, whichever line comes first.
@@ -44,6 +46,8 @@
 - A `settle` whose rate or limit is 0 allows no loss, and a second one is still refused.
 - A unit is written in lower case, so `advertise CM` is refused.
 - Thaws may overlap each other, or lie outside every reading.
+- A thaw that only touches the time between two readings doesn't excuse a drop, and nor does one of
+  no length.
 - A reading of 0 ± 0 mm has a most of 0 mm however much it may have settled, so it's cited without
   "before settling".
 - A dispute's contradictions are listed by the start of the first line on their "At least" side,

@@ -99,6 +99,12 @@ A board gains depth only from snowfall, so any two of its readings since the sam
 them. 500 ± 10 at closing and 650 ± 10 next morning advertise 130 mm, whatever the board lost. Of
 two readings at the same moment, the deeper counts as the later.
 
+A thaw doesn't excuse a *drop* that comes after it. Take two readings of a board, at different times
+since the same sweep, where a thaw overlaps the earlier one's span and none overlaps the time between
+them. They contradict each other if the earlier one's least is above the most that the later would
+have without thaws. That narrows no bounds, and **a thawed board checks only its own readings**. It
+has no most until it's swept, so it can't show that another board reads too high.
+
 Allow for no more than the boards really lose, because **an allowance can hide a typo**: a wrong
 reading may then contradict nothing, and make a figure too high. **Snow that's blown onto a board
 isn't allowed for.** It counts as snowfall, unless the tolerance covers it.
@@ -131,6 +137,13 @@ in
 
 If both readings are from the same moment, the other side is `but no time passed`. A rise is inside
 a stretch only if both of its readings are, and no figure uses it if either overlaps a dispute.
+
+A drop after a thaw is named as a pair:
+
+      At least 490 mm lay on the board according to
+        line 5: board storm, 500 ± 10 mm from 2027-01-01T06:00 to 2027-01-04T06:00
+      but with no thaw since, there's room for at most 60 mm in
+        line 6: board storm, 50 ± 10 mm from 2027-01-01T06:00 to 2027-01-04T16:00
 
 If there's a dispute and just one reading is wrong, no figure uses it. Where several readings are
 wrong, one can escape, since the readings that would show it up may have been set aside. A wrong
@@ -174,11 +187,13 @@ To allow for loss, give the records an allowance from src/losses.stet:
 
     allowance: Allowance { settling: Settling { rate: 10, limit: 30 }, thaws: [warm_afternoon] }
 
-A contradiction has `deep` readings and `rises` on one side, and `shallow` readings on the other.
+A contradiction has `deep` readings and `rises` on one side, and `shallow` readings on the other. If
+`is_drop` is true, it has just the earlier reading of a drop as deep, and the later as shallow.
 
 If your readings already have their spans, use `Plot(readings).bounds(span)` from src/plot.stet. To
-allow for loss there, set each reading's `share_left` to `allowance.share_left(span)`, and name its
-`board` so that its rises count. `reading.most()` is none after a thaw.
+allow for loss there, set each reading's `share_left` to `allowance.share_left(span)` and its
+`thawed` to `allowance.thawed(span)`, and name its `board` so that its rises and drops count.
+`reading.most()` is none after a thaw.
 
 ## What's proved, and what's tested
 
@@ -189,7 +204,8 @@ So is getting an answer at all, without a crash or a long wait.
 
 The rules below use four words:
 - A snowfall *fits* some readings if it could have given them all: each board got between its
-  reading's least and most, and at least as much fell as each rise shows.
+  reading's least and most, and at least as much fell as each rise shows. None fits readings that
+  have a drop after a thaw.
 - Readings *agree* if some snowfall fits them.
 - A reading is *consistent* if it takes part in no contradiction, even one that the report doesn't
   name. So a true reading that shows up a wrong one isn't consistent.
@@ -220,8 +236,11 @@ Proved about units:
 Proved about loss:
 - Each reading's most follows the rules above for settling and thaws, and the rise between any two
   readings of a board since the same sweep counts.
+- If a board drops by more than settling allows, with no thaw between the two readings, there's a
+  dispute and no figure uses them both, whatever thaws came before.
 - If the readings are within tolerance, no board loses more than the records allow and none gains
-  more than fell, there's no dispute, and the snow that fell is within every window's bounds.
+  more than fell, there's no dispute, and the snow that fell is within every window's bounds. Between
+  thaws, the records allow a board to lose only the share that settling may take since its sweep.
 - Where readings agree, a higher rate or limit, or more or longer thaws, never make a dispute, take
   a figure away, raise an advertised figure or lower a most.
 
@@ -232,8 +251,8 @@ Proved about disputes:
 - Each dispute names a contradiction. It names only readings that are wholly inside it, and enough
   that the others wholly inside it agree.
 - Each contradiction is real. Its "At least" side adds up to more than its "room for" side allows,
-  though any snow that counts on the first side counts on the second too. The library's `needed` and
-  `allowed` are those totals.
+  though any snow that counts on the first side counts on the second too, or else it's a drop after
+  a thaw. The library's `needed` and `allowed` are those totals.
 - Without any one of a contradiction's readings, its others agree. It has rises only if its readings
   would agree without any.
 - The undisputed readings agree, and no figure rests on a reading that's named.

@@ -59,6 +59,7 @@ pub spec fn are_readings_of(
       and found[position].depth == measurement.depth
       and found[position].tolerance == measurement.tolerance
       and found[position].share_left == allowance.sure_share(found[position].span)
+      and allowance.is_thawed(found[position].thawed, found[position].span)
       and found[position].board
         == if found[position].share_left < whole_share { measurement.board } else { none }
   }
@@ -88,6 +89,7 @@ pub fn to_readings(
       share_left,
       // If the board can't have lost anything, its rises follow from its readings.
       board: if share_left < whole_share { measurement.board } else { none },
+      thawed: allowance.thawed(span),
     })
   }
 

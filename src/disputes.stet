@@ -257,6 +257,13 @@ fn contradictions_among(readings: [Reading], chosen: [Size]) -> List<Contradicti
         and picked(readings, found.shallow)
           == picked(picked(readings, chosen), among_chosen.shallow)
         and paired(readings, found.rises) == paired(picked(readings, chosen), among_chosen.rises)
+      prove found.is_drop == among_chosen.is_drop
+      if found.is_drop {
+        prove readings[found.deep[0]] == picked(readings, chosen)[among_chosen.deep[0]]
+          and readings[found.shallow[0]] == picked(readings, chosen)[among_chosen.shallow[0]]
+      }
+
+      prove found.is_real(readings)
     }
 
     return all
@@ -274,5 +281,6 @@ fn renumbered(found: Contradiction, chosen: [Size]) -> Contradiction {
       earlier: chosen[rise.earlier],
       later: chosen[rise.later],
     }),
+    is_drop: found.is_drop,
   }
 }

@@ -2,7 +2,7 @@
 
 pub module
 
-import ./readings { Reading, Share, Span, share_time, whole_share }
+import ./readings { Reading, Share, Span, Thawed, share_time, whole_share }
 
 pub type Percent = Int where 0 <= it <= 99
 
@@ -17,7 +17,20 @@ pub data Allowance { settling: Settling? = none, thaws: List<Span> = [] }
 pub fn Allowance.share_left(self, span: Span) -> Share {
   claim result == @sure_share(span)
 
-  if @thaws.any(thaw => thaw.overlaps(span)) { return 0 }
+  if @thaws.any(thaw => thaw.overlaps(span)) { 0 } else { @share_without_thaws(span) }
+}
+
+// Returns none if no thaw overlaps the span.
+pub fn Allowance.thawed(self, span: Span) -> Thawed? {
+  claim @is_thawed(result, span)
+
+  last_end = try @thaws.filter(thaw => thaw.overlaps(span)).map(thaw => thaw.to).max()
+  Thawed { until: min(last_end, span.to), share_left: @share_without_thaws(span) }
+}
+
+fn Allowance.share_without_thaws(self, span: Span) -> Share {
+  claim result == @sure_share_without_thaws(span)
+
   settling = @settling else return whole_share
   hours = (span.to - span.from).micros().ceil_div(1h.micros())
   whole_share - min(settling.rate * hours, settling.limit * 24)
@@ -40,6 +53,17 @@ pub spec fn Allowance.sure_share_without_thaws(self, span: Span) -> Int {
   max(2400 - settling.rate * hours_begun(span), 24 * (100 - settling.limit))
 }
 
+pub spec fn Allowance.is_thawed(self, thawed: Thawed?, span: Span) -> Bool {
+  known = thawed else return not @has_thaw_in(span)
+  known.share_left == @sure_share_without_thaws(span)
+    and (any thaw in @thaws {
+      share_time(thaw, span) and min(thaw.to, span.to) == known.until
+    })
+    and every thaw in @thaws {
+      if share_time(thaw, span) { min(thaw.to, span.to) <= known.until }
+    }
+}
+
 // A board that holds this much of what fell in the span has lost no more than is allowed.
 pub spec fn Allowance.permits(self, span: Span, fallen: Int, held: Int) -> Bool {
   lost = fallen - held
@@ -48,6 +72,27 @@ pub spec fn Allowance.permits(self, span: Span, fallen: Int, held: Int) -> Bool 
   settling = @settling else return lost == 0
   100 * 24 * lost <= fallen * settling.rate * hours_begun(span)
     and 100 * lost <= fallen * settling.limit
+}
+
+// A board that held `before` at the end of `earlier`, and `after` at the end of `later`, lost no
+// more between them than is allowed. Both spans start at its sweep.
+pub spec fn Allowance.permits_drop(
+  self,
+  earlier: Span,
+  later: Span,
+  before: Int,
+  after: Int,
+) -> Bool {
+  if @is_between_thaws(earlier, later) {
+    before * @sure_share_without_thaws(later) <= after * whole_share
+  }
+}
+
+// A thaw overlaps the earlier span, and none overlaps the time from its end to the later one's.
+pub spec fn Allowance.is_between_thaws(self, earlier: Span, later: Span) -> Bool {
+  earlier.to < later.to
+    and @has_thaw_in(earlier)
+    and not @has_thaw_in(Span { from: earlier.to, to: later.to })
 }
 
 pub proof fn permitted_loss_fits(allowance: Allowance, reading: Reading, fallen: Int, held: Int) {

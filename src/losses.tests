@@ -31,3 +31,11 @@ test "a thaw may take everything, unless it only touches the span or has no leng
   expect allowance.share_left(each(hours(0, 10), hours(20, 30), hours(40, 50))) == whole_share
   expect Allowance { ..settling(10, 30), thaws: allowance.thaws }.share_left(hours(0, 11)) == 0
 }
+
+test "a thawed span keeps the end of its last thaw, and what settling alone would leave" {
+  allowance = Allowance { ..settling(24, 30), thaws: [hours(14, 18), hours(19, 19), hours(2, 4)] }
+  expect allowance.thawed(hours(0, 20)) == Thawed { until: hour(18), share_left: 80 * 24 }
+  expect allowance.thawed(hours(0, 15)) == Thawed { until: hour(15), share_left: 85 * 24 }
+  expect allowance.thawed(hours(0, 14)) == Thawed { until: hour(4), share_left: 86 * 24 }
+  expect allowance.thawed(hours(4, 14)) is none
+}

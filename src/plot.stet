@@ -8,7 +8,7 @@ import ./differences { Goal }
 import ./disputes { Contradiction, Dispute, are_disputes_of, are_joined, is_named, is_unbroken }
 import ./readings {
   Reading, Span, Weather, adds_no_contradiction, agree, contradiction_rules_out, could_be_as_much,
-  fewer_agree, picked, share_time,
+  fewer_agree, is_drop, picked, share_time,
 }
 import ./rises { paired }
 import ./stretches { Stretches, are_stretches, consistent_readings_change_none, is_set_aside }
@@ -111,7 +111,7 @@ pub proof fn one_wrong_reading_is_never_used(plot: Plot, truth: Weather, wrong: 
   require every position, reading in plot.readings {
     position == wrong
       or (truth.allows(reading) and every other, later in plot.readings {
-        other == wrong or truth.allows_rise(reading, later)
+        other == wrong or (truth.allows_rise(reading, later) and not is_drop(reading, later))
       })
   }
 

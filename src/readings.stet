@@ -21,13 +21,20 @@ pub const whole_share = 2400
 
 pub type Share = Int where 0 <= it <= whole_share
 
+// What's still known of a reading whose span overlaps a thaw.
+pub data Thawed {
+  until: Moment,      // When the last of those thaws ended, or the span did if that's sooner.
+  share_left: Share,  // How much would be sure to be left without thaws.
+} where share_left > 0
+
 // Says that a board held `depth` of the snow that fell in `span`, give or take `tolerance`.
 pub data Reading {
   span: Span,
   depth: Millimeters,
   tolerance: Millimeters,
   share_left: Share = whole_share,  // How much of what fell is sure to be left. After a thaw, none.
-  board: Text? = none,              // Without it, the reading takes part in no rise.
+  board: Text? = none,              // Without it, the reading takes part in no rise or drop.
+  thawed: Thawed? = none,           // Without it, the reading takes part in no drop.
 } where span.from < span.to
 
 pub fn Reading.least(self) -> Int { max(@depth - @tolerance, 0) }
@@ -42,6 +49,14 @@ pub fn Reading.most(self) -> Int? {
   (@most_on_board() * whole_share).ceil_div(@share_left)
 }
 
+// The most that the reading would have if there had been no thaws.
+pub fn Reading.most_without_thaws(self) -> Int? {
+  claim result == @most_fallen_without_thaws()
+
+  thawed = @thawed else return @most()
+  (@most_on_board() * whole_share).ceil_div(thawed.share_left)
+}
+
 pub fn Reading.board_name(self) -> Str {
   if @board is some(name) { name } else { "" }
 }
@@ -52,6 +67,16 @@ pub fn Reading.without_rises(self) -> Reading { Reading { ..self, board: none } 
 pub fn Reading.shares_pile(self, other: Reading) -> Bool {
   @board is not none and @board == other.board and @span.from == other.span.from
 }
+
+// A spell is the part of a pile's time from the end of one thaw to the start of the next.
+pub fn Reading.shares_spell(self, other: Reading) -> Bool {
+  @shares_pile(other)
+    and @thawed is some(mine)
+    and other.thawed is some(theirs)
+    and mine.until == theirs.until
+}
+
+pub fn Reading.spell_start(self) -> Moment { @thawed?.until else @span.from }
 
 // The rest defines the words of the claims. A Weather is any way at all that snow could fall: any
 // number of falls, each of some millimeters at some microsecond.
@@ -83,6 +108,12 @@ pub spec fn Reading.most_fallen(self) -> Int? {
   ((@depth + @tolerance) * whole_share + @share_left - 1) / @share_left
 }
 
+pub spec fn Reading.most_fallen_without_thaws(self) -> Int? {
+  opaque
+  thawed = @thawed else return @most_fallen()
+  ((@depth + @tolerance) * whole_share + thawed.share_left - 1) / thawed.share_left
+}
+
 pub spec fn Weather.allows(self, reading: Reading) -> Bool {
   snow = @snow_in(reading.span)
   snow >= reading.depth - reading.tolerance
@@ -109,11 +140,36 @@ pub spec fn Weather.allows_rise(self, earlier: Reading, later: Reading) -> Bool 
   if earlier.leads_to(later) { @snow_between(earlier, later) >= least_rise(earlier, later) }
 }
 
-// Snow only adds up, each reading allows for what fell, and no board gained more than fell.
-pub spec fn Weather.fits(self, readings: [Reading]) -> Bool {
-  @only_adds() and (every reading in readings { @allows(reading) }) and every earlier in readings {
-    every later in readings { @allows_rise(earlier, later) }
+pub spec fn in_same_spell(a: Reading, b: Reading) -> Bool {
+  in_same_pile(a, b)
+    and a.thawed is some(first)
+    and b.thawed is some(second)
+    and first.until == second.until
+}
+
+// A thawed board lost more than settling allows, with no thaw between the two readings.
+pub spec fn is_drop(earlier: Reading, later: Reading) -> Bool {
+  in_same_spell(earlier, later)
+    and earlier.span.to < later.span.to
+    and later.most_fallen_without_thaws() is some(most)
+    and max(earlier.depth - earlier.tolerance, 0) > most
+}
+
+pub spec fn has_no_drop(readings: [Reading]) -> Bool {
+  every earlier in readings {
+    every later in readings { not is_drop(earlier, later) }
   }
+}
+
+// Snow only adds up, each reading allows for what fell, and no board gained more than fell. Nothing
+// fits readings that have a drop.
+pub spec fn Weather.fits(self, readings: [Reading]) -> Bool {
+  @only_adds()
+    and has_no_drop(readings)
+    and (every reading in readings { @allows(reading) })
+    and every earlier in readings {
+      every later in readings { @allows_rise(earlier, later) }
+    }
 }
 
 // The readings are consistent: they could all be right.

@@ -69,25 +69,29 @@ fn explain(contradiction: Contradiction, logbook: Logbook, season: Season) -> Te
   needed = contradiction.needed(all)
   allowed = contradiction.allowed(all)
 
-  var text = "  At least {needed} mm fell according to\n"
+  (verb, but) = if contradiction.is_drop {
+    ("lay on the board", "but with no thaw since,")
+  } else {
+    ("fell", "but")
+  }
+
+  var text = "  At least {needed} mm {verb} according to\n"
   for position in contradiction.deep { text.add("{cite(position, all[position], logbook)}\n") }
   for rise in contradiction.rises { text.add(cite_rise(rise, all, logbook)) }
   if contradiction.shallow.is_empty() { return text + "  but no time passed\n" }
 
-  text.add("  but there's room for at most {allowed} mm in\n")
+  text.add("  {but} there's room for at most {allowed} mm in\n")
   for position in contradiction.shallow {
-    text.add("{cite(position, all[position], logbook)}{settling_text(all[position])}\n")
+    reading = all[position]
+    settling = settling_text(reading, contradiction.room_in(reading))
+    text.add("{cite(position, reading, logbook)}{settling}\n")
   }
 
   text
 }
 
-fn settling_text(reading: Reading) -> Text {
-  if reading.most() is some(most) and most > reading.most_on_board() {
-    ", or {most} mm before settling"
-  } else {
-    ""
-  }
+fn settling_text(reading: Reading, room: Int) -> Text {
+  if room > reading.most_on_board() { ", or {room} mm before settling" } else { "" }
 }
 
 fn cite(position: Size, reading: Reading, logbook: Logbook) -> Text {

@@ -12,8 +12,8 @@ import ./lifts { Lifts, TooLong, lasts_at_most_a_day }
 import ./losses { Allowance, permitted_loss_fits, share_never_grows }
 import ./plot { Bounds, Plot, looser_readings_never_narrow, more_readings_never_widen }
 import ./readings {
-  Reading, Span, Weather, adds_no_contradiction, agree, could_be_as_little,
-  smaller_share_allows_more, takes_part_in_contradiction, whole_share,
+  Reading, Span, Weather, adds_no_contradiction, agree, could_be_as_little, in_same_pile,
+  in_same_spell, is_drop, smaller_share_allows_more, takes_part_in_contradiction, whole_share,
 }
 import ./units { Amount, Unit }
 
@@ -224,8 +224,14 @@ pub spec fn Records.are_true_of(self, truth: Weather, held: [Int]) -> Bool {
                     and later.at >= measurement.at
                     and boards.is_last_sweep(@sweeps, later, span.from) {
                   held[other] - held[position]
-                    <= truth.fallen_before(later.at.micros())
-                      - truth.fallen_before(measurement.at.micros())
+                      <= truth.fallen_before(later.at.micros())
+                        - truth.fallen_before(measurement.at.micros())
+                    and @allowance.permits_drop(
+                      span,
+                      Span { from: span.from, to: later.at },
+                      held[position],
+                      held[other],
+                    )
                 }
               }
           }
@@ -282,6 +288,12 @@ pub proof fn no_thaw_excuses_a_later_drop(
     not plot.disputes.is_empty()
       and not (plot.trusted().has(plot.readings[earlier])
         and plot.trusted().has(plot.readings[later]))
+  }
+
+  if Season(records) returns season {
+    (first, second) = (season.plot.readings[earlier], season.plot.readings[later])
+    prove second.span == span and first.span == Span { from: span.from, to: a.at }
+    drop_never_fits(records.allowance, first, second)
   }
 }
 

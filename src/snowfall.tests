@@ -1,4 +1,5 @@
 import tzdata
+import ./disputes { Contradiction }
 import ./losses { Settling }
 import ./model { DrawnLog }
 import ./samples { hour, hours }
@@ -154,6 +155,27 @@ test "with loss, a contradiction has no spare reading or rise, and cites no read
   }
 
   expect Set.of(cited).size == cited.size
+}
+
+test "a drop after a thaw is named as a pair" {
+  records = Records {
+    resort: Zone.new_utc(),
+    sweeps: [Sweep { board: "storm", at: hour(0) }],
+    measurements: [(96, 500), (82, 50), (72, 500)][..].map(((at, depth)) => Measurement {
+      board: "storm",
+      at: hour(at),
+      depth,
+      tolerance: 10,
+    }),
+    allowance: Allowance { thaws: [hours(52, 56)] },
+  }
+
+  plot = Season(records).plot
+  [dispute] = plot.disputes else panic("one dispute")
+  [pair] = dispute.contradictions else panic("one contradiction")
+  expect dispute.span == hours(0, 82)
+  expect pair == Contradiction { deep: [2], shallow: [1], is_drop: true }
+  expect (pair.needed(plot.readings), pair.allowed(plot.readings)) == (490, 60)
 }
 
 type HourOfDay = Int where 0 <= it <= 12

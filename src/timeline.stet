@@ -11,10 +11,11 @@
 part proofs/timeline, proofs/contradictions, proofs/floors
 
 import ./differences { Goal, Levels, Limit, System, is_loop, is_path, limit_at, total_rise }
+import ./drops
 import ./readings {
   Fall, Pair, Reading, Span, Weather, agree, agree_without_rises, all_have_a_most, are_positions,
-  contradict, could_be_as_little, could_be_as_much, in_same_pile, picked, total_least,
-  total_least_rise, total_most,
+  contradict, could_be_as_little, could_be_as_much, has_no_drop, in_same_pile, is_drop, picked,
+  total_least, total_least_rise, total_most,
 }
 import ./rises {
   Rise, are_among, are_floors, are_piled, floors_give_rises, in_piles, is_floor, lowest_floors,
@@ -51,10 +52,14 @@ pub spec fn Bounds.are_tight(self, readings: [Reading], window: Span) -> Bool {
 
 // Readings that can't all be right, by their positions. The spans of the shallow ones cover those
 // of the deep ones and the rises, which need more snow than the shallow ones allow.
+//
+// In a drop, there's just one deep reading, and the shallow one is a later reading of its board.
+// Both come after a thaw, and the shallow one allows only the most that it would without thaws.
 pub data Contradiction {
   deep: List<Size>,
   shallow: List<Size>,
   rises: List<Rise> = [],  // In order of time.
+  is_drop: Bool = false,
 }
 
 pub fn Contradiction.positions(self) -> List<Size> {
@@ -88,16 +93,35 @@ pub fn Contradiction.needed(self, readings: [Reading]) -> Int {
 
 // The most snow that the shallow readings add up to.
 pub fn Contradiction.allowed(self, readings: [Reading]) -> Int {
-  claim if are_positions(@shallow, readings) { result == total_most(picked(readings, @shallow)) }
+  claim if are_positions(@shallow, readings) and not @is_drop {
+    result == total_most(picked(readings, @shallow))
+  }
 
-  @shallow.sum(position => readings[position].most() else panic("a shallow reading has a most"))
+  claim if @is_real(readings) and @is_drop {
+    result == readings[@shallow[0]].most_fallen_without_thaws()
+  }
+
+  @shallow.sum(position => @room_in(readings[position]))
+}
+
+// The most snow that one of the shallow readings allows.
+pub fn Contradiction.room_in(self, reading: Reading) -> Int {
+  most = if @is_drop { reading.most_without_thaws() } else { reading.most() }
+  most else panic("a shallow reading has a most")
 }
 
 pub spec fn Contradiction.is_real(self, readings: [Reading]) -> Bool {
   are_positions(@deep, readings)
     and are_positions(@shallow, readings)
     and are_among(@rises, readings)
-    and contradict(picked(readings, @deep), paired(readings, @rises), picked(readings, @shallow))
+    and if @is_drop {
+      @deep.size == 1
+        and @shallow.size == 1
+        and @rises.is_empty()
+        and is_drop(readings[@deep[0]], readings[@shallow[0]])
+    } else {
+      contradict(picked(readings, @deep), paired(readings, @rises), picked(readings, @shallow))
+    }
 }
 
 pub spec fn Contradiction.names(self, position: Int) -> Bool {
@@ -136,12 +160,18 @@ pub type Timeline {
 }
   claim are_nodes(@times), @system.levels.size == @times.size + @piled.size
   claim are_piled(@piled, @readings), are_limits_of(@system.limits, @readings, @times, @piled)
+  claim has_no_drop(@readings)
 
 pub fn Timeline.new(take readings: List<Reading>) -> Timeline fails Inconsistent {
   claim succeeds == agree(old readings)
   claim if succeeds { result.readings == old readings }
   claim if fails Inconsistent { contradictions } {
     contradictions.size > 0 and every found in contradictions { found.is_real(old readings) }
+  }
+
+  if drops.find(readings) is some(drop) {
+    found = Contradiction { deep: [drop.earlier], shallow: [drop.later], is_drop: true }
+    fail Inconsistent { contradictions: [found] }
   }
 
   times = node_times(readings)
@@ -332,6 +362,7 @@ fn contradiction_of(
   claim result.deep == deep_of(cycle.sorted(), readings.size)
   claim result.shallow == shallow_of(cycle.sorted(), readings)
   claim are_rises_of(result.rises, cycle, first_floor_limit(readings, times), piled)
+  claim not result.is_drop
 
   var deep = List<Size>(), shallow = List<Size>()
   for position in cycle.sorted() {

@@ -45,7 +45,7 @@ test "nothing falls in an empty window" {
 
 test "a part can't be deeper than the whole" {
   expect Timeline.new([reading(0, 10, 50, 5), reading(2, 4, 61, 5)]) fails Inconsistent {
-    contradictions: [Contradiction { deep: [1], shallow: [0], rises: [] }],
+    contradictions: [Contradiction { deep: [1], shallow: [0], rises: [], is_drop: false }],
   }
 
   expect bounds_of([reading(0, 10, 50, 5), reading(2, 4, 60, 5)], 0, 10) == (55, 55)
@@ -123,7 +123,12 @@ test "a board can't rise in no time" {
   expect bounds_of([thawed(5, 108, 9), thawed(5, 90, 9)], 0, 5) == (99, none)
   expect Timeline.new([thawed(5, 109, 9), thawed(5, 90, 9)]) fails Inconsistent {
     contradictions: [
-      Contradiction { deep: [], shallow: [], rises: [Rise { earlier: 1, later: 0 }] },
+      Contradiction {
+        deep: [],
+        shallow: [],
+        rises: [Rise { earlier: 1, later: 0 }],
+        is_drop: false,
+      },
     ],
   }
 }

@@ -109,7 +109,7 @@ proof fn loop_is_contradiction(
   require are_rises_of(found.rises, cycle, first_floor_limit(readings, times), piled)
   require is_loop(cycle, limits), total_rise(cycle, limits) < 0
   require found.deep == deep_of(cycle.sorted(), readings.size)
-  require found.shallow == shallow_of(cycle.sorted(), readings)
+  require found.shallow == shallow_of(cycle.sorted(), readings), not found.is_drop
   claim found.is_real(readings)
 
   sorted = cycle.sorted()
@@ -135,10 +135,12 @@ proof fn real_contradiction_rules_out(found: Contradiction, all: [Reading]) {
   require found.is_real(all)
   claim not agree(all)
 
-  readings.contradiction_rules_out(
-    picked(all, found.deep),
-    paired(all, found.rises),
-    picked(all, found.shallow),
-    all,
-  )
+  if not found.is_drop {
+    readings.contradiction_rules_out(
+      picked(all, found.deep),
+      paired(all, found.rises),
+      picked(all, found.shallow),
+      all,
+    )
+  }
 }

@@ -33,12 +33,14 @@ proof fn named_readings_disagree(found: Contradiction, all: [Reading], among: [R
   require every position in found.named() { position < all.size and among.has(all[position]) }
   claim not agree(among)
 
-  contradiction_rules_out(
-    picked(all, found.deep),
-    paired(all, found.rises),
-    picked(all, found.shallow),
-    among,
-  )
+  if not found.is_drop {
+    contradiction_rules_out(
+      picked(all, found.deep),
+      paired(all, found.rises),
+      picked(all, found.shallow),
+      among,
+    )
+  }
 }
 
 proof fn overlaps_a_stretch(span: Span, found: [Dispute], taken: [Span]) {

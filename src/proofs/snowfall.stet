@@ -55,3 +55,30 @@ proof fn still_fits(
     }
   }
 }
+
+proof fn drop_never_fits(allowance: Allowance, earlier: Reading, later: Reading) {
+  require earlier.span.from == later.span.from, earlier.span.to < later.span.to
+  require allowance.is_thawed(earlier.thawed, earlier.span),
+    allowance.is_thawed(later.thawed, later.span)
+  require later.share_left == allowance.sure_share(later.span)
+  require if allowance.has_thaw_in(earlier.span) { in_same_pile(earlier, later) }
+  require not allowance.has_thaw_in(Span { from: earlier.span.to, to: later.span.to })
+  require (earlier.depth - earlier.tolerance - 1) * allowance.sure_share_without_thaws(later.span)
+    >= (later.depth + later.tolerance) * whole_share
+
+  claim every weather: Weather {
+    not (weather.only_adds() and weather.allows(earlier) and weather.allows(later))
+      or is_drop(earlier, later)
+  }
+
+  prove later.most_fallen_without_thaws() is some(most) and earlier.depth - earlier.tolerance > most
+
+  if allowance.has_thaw_in(earlier.span) {
+    prove in_same_spell(earlier, later)
+  } else {
+    prove later.thawed is none
+    prove every weather: Weather {
+      if weather.only_adds() { weather.snow_in(earlier.span) <= weather.snow_in(later.span) }
+    }
+  }
+}

@@ -1,0 +1,102 @@
+// A reading whose span overlaps a thaw has no most, so it can't check other boards. But until the
+// next thaw its board only settles, so it can still check that board's earlier readings.
+
+import ./readings { Reading, are_positions, has_no_drop, in_same_spell, is_drop }
+
+// Two readings by their positions. The later has no room for what the earlier found on the board.
+pub data Drop { earlier: Size, later: Size }
+
+// Returns one of the drops among the readings, if there are any.
+pub fn find(readings: [Reading]) -> Drop? {
+  claim if result is some(drop) {
+    drop.earlier < readings.size
+      and drop.later < readings.size
+      and is_drop(readings[drop.earlier], readings[drop.later])
+  } else {
+    has_no_drop(readings)
+  }
+
+  order = in_spells(readings)
+  var deepest: Size? = none
+  for done, position in order {
+    invariant if deepest is some(at) {
+      is_deepest_so_far(at, order[..done], readings)
+    } else {
+      done == 0
+    }
+
+    invariant every later in 0..done {
+      every earlier in 0..later {
+        not is_drop(readings[order[earlier]], readings[order[later]])
+      }
+    }
+
+    reading = readings[position]
+    if deepest is some(earlier) and readings[earlier].shares_spell(reading) {
+      least = readings[earlier].least()
+      if reading.most_without_thaws() is some(most) and least > most {
+        return Drop { earlier, later: position }
+      }
+
+      if least > reading.least() { continue }
+    }
+
+    deepest = position
+  }
+
+  none
+}
+
+// The positions of the thawed readings, a spell at a time, and earliest first. Of two at the same
+// moment the shallower comes first, so that they never look like a drop.
+fn in_spells(readings: [Reading]) -> List<Size> {
+  claim are_positions(result, readings), is_in_spell_order(result, readings)
+  claim every position, reading in readings {
+    not in_same_spell(reading, reading) or result.has(position)
+  }
+
+  var order = List<Size>()
+  for position, reading in readings {
+    invariant every done in 0..position {
+      not in_same_spell(readings[done], readings[done]) or order.has(done)
+    }
+
+    invariant every member in order {
+      member < readings.size and in_same_spell(readings[member], readings[member])
+    }
+
+    if reading.board is not none and reading.thawed is not none { order.push(position) }
+  }
+
+  order.sort_by(position => {
+    reading = readings[position]
+    (reading.span.from, reading.board_name(), reading.spell_start(), reading.span.to, reading.depth)
+  })
+
+  order
+}
+
+spec fn is_in_spell_order(order: [Size], readings: [Reading]) -> Bool {
+  are_positions(order, readings) and every later in 0..order.size {
+    every earlier in 0..later {
+      (a, b) = (readings[order[earlier]], readings[order[later]])
+      if in_same_spell(a, b) {
+        in_same_spell(readings[order[later - 1]], b)
+          and (a.span.to < b.span.to or (a.span.to == b.span.to and a.depth <= b.depth))
+      }
+    }
+  }
+}
+
+// It's in the spell of the last reading that's done, and none that's done there has a higher least.
+spec fn is_deepest_so_far(deepest: Size, done: [Size], readings: [Reading]) -> Bool {
+  last = done.last() else return false
+  are_positions(done, readings)
+    and done.has(deepest)
+    and (deepest == last or in_same_spell(readings[deepest], readings[last]))
+    and every other in done {
+      if in_same_spell(readings[other], readings[last]) {
+        readings[other].least() <= readings[deepest].least()
+      }
+    }
+}
