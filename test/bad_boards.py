@@ -1,0 +1,83 @@
+#!/usr/bin/env python3
+"""Runs the built program on seasons in which one board is wrong for months.
+
+A board that's swept at each visit reads true, and the stake beside it doesn't. That can make
+thousands of contradictions, which have to be named in good time and by the usual rules.
+"""
+import os
+import re
+import resource
+import signal
+import subprocess
+from datetime import datetime, timedelta
+
+CPU_SECONDS = 10
+HOURS = 167 * 24
+
+
+def stamp(hour):
+    return (datetime(2026, 11, 15) + timedelta(hours=hour)).isoformat(timespec="minutes")
+
+
+def logbook(fallen, stake, step, allowance):
+    lines = ["zone UTC", *allowance, f"sweep stake {stamp(0)}"]
+    for hour in range(step, HOURS + 1, step):
+        lines.append(f"sweep new {stamp(hour - step)}")
+        lines.append(f"read new {stamp(hour)} {fallen[hour] - fallen[hour - step]} 5")
+        lines.append(f"read stake {stamp(hour)} {stake(hour)} 5")
+    return lines + [f"daily {stamp(hour)}" for hour in range(24, HOURS + 1, 24)]
+
+
+def run(name, lines):
+    def limit_cpu():
+        resource.setrlimit(resource.RLIMIT_CORE, (0, 0))
+        resource.setrlimit(resource.RLIMIT_CPU, (CPU_SECONDS, CPU_SECONDS + 1))
+
+    done = subprocess.run(
+        [os.environ["PROGRAM"]],
+        input="\n".join(lines),
+        capture_output=True,
+        encoding="utf-8",
+        preexec_fn=limit_cpu,
+    )
+    assert done.returncode != -signal.SIGXCPU, f"{name}: no answer in {CPU_SECONDS} s of CPU time"
+    assert done.returncode == 1, (name, done.returncode, done.stderr)
+    return done.stdout
+
+
+def checked_report(name, lines):
+    """Checks that each contradiction needs more than it has room for, and shares no reading."""
+    report = run(name, lines)
+    for text in report.split("At least ")[1:]:
+        assert int(text.split()[0]) > int(re.search(r"at most (\d+)", text)[1]), (name, text)
+    cited = re.findall(r"(?:lines?|and) (\d+)", report)
+    assert cited and len(set(cited)) == len(cited), name
+    return report
+
+
+def dies(fallen, day):
+    return lambda hour: fallen[hour] if hour <= day * 24 else 0
+
+
+def melts(fallen, days):
+    return lambda hour: round(fallen[hour] * min(1, (HOURS - hour) / (days * 24)))
+
+
+def is_swept_unlogged(fallen, days):
+    return lambda hour: fallen[hour] - fallen[(hour - 1) // (days * 24) * (days * 24)]
+
+
+# 240 mm falls on every fifth day. Each season has one dispute, from the stake's sweep to this end.
+regular = [hour // 120 * 240 + min(hour % 120, 24) * 10 for hour in range(HOURS + 1)]
+for fault, days, step, plain_end, settled_end in [
+    (dies, 50, 2, "2027-04-30T00:00", "2027-04-30T00:00"),
+    (dies, 50, 1, "2027-04-29T23:00", "2027-04-29T23:00"),
+    (melts, 80, 2, "2027-05-01T00:00", "2027-05-01T00:00"),
+    (melts, 80, 1, "2027-04-30T21:00", "2027-04-30T20:00"),
+    (is_swept_unlogged, 7, 2, "2027-04-25T02:00", "2027-04-25T02:00"),
+    (is_swept_unlogged, 7, 1, "2027-04-25T01:00", "2027-04-25T01:00"),
+]:
+    for allowance, end in [([], plain_end), (["settle 10 30"], settled_end)]:
+        name = f"the stake {fault.__name__}, read every {step} h, allowing {allowance}"
+        report = checked_report(name, logbook(regular, fault(regular, days), step, allowance))
+        assert re.findall(r"use the readings from (\S+) to (\S+)\.", report) == [(stamp(0), end)], name
