@@ -4,7 +4,9 @@
 A board that's swept at each visit reads true, and the stake beside it doesn't. That can make
 thousands of contradictions, which have to be named in good time and by the usual rules.
 """
+import itertools
 import os
+import random
 import re
 import resource
 import signal
@@ -80,4 +82,67 @@ for fault, days, step, plain_end, settled_end in [
     for allowance, end in [([], plain_end), (["settle 10 30"], settled_end)]:
         name = f"the stake {fault.__name__}, read every {step} h, allowing {allowance}"
         report = checked_report(name, logbook(regular, fault(regular, days), step, allowance))
-        assert re.findall(r"use the readings from (\S+) to (\S+)\.", report) == [(stamp(0), end)], name
+        disputes = re.findall(r"use the readings from (\S+) to (\S+)\.", report)
+        assert disputes == [(stamp(0), end)], name
+
+
+def is_stuck(fallen, day):
+    return lambda hour: fallen[min(hour, day * 24)]
+
+
+def sinks(fallen, day):
+    return lambda hour: fallen[hour] if hour <= day * 24 else fallen[hour] // 3
+
+
+def gives_distance(fallen, _):
+    return lambda hour: fallen[-1] - fallen[hour]
+
+
+def cuts_out(fallen, percent):
+    return lambda hour: 0 if rng.randrange(100) < percent else fallen[hour]
+
+
+def is_scaled(fallen, percent):
+    return lambda hour: fallen[hour] * percent // 100
+
+
+def draw_weather():
+    """Returns the snow that had fallen by each hour, in storms or in a steady drizzle."""
+    heaviest, start_chance = rng.choice([(24, 0.02), (12, 0.02), (7, 1)])
+    falls, is_snowing = [], False
+    for _ in range(HOURS):
+        is_snowing = rng.random() < (max(0.92, start_chance) if is_snowing else start_chance)
+        falls.append(rng.randint(0, heaviest) if is_snowing else 0)
+    return [0, *itertools.accumulate(falls)]
+
+
+def named_in(report):
+    return re.sub(r"lines? \d+( and \d+)?:", "", report.partition("\n\n")[2])
+
+
+# Whatever is wrong with the stake, the weather and the allowance, an hourly season is quick.
+rng = random.Random(1)
+thaw = f"thaw {stamp(100)} {stamp(104)}"
+for fault, amounts in [
+    (dies, [20, 50, 80, 120]),
+    (melts, [20, 50, 80, 120]),
+    (is_swept_unlogged, [1, 3, 7, 14]),
+    (is_stuck, [10, 30]),
+    (sinks, [50, 80]),
+    (gives_distance, [None]),
+    (cuts_out, [30, 70]),
+    (is_scaled, [400, 1000]),
+]:
+    for amount in amounts:
+        settle = rng.choice(["settle 10 30", "settle 5 20", "settle 2 50"])
+        for allowance in [[], [settle], [rng.choice(["", settle]), thaw]]:
+            if thaw in allowance and fault is is_stuck:
+                continue  # A thawed stake has no most, so it could be right.
+            name = f"the stake {fault.__name__} ({amount}), allowing {allowance}"
+            fallen = draw_weather()
+            lines = logbook(fallen, fault(fallen, amount), 1, allowance)
+            report = checked_report(name, lines)
+
+    # The order of the lines doesn't change which readings are named.
+    shuffled = [lines[0], *rng.sample(lines[1:], len(lines) - 1)]
+    assert named_in(run(f"{name}, shuffled", shuffled)) == named_in(report), name
