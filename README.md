@@ -160,6 +160,10 @@ years in one logbook take about ten seconds. It also grows with the square of a 
 readings, so one that needs all 4,000 takes 5 to 10 seconds. Settling doubles that, and makes the
 ten years take two or three minutes, so keep a logbook for each season.
 
+A season of 8,000 readings in which one board is wrong for months, as when a sensor dies, a stake
+melts out or sweeps aren't logged, takes about a second or less, with settling or without. It takes
+longer only if a single contradiction needs hundreds of readings.
+
 ## The library
 
 The library is the folder src/, and not the whole project. From your own project, run
@@ -283,6 +287,7 @@ Only tested:
 - That it names a few typos in a season of 4,000 readings in good time, and a season-long
   contradiction too, for patrol routines drawn at random. The typos are tried with settling and
   thaws too, and a board that's left unswept for up to a season.
+- That an hourly season with one bad board takes ten seconds at most, for eight kinds of fault.
 
 The bounds and the disputes are also compared with a model that tries every snowfall on a tiny plot,
 with loss and without, and the stretches with a search that tries every one.

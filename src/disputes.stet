@@ -4,6 +4,7 @@ pub module
 
 part proofs/disputes
 
+import ./groups
 import ./readings {
   Group, Reading, Span, Weather, agree, agree_without_rises, total_least, total_most, are_positions,
   fewer_agree, picked,
@@ -141,16 +142,49 @@ fn in_fixed_order(readings: [Reading], positions: [Size]) -> List<Size> {
   })
 }
 
+// Searches small groups of the readings first, which leaves little for the search of them all.
 fn name_contradictions(readings: [Reading], inside: [Size]) -> List<Contradiction> {
   proved require are_positions(inside, readings)
   claim every found in result { found.is_fair(readings) and is_among(found, inside) }
   claim agree(picked(readings, left_unnamed(inside, result)))
 
-  var named = List<Contradiction>(), unnamed = copy inside
-  loop {
+  var named = List<Contradiction>(), taken = Set<Size>()
+  for group in groups.to_search(readings, inside) {
     invariant every found in named { found.is_fair(readings) and is_among(found, inside) }
-    invariant every position in unnamed { inside.has(position) }
     invariant every position in inside {
+      if taken.has(position) {
+        any found in named { found.names(position) }
+      }
+    }
+
+    free = group.filter(position => not taken.has(position))
+    found = name_until_agreed(readings, in_fixed_order(readings, free))
+    taken.extend(found.flat_map(contradiction => contradiction.positions()))
+    named.append(found)
+  }
+
+  rest = inside.filter(position => not taken.has(position))
+  last = name_until_agreed(readings, rest)
+  proof both_name_enough(named, last, rest, inside, readings)
+  named.append(last)
+
+  spec as_found = named
+  named.sort_by(contradiction => contradiction.start(readings))
+  proof order_names_the_same(as_found, named, inside, readings)
+  named
+}
+
+// Names contradictions that share no reading, until the rest of the chosen readings agree.
+fn name_until_agreed(readings: [Reading], chosen: [Size]) -> List<Contradiction> {
+  proved require are_positions(chosen, readings)
+  claim every found in result { found.is_fair(readings) and is_among(found, chosen) }
+  claim agree(picked(readings, left_unnamed(chosen, result)))
+
+  var named = List<Contradiction>(), unnamed = copy chosen
+  loop {
+    invariant every found in named { found.is_fair(readings) and is_among(found, chosen) }
+    invariant every position in unnamed { chosen.has(position) }
+    invariant every position in chosen {
       unnamed.has(position) or any found in named { found.names(position) }
     }
 
@@ -171,16 +205,35 @@ fn name_contradictions(readings: [Reading], inside: [Size]) -> List<Contradictio
     named.append(found)
   }
 
-  in_order = named.sorted_by(contradiction => contradiction.start(readings))
-  proof fewer_positions_agree(readings, unnamed, left_unnamed(inside, in_order))
-  in_order
+  proof fewer_positions_agree(readings, unnamed, left_unnamed(chosen, named))
+  named
 }
 
 fn refined(readings: [Reading], rough: Contradiction) -> Contradiction {
   proved require rough.is_real(readings)
   claim result.is_fair(readings), is_among(result, rough.named())
 
-  plainest(readings, smallest_within(readings, rough))
+  plainest(readings, smallest_within(readings, shortened(readings, rough)))
+}
+
+// Leaves out whole groups of readings that the others contradict one another without. A rough
+// contradiction may have a thousand readings and need two, and each try takes a search.
+fn shortened(readings: [Reading], rough: Contradiction) -> Contradiction {
+  proved require rough.is_real(readings)
+  claim result.is_real(readings), is_among(result, rough.named())
+
+  var shortest = copy rough
+  for group in groups.to_leave_out(in_fixed_order(readings, rough.positions())) {
+    invariant shortest.is_real(readings) and is_among(shortest, rough.named())
+
+    left_out = Set.of(group)
+    suspects = shortest.positions()
+    others = in_fixed_order(readings, suspects.filter(position => not left_out.has(position)))
+    if others.size == suspects.size { continue }
+    if contradictions_among(readings, others).first() is some(shorter) { shortest = shorter }
+  }
+
+  shortest
 }
 
 // Leaves out each reading that the others contradict one another without.

@@ -116,3 +116,13 @@ test "the order of the readings doesn't change which are named" (drawn: List<Dra
   readings = drawn.map(one => one.reading())
   expect named_readings(readings) == named_readings(readings.reversed())
 }
+
+test "a dispute that's searched in groups names no reading twice, whatever the order" (
+  drawn: [Drawn; 100],
+) {
+  readings = drawn[..].map(one => one.reading())
+  named =
+    find(readings).flat_map(dispute => dispute.contradictions).flat_map(found => found.positions())
+  expect Set.of(named).size == named.size
+  expect named_readings(readings) == named_readings(readings.reversed())
+}

@@ -15,6 +15,40 @@ proof fn fewer_positions_agree(all: [Reading], more: [Size], fewer: [Size]) {
   claim if agree(picked(all, more)) { agree(picked(all, fewer)) }
 }
 
+proof fn both_name_enough(
+  first: [Contradiction],
+  last: [Contradiction],
+  rest: [Size],
+  inside: [Size],
+  all: [Reading],
+) {
+  require are_positions(inside, all), every position in rest { inside.has(position) }
+  require every position in inside {
+    rest.has(position) or any found in first { found.names(position) }
+  }
+
+  require every found in first { is_among(found, inside) }
+  require every found in last { is_among(found, rest) }
+  require agree(picked(all, left_unnamed(rest, last)))
+  claim every found in first + last { is_among(found, inside) }
+  claim agree(picked(all, left_unnamed(inside, first + last)))
+
+  fewer_positions_agree(all, left_unnamed(rest, last), left_unnamed(inside, first + last))
+}
+
+proof fn order_names_the_same(
+  named: [Contradiction],
+  in_order: [Contradiction],
+  inside: [Size],
+  all: [Reading],
+) {
+  require are_positions(inside, all), is_permutation(in_order, named)
+  require agree(picked(all, left_unnamed(inside, named)))
+  claim agree(picked(all, left_unnamed(inside, in_order)))
+
+  fewer_positions_agree(all, left_unnamed(inside, named), left_unnamed(inside, in_order))
+}
+
 proof fn still_needs(larger: Contradiction, smaller: Contradiction, spare: Int, all: [Reading]) {
   require larger.needs(spare, all), is_among(smaller, larger.named())
   claim smaller.needs(spare, all)
