@@ -348,6 +348,65 @@ test "an overnight window gives no figure across a day with no hours and no shut
   })
 }
 
+test "an overnight window that ends at noon or later needs that day's lift hours" with scenarios {
+  input = """
+    zone America/Denver
+    lifts 2027-01-04T08:30 2027-01-04T16:00
+    sweep new 2027-01-04T16:00
+    read new 2027-01-05T16:00 300 5
+    sweep new 2027-01-05T16:00
+    read new 2027-01-05T22:00 10 5
+    overnight 2027-01-04T22:00
+    overnight 2027-01-05T11:59
+    overnight 2027-01-05T12:00
+    overnight 2027-01-05T22:00
+    daily 2027-01-05T22:00
+    """
+
+  stdout = """
+    window     from              to                advertise  could have fallen
+    overnight  2027-01-04T16:00  2027-01-04T22:00       0 mm  0 to 305 mm
+    overnight  2027-01-04T16:00  2027-01-05T11:59       0 mm  0 to 305 mm
+    overnight  -                 2027-01-05T12:00          -  unknown: no lift hours for 2027-01-05
+    overnight  -                 2027-01-05T22:00          -  unknown: no lift hours for 2027-01-05
+    daily      2027-01-04T22:00  2027-01-05T22:00       5 mm  5 to 320 mm
+
+    """
+
+  with_tool(() => {
+    expect run_command("", input: input) == CommandResult { stdout }
+  })
+}
+
+test "an evening has a figure once its day has lift hours or a shut mark" with scenarios {
+  input = """
+    zone America/Denver
+    lifts 2027-01-04T08:30 2027-01-04T16:00
+    advertise in
+    sweep new 2027-01-04T16:00
+    read new 2027-01-05T16:00 300 5
+    sweep new 2027-01-05T16:00
+    read new 2027-01-05T22:00 10 5
+    shut 2027-01-05
+    lifts 2027-01-06T08:30 2027-01-06T16:00-0700
+    sweep new 2027-01-06T23:00Z
+    read new 2027-01-06T22:00:00 30 5
+    overnight 2027-01-05T22:00
+    overnight 2027-01-06T22:00-07:00
+    """
+
+  stdout = """
+    window     from              to                advertise  could have fallen
+    overnight  2027-01-04T16:00  2027-01-05T22:00      11 in  300 to 320 mm
+    overnight  2027-01-06T16:00  2027-01-06T22:00      trace  25 to 35 mm
+
+    """
+
+  with_tool(() => {
+    expect run_command("", input: input) == CommandResult { stdout }
+  })
+}
+
 test "night skiing past midnight doesn't count as the next day's hours" with scenarios {
   input = """
     zone America/Denver
