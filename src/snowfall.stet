@@ -208,6 +208,14 @@ pub proof fn overnight_takes_in_no_unknown_day(records: Records, at: Moment, dat
   }
 }
 
+// From noon on, the lifts may have run and closed that day, so a figure needs to know if they did.
+pub proof fn late_overnight_knows_its_day(records: Records, at: Moment) {
+  claim if Season(records) returns season and season.figure(:overnight(at)) returns :bounded(_, _) {
+    end = records.resort.to_local(at)
+    if end.time.hour >= 12 { records.accounts_for(end.date) }
+  }
+}
+
 // This is what really happened: the snow fell so, and `held` has the true depth at each
 // measurement. Each is within its tolerance, no board lost more than is allowed, and none gained
 // more than fell.

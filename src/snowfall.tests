@@ -275,3 +275,32 @@ test "an overnight figure never takes in a whole day with neither lift hours nor
     }
   }
 }
+
+test "a day's missing lift hours are noticed just from noon on, by the resort's clocks" (
+  left_out: DayOfWeek,
+  opening: HourOfDay,
+  length: HourOfDay,
+) {
+  for (name, first_day) in weeks {
+    resort = tzdata.load(name) else panic("that's a zone")
+    first = Date.parse(first_day) else panic("that's a date")
+    days = List.filled_by(8, count => resort.start_of_day(days_after(first, count - 1)))
+    lift_hours = days.map(day => Span {
+      from: day + 1h * opening,
+      to: day + 1h * (opening + max(length - 2, 1)),
+    })
+
+    date = days_after(first, left_out)
+    season = Season(Records {
+      resort,
+      lift_hours: lift_hours.filter(open => resort.to_local(open.from).date != date),
+    })
+
+    for count in 0..25 * 4 {
+      end = resort.start_of_day(date) + 15m * count
+      local = resort.to_local(end)
+      if local.date != date { continue }
+      expect (season.figure(:overnight(end)) == :no_lift_hours(date)) == (local.time.hour >= 12)
+    }
+  }
+}
