@@ -33,6 +33,7 @@
     less than 1 of the unit.
 15. A thaw never excuses a drop between two readings that both come after it. The logbook allows no
     greater loss there than settling does.
+16. An overnight figure that ends at noon or later has lift hours or a shut mark for that day.
 
 ## Other rules
 - A board that's read and swept at the same moment was read first, whichever line comes first.
@@ -56,7 +57,8 @@
   light. The order of the lines doesn't change which are named, except among readings with the same
   span, depth and tolerance.
 - A window of no length has exactly 0 mm, even in a dispute. So does an overnight window that ends
-  at the very moment of closing.
+  at the very moment of closing, unless it needs lift hours for that day and has none.
+- An overnight window with no earlier closing says so, even if its day has no lift hours.
 - An overnight window that ends while the lifts are running still starts at the closing before.
 - A stop in the middle of the day is a closing, if no lift runs on. Hours of no length are no run,
   and no opening.

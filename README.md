@@ -50,9 +50,14 @@ reading, and strike out its sweeps if you strike out its only reading. A sweep t
 can't be noticed, and can make a figure too high.
 
 An overnight window needs to know what the lifts did. Every local date from that of the last closing
-through the day before the window ends must have a lift opening on it, or be marked shut. Otherwise
-its row has no start and no figure, and says `unknown: no lift hours for 2027-01-07` with the
-earliest such date, even if the window is disputed too. That doesn't change the exit code.
+through the day before the window ends must have a lift opening on it, or be marked shut. So must the
+day on which it ends, if that's at noon or later by the resort's clocks. Otherwise its row has no
+start and no figure, and says `unknown: no lift hours for 2027-01-07` with the earliest such date,
+even if the window is disputed too. That doesn't change the exit code.
+
+A window that ends before noon can't notice that its own day's hours are missing. Hours that open
+just after midnight count as that day's, so enter night skiing as one entry. If it's split at
+midnight, the second part would hide that the next day's hours are missing.
 
 ### Advertising in centimeters or inches
 
@@ -268,9 +273,8 @@ Proved about times:
 - An overnight window starts at the last moment when a lift stopped and no other ran on. The hours
   that begin on a shut day don't count.
 - An overnight window has a figure only if each date has a lift opening or a shut mark, from the day
-  of the closing through the day before the window ends. Otherwise the earliest that has neither is
-  named. The day on which it ends isn't checked, so enter that day's hours before you ask for an
-  evening's figure.
+  of the closing through the day before the window ends, and that day too if it ends at noon or
+  later. Otherwise the earliest that has neither is named.
 - A daily window starts when the resort's clocks last showed the same time on the day before. If
   they skipped that time, it starts when they would have shown it. This is proved where the clocks
   changed at most once in the last two days, and by at most a day.

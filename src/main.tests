@@ -991,6 +991,13 @@ test "the first and last dates work" with scenarios {
   })
 }
 
+test "the last evening that there is needs its lift hours too" with scenarios {
+  input = "zone UTC\nlifts 9999-12-30T09:00 9999-12-30T16:00\novernight 9999-12-31T23:59"
+  with_tool(() => {
+    expect run_command("", input: input).stdout.ends_with("no lift hours for 9999-12-31\n")
+  })
+}
+
 fn refusal(message: Str) -> CommandResult {
   CommandResult { exit_code: 2, stderr: "snowfall: {message}\n" }
 }

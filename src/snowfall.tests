@@ -83,12 +83,13 @@ test "nothing is advertised without a closing, or from disputed readings" {
   expect season.figure(each(:overnight(hour(10)), :daily(hour(10)))).advertised() is none
 }
 
-test "a day with no lift hours is reported before a dispute, unless the window ends on it" {
+test "a day with no lift hours is reported before a dispute, unless the window ends that morning" {
   var records = Records { ..records_of([(60, 100)]), lift_hours: [hours(9, 16)] }
   records.measurements.push(Measurement { board: "new", at: hour(5), depth: 200, tolerance: 5 })
   season = Season(records)
-  expect season.figure(:overnight(hour(47))) == :disputed(hours(16, 47))
-  expect season.figure(:overnight(hour(each(48, 100)))) == :no_lift_hours(Date.from_day_number(1))
+  expect season.figure(:overnight(hour(35))) == :disputed(hours(16, 35))
+  expect season.figure(:overnight(hour(each(36, 47, 48, 60, 100))))
+    == :no_lift_hours(Date.from_day_number(1))
   expect season.figure(:overnight(hour(48))).advertised() is none
   expect season.figure(:storm(hours(16, 54))) == :disputed(hours(16, 54))
 }
