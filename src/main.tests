@@ -1019,6 +1019,38 @@ test "input that can't be used is refused, with nothing printed" with scenarios 
   })
 }
 
+test "a hyphen for the colon is refused" with scenarios {
+  input = """
+    zone America/Denver
+    lifts 2027-01-04T08:30 2027-01-04T16-00
+    sweep new 2027-01-04T09:00
+    read new 2027-01-04T16:00 200 5
+    sweep new 2027-01-04T16:00
+    read new 2027-01-05T06:00 20 5
+    overnight 2027-01-05T06:00
+    """
+
+  with_tool(() => {
+    expect run_command("", input: input)
+      == refusal("line 2: 2027-01-04T16-00 has an hour with no minutes")
+  })
+}
+
+test "an offset with no minutes is refused" with scenarios {
+  input = """
+    zone America/Denver
+    lifts 2027-01-04T08:30 2027-01-04T16:00
+    sweep new 2027-01-04T16:00
+    read new 2027-01-05T06:00-00 20 5
+    overnight 2027-01-05T06:00
+    """
+
+  with_tool(() => {
+    expect run_command("", input: input)
+      == refusal("line 4: 2027-01-05T06:00-00 has an hour with no minutes")
+  })
+}
+
 test "a sweep of a board that's never read is refused" with scenarios {
   input = """
     zone America/Denver
