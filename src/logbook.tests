@@ -108,3 +108,65 @@ test "a time is never guessed when the clocks change" {
     == "2: the clocks show 2026-11-01T01:30 twice, so add -06:00 or -07:00"
   expect entry_complaint("daily 2026-11-01T01:30-07:00") == "none"
 }
+
+test "a time is refused just when its clock time or its offset has no minutes" {
+  (date, clock, clock_has_minutes) = each(
+    ("2027-01-04", "16", false),
+    ("2027-01-04", "24", false),
+    ("2027-01-04", "16:00", true),
+    ("2027-01-04", "16:00:05", true),
+    ("2027-01-04", "16:00:05,25", true),
+    ("2027-W01-1", "16", false),
+    ("2027-004", "16:00", true),
+    ("20270104", "16", false),
+    ("20270104", "1600", true),
+    ("20270104", "160005.5", true),
+  )
+
+  (offset, offset_is_whole) = each(
+    ("", true),
+    ("Z", true),
+    ("z", true),
+    ("-07:00", true),
+    ("-0700", true),
+    ("+05:30", true),
+    ("Z[Etc/GMT-7]", true),
+    ("-07:00[America/Denver]", true),
+    ("-00", false),
+    ("+01", false),
+    ("-07[America/Denver]", false),
+    ("+08[GMT+08:00]", false),
+  )
+
+  word = "{date}T{clock}{offset}"
+  entry = each(
+    "sweep a {word}",
+    "read a {word} 5 1",
+    "lifts 2027-01-04T00:00 {word}",
+    "thaw {word} 2027-02-01T00:00",
+    "overnight {word}",
+    "daily {word}",
+    "storm {word} 2027-02-01T00:00",
+  )
+
+  expect entry_complaint(entry)
+    == if clock_has_minutes and offset_is_whole {
+      "none"
+    } else {
+      "2: {word} has an hour with no minutes"
+    }
+}
+
+test "a slip in a time's punctuation never moves it" {
+  word = each("2027-01-04T16:00", "2027-01-04T16:00:00", "2027-01-04T16:30:15", "2027-01-04T06:07")
+  slip = each("", "-", "+", ":", ".", ",", ";", "/", "T", "Z")
+  meant = parse("zone America/Denver\ndaily {word}").windows
+  for at, byte in word.bytes {
+    if byte.is_digit() { continue }
+    book = parse("zone America/Denver\ndaily {word[..at]}{slip}{word[at + 1..]}") catch _ {
+      continue
+    }
+
+    expect book.windows == meant
+  }
+}
