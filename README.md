@@ -42,7 +42,9 @@ and `#` starts a comment. The zone comes first, and the rest may be in any order
 | `daily TIME` | A window from the same clock time on the day before up to TIME |
 | `storm FROM TO` | A window between any two times |
 
-A time is local, as in `2027-01-05T06:00`, unless it ends with an offset such as `-07:00`.
+A time is local, as in `2027-01-05T06:00`, unless it ends with an offset such as `-07:00`, `-0700`
+or `Z`. An hour with no minutes is refused, on the clock or in the offset, as in `T16`, `T16-00` or
+`T06:00-00`.
 
 Board names have to match exactly. A logbook in which a board is swept but never read is refused,
 since that's what a mistyped name looks like. So keep a new board's sweep under `#` until its first

@@ -145,6 +145,10 @@ fn parse_time(word: Str, resort: Zone) -> Moment fails Mistake {
   parsed = (if word.has('T') { zone.parse_iso8601(word) } else { none })
     else fail Mistake { message: "{word} isn't a time such as 2027-01-05T06:00" }
 
+  if has_bare_hour(word) {
+    fail Mistake { message: "{word} has an hour with no minutes" }
+  }
+
   match parsed.moment_in(resort) {
     :unique(moment) => moment
     :skipped(_, _) => fail Mistake { message: "the clocks skip {word}" }
@@ -153,4 +157,15 @@ fn parse_time(word: Str, resort: Zone) -> Moment fails Mistake {
       fail Mistake { message: "the clocks show {word} twice, so add {offsets}" }
     }
   }
+}
+
+const before_clock = ascii_set("Tt")
+const before_offset = ascii_set("+-Zz")
+
+// Whether the clock time or the offset of an ISO 8601 time is just an hour. The standard allows
+// that, but then T16-00, a slip for T16:00, would be 16:00 in UTC.
+fn has_bare_hour(word: Str) -> Bool {
+  (untagged, _) = word.cut('[')  // A tag such as [Etc/GMT-7] is never read.
+  clock_and_offset = untagged.split_in(before_clock).last() else panic("a split has a part")
+  clock_and_offset.split_in(before_offset).any(part => part.size == 2)
 }
