@@ -972,6 +972,35 @@ test "the example in inches advertises no more than is proved" with scenarios {
   })
 }
 
+test "a lone carriage return ends a line and its comment, and is counted" with scenarios {
+  lines: List<Text> = [
+    "# January\r",
+    "zone America/Denver\r\n",
+    "lifts 2027-01-04T08:30 2027-01-04T16:00\r\n",
+    "sweep new 2027-01-04T16:00  # at closing\r",
+    "read new 2027-01-05T06:00 100 5\r\r",
+    "sweep storm 2027-01-04T16:00\n",
+    "read storm 2027-01-05T06:00 50 5\r",
+    "overnight 2027-01-05T06:00\r",
+  ]
+
+  stdout = """
+    window     from              to                advertise  could have fallen
+    overnight  2027-01-04T16:00  2027-01-05T06:00          -  unknown: the readings contradict each other
+
+    No figure can use the readings from 2027-01-04T16:00 to 2027-01-05T06:00.
+      At least 95 mm fell according to
+        line 5: board new, 100 ± 5 mm from 2027-01-04T16:00 to 2027-01-05T06:00
+      but there's room for at most 55 mm in
+        line 8: board storm, 50 ± 5 mm from 2027-01-04T16:00 to 2027-01-05T06:00
+
+    """
+
+  with_tool(() => {
+    expect run_command("", input: lines.join("")) == disputed(stdout)
+  })
+}
+
 test "seconds and offsets are printed where they're needed" with scenarios {
   input = "zone America/Denver\nstorm 2026-11-01T01:30-07:00 2026-11-01T06:00:15.5"
   with_tool(() => {
