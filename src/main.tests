@@ -1001,6 +1001,33 @@ test "a lone carriage return ends a line and its comment, and is counted" with s
   })
 }
 
+table LineEnding  | text: Str {
+  line_feed       | "\n"
+  carriage_return | "\r"
+  both            | "\r\n"
+}
+
+// The report, or the complaint with its line number.
+fn outcome(text: Str) -> Text {
+  book = logbook.parse(text) catch bad { return "line {bad.number}: {bad.message}" }
+  report.write(book, Season(book.records))
+}
+
+test "which line endings a logbook has never changes its report" (endings: [LineEnding; 7]) {
+  plain: Text =
+    each(january, settling, inches, january.replace("330 10", "130 10"), "{january}snow")
+  var mixed = ""
+  for at, line in plain.lines() {
+    mixed.add(line)
+
+    // A line feed straight after a carriage return would join it in one ending.
+    ending = endings[at % endings.size]
+    mixed.add(if mixed.ends_with("\r") and ending == :line_feed { "\r\n" } else { ending.text })
+  }
+
+  expect outcome(mixed) == outcome(plain)
+}
+
 test "seconds and offsets are printed where they're needed" with scenarios {
   input = "zone America/Denver\nstorm 2026-11-01T01:30-07:00 2026-11-01T06:00:15.5"
   with_tool(() => {
