@@ -34,6 +34,7 @@
 15. A thaw never excuses a drop between two readings that both come after it. The logbook allows no
     greater loss there than settling does.
 16. An overnight figure that ends at noon or later has lift hours or a shut mark for that day.
+17. Which line endings a logbook has never changes its report.
 
 ## Other rules
 - A board that's read and swept at the same moment was read first, whichever line comes first.

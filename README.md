@@ -26,7 +26,8 @@ prints
 The last window has no most, because nothing measured its last six hours.
 
 The command reads a logbook from the named file, or from standard input. Each line has one entry,
-and `#` starts a comment. The zone comes first, and the rest may be in any order.
+and `#` starts a comment. The zone comes first, and the rest may be in any order. A line ends with
+a line feed, a carriage return, or a carriage return and then a line feed.
 
 | Entry | Meaning |
 |-|-|
@@ -289,6 +290,7 @@ Only tested:
 - That each real time zone meets the condition for daily windows, from 1800 to 2100.
 - The command: reading the logbook, the exit code and writing the report, including each amount and
   its unit, and the totals and lines of a contradiction.
+- That an hour with no minutes is refused, and that line endings never change a report.
 - That the program finishes and doesn't crash, on damaged input and on two years of readings.
 - That it names a few typos in a season of 4,000 readings in good time, and a season-long
   contradiction too, for patrol routines drawn at random. The typos are tried with settling and

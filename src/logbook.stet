@@ -27,7 +27,8 @@ const zone_comes_first = "the first entry has to name the time zone, as in: zone
 
 pub fn parse(text: Str) -> Logbook fails BadLine {
   var found: Logbook? = none
-  for index, line in text.trim_prefix("\u{feff}").lines() {
+  with_line_feeds = text.trim_prefix("\u{feff}").replace("\r\n", "\n").replace("\r", "\n")
+  for index, line in with_line_feeds.lines() {
     (entry, _) = line.cut('#')
     words = entry.words().list()
     if words.is_empty() { continue }
