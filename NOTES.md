@@ -1,15 +1,7 @@
 # Notes
 
-## Open questions
-- **May a figure in centimeters or inches be rounded up?** The ticket for `advertise` asks for the
-  whole number that's "as near to the figure in millimeters as it can be, and to the lower on a
-  tie". Where the nearest is above the figure, that clashes with SPEC.md and rule 1: readings that
-  prove 148 mm would advertise 15 cm. So a figure is always rounded down, to the nearest that the
-  readings prove. 148 mm is `14 cm`, and 9 mm in centimeters or 25 mm in inches is `trace`. Every
-  example in the ticket comes out as it says. To round up, the owner would have to loosen rule 1.
-
 ## Rules that must always hold
-1. The advertised figure never exceeds what the readings prove, in any unit.
+1. The advertised figure never exceeds what the readings prove, in any unit. It's never rounded up.
 2. The bounds are whole millimeters, and they are the least and the most that could have fallen by
    the readings that overlap no dispute: if those are right, the truth is never outside the bounds,
    and they're no wider than those readings and their rises force them to be.
