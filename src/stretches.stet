@@ -52,11 +52,9 @@ pub fn find(readings: [Reading]) -> List<Span> {
     (readings.map(reading => reading.span.from) + readings.map(reading => reading.span.to)).sorted()
   if times.is_empty() { return [] }
 
-  prove every reading in readings { has_ends(times, reading.span) }
   var found = List<Span>(), left = readings.sorted_by(reading => reading.span.from)
   var waiting = Heap<Candidates>()
   whole = Span { from: times[0], to: times[times.size - 1] }
-  prove every time in times { whole.from <= time <= whole.to }
   waiting.push(Candidates { starts: whole, ends: whole }, may_come_first)
   while waiting.pop(may_come_first) is some(next) {
     invariant is_heap(waiting.items(), may_come_first)

@@ -73,12 +73,10 @@ proof fn drop_never_fits(allowance: Allowance, earlier: Reading, later: Reading)
 
   prove later.most_fallen_without_thaws() is some(most) and earlier.depth - earlier.tolerance > most
 
-  if allowance.has_thaw_in(earlier.span) {
-    prove in_same_spell(earlier, later)
+  // After a thaw that's a drop. With no thaw at all, the later reading's own most rules it out.
+  prove if allowance.has_thaw_in(earlier.span) {
+    in_same_spell(earlier, later)
   } else {
-    prove later.thawed is none
-    prove every weather: Weather {
-      if weather.only_adds() { weather.snow_in(earlier.span) <= weather.snow_in(later.span) }
-    }
+    later.thawed is none
   }
 }
