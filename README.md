@@ -53,10 +53,10 @@ reading, and strike out its sweeps if you strike out its only reading. A sweep t
 can't be noticed, and can make a figure too high.
 
 An overnight window needs to know what the lifts did. Every local date from that of the last closing
-through the day before the window ends must have a lift opening on it, or be marked shut. So must the
-day on which it ends, if that's at noon or later by the resort's clocks. Otherwise its row has no
-start and no figure, and says `unknown: no lift hours for 2027-01-07` with the earliest such date,
-even if the window is disputed too. That doesn't change the exit code.
+through the day before the window ends must have a lift opening on it, or be marked shut. So must
+the day on which it ends, if that's at noon or later by the resort's clocks. Otherwise its row has
+no start and no figure, and says `unknown: no lift hours for 2027-01-07` with the earliest such
+date, even if the window is disputed too. That doesn't change the exit code.
 
 A window that ends before noon can't notice that its own day's hours are missing. Hours that open
 just after midnight count as that day's, so enter night skiing as one entry. If it's split at
@@ -108,10 +108,10 @@ them. 500 ± 10 at closing and 650 ± 10 next morning advertise 130 mm, whatever
 two readings at the same moment, the deeper counts as the later.
 
 A thaw doesn't excuse a *drop* that comes after it. Take two readings of a board, at different times
-since the same sweep, where a thaw overlaps the earlier one's span and none overlaps the time between
-them. They contradict each other if the earlier one's least is above the most that the later would
-have without thaws. That narrows no bounds, and **a thawed board checks only its own readings**. It
-has no most until it's swept, so it can't show that another board reads too high.
+since the same sweep, where a thaw overlaps the earlier one's span and none overlaps the time
+between them. They contradict each other if the earlier one's least is above the most that the later
+would have without thaws. That narrows no bounds, and **a thawed board checks only its own
+readings**. It has no most until it's swept, so it can't show that another board reads too high.
 
 Allow for no more than the boards really lose, because **an allowance can hide a typo**: a wrong
 reading may then contradict nothing, and make a figure too high. **Snow that's blown onto a board
@@ -169,8 +169,8 @@ readings, so one that needs all 4,000 takes 5 to 10 seconds. Settling doubles th
 ten years take two or three minutes, so keep a logbook for each season.
 
 A season of 8,000 readings in which one board is wrong for months, as when a sensor dies, a stake
-melts out or sweeps aren't logged, takes about a second or less, with settling or without. It takes
-longer only if a single contradiction needs hundreds of readings.
+melts out or sweeps aren't logged, takes about a second or less, with settling or without. It can
+take a few seconds if some of its contradictions need hundreds of readings.
 
 ## The library
 
@@ -248,11 +248,13 @@ Proved about units:
 Proved about loss:
 - Each reading's most follows the rules above for settling and thaws, and the rise between any two
   readings of a board since the same sweep counts.
-- If a board drops by more than settling allows, with no thaw between the two readings, there's a
-  dispute and no figure uses them both, whatever thaws came before.
+- Take two readings of a board since the same sweep, with some time and no thaw between them. If the
+  earlier one's least is above the most that the later would have without thaws, there's a dispute
+  and no figure uses them both, whatever thaws came before.
 - If the readings are within tolerance, no board loses more than the records allow and none gains
-  more than fell, there's no dispute, and the snow that fell is within every window's bounds. Between
-  thaws, the records allow a board to lose only the share that settling may take since its sweep.
+  more than fell, there's no dispute, and the snow that fell is within every window's bounds. From
+  one thaw to the next, a board may lose only the share of its depth that settling allows since its
+  sweep.
 - Where readings agree, a higher rate or limit, or more or longer thaws, never make a dispute, take
   a figure away, raise an advertised figure or lower a most.
 
