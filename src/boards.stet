@@ -58,10 +58,13 @@ pub spec fn are_readings_of(
       and found[position].span.to == measurement.at
       and found[position].depth == measurement.depth
       and found[position].tolerance == measurement.tolerance
-      and found[position].share_left == allowance.sure_share(found[position].span)
-      and allowance.is_thawed(found[position].thawed, found[position].span)
+      and allowance.is_applied_to(found[position])
       and found[position].board
-        == if found[position].share_left < whole_share { measurement.board } else { none }
+        == if found[position].share_left < whole_share or found[position].thawed is not none {
+          measurement.board
+        } else {
+          none
+        }
   }
 }
 
@@ -81,16 +84,12 @@ pub fn to_readings(
   for position, measurement in measurements {
     swept = last_sweep(in_order, measurement) else fail NeverSwept { position }
     span = Span { from: swept, to: measurement.at }
-    share_left = allowance.share_left(span)
-    found.push(Reading {
-      span,
-      depth: measurement.depth,
-      tolerance: measurement.tolerance,
-      share_left,
-      // If the board can't have lost anything, its rises follow from its readings.
-      board: if share_left < whole_share { measurement.board } else { none },
-      thawed: allowance.thawed(span),
-    })
+    var reading =
+      allowance.reading(measurement.board, span, measurement.depth, measurement.tolerance)
+
+    // If the board can't have lost anything, its rises follow from its readings.
+    if not reading.may_have_lost_snow() { reading.board = none }
+    found.push(reading)
   }
 
   read_boards = Set.of(measurements.map(measurement => measurement.board))

@@ -34,10 +34,7 @@ pub fn find(readings: [Reading]) -> Drop? {
     reading = readings[position]
     if deepest is some(earlier) and readings[earlier].shares_spell(reading) {
       least = readings[earlier].least()
-      if reading.most_without_thaws() is some(most) and least > most {
-        return Drop { earlier, later: position }
-      }
-
+      if least > reading.most_without_thaws() { return Drop { earlier, later: position } }
       if least > reading.least() { continue }
     }
 

@@ -2,7 +2,7 @@
 
 pub module
 
-import ./readings { Reading, Share, Span, Thawed, share_time, whole_share }
+import ./readings { Millimeters, Reading, Share, Span, Thawed, share_time, whole_share }
 
 pub type Percent = Int where 0 <= it <= 99
 
@@ -13,11 +13,25 @@ pub data Settling { rate: Percent, limit: Percent }
 // What the forecaster allows for. Every board may have lost any amount during a thaw.
 pub data Allowance { settling: Settling? = none, thaws: List<Span> = [] }
 
-// How much of the snow that fell in the span is sure to be on a board that was swept at its start.
-pub fn Allowance.share_left(self, span: Span) -> Share {
-  claim result == @sure_share(span)
+// A reading of a board that was swept at the span's start, with all that the board may have lost.
+pub fn Allowance.reading(
+  self,
+  take board: Text,
+  span: Span,
+  depth: Millimeters,
+  tolerance: Millimeters,
+) -> Reading {
+  Reading { span, depth, tolerance, share_left: @share_left(span), board, thawed: @thawed(span) }
+}
 
-  if @thaws.any(thaw => thaw.overlaps(span)) { 0 } else { @share_without_thaws(span) }
+// How much of the snow that fell in the span is sure to be left after settling, on a board that was
+// swept at its start. It takes no account of thaws.
+pub fn Allowance.share_left(self, span: Span) -> Share {
+  claim result == @sure_share_without_thaws(span)
+
+  settling = @settling else return whole_share
+  hours = (span.to - span.from).micros().ceil_div(1h.micros())
+  whole_share - min(settling.rate * hours, settling.limit * 24)
 }
 
 // Returns none if no thaw overlaps the span.
@@ -25,15 +39,7 @@ pub fn Allowance.thawed(self, span: Span) -> Thawed? {
   claim @is_thawed(result, span)
 
   last_end = try @thaws.filter(thaw => thaw.overlaps(span)).map(thaw => thaw.to).max()
-  Thawed { until: min(last_end, span.to), share_left: @share_without_thaws(span) }
-}
-
-fn Allowance.share_without_thaws(self, span: Span) -> Share {
-  claim result == @sure_share_without_thaws(span)
-
-  settling = @settling else return whole_share
-  hours = (span.to - span.from).micros().ceil_div(1h.micros())
-  whole_share - min(settling.rate * hours, settling.limit * 24)
+  Thawed { until: min(last_end, span.to) }
 }
 
 pub spec fn hours_begun(span: Span) -> Int {
@@ -44,10 +50,6 @@ pub spec fn Allowance.has_thaw_in(self, span: Span) -> Bool {
   any thaw in @thaws { share_time(thaw, span) }
 }
 
-pub spec fn Allowance.sure_share(self, span: Span) -> Int {
-  if @has_thaw_in(span) { 0 } else { @sure_share_without_thaws(span) }
-}
-
 pub spec fn Allowance.sure_share_without_thaws(self, span: Span) -> Int {
   settling = @settling else return 2400
   max(2400 - settling.rate * hours_begun(span), 24 * (100 - settling.limit))
@@ -55,13 +57,18 @@ pub spec fn Allowance.sure_share_without_thaws(self, span: Span) -> Int {
 
 pub spec fn Allowance.is_thawed(self, thawed: Thawed?, span: Span) -> Bool {
   known = thawed else return not @has_thaw_in(span)
-  known.share_left == @sure_share_without_thaws(span)
-    and (any thaw in @thaws {
-      share_time(thaw, span) and min(thaw.to, span.to) == known.until
-    })
+  (any thaw in @thaws {
+    share_time(thaw, span) and min(thaw.to, span.to) == known.until
+  })
     and every thaw in @thaws {
       if share_time(thaw, span) { min(thaw.to, span.to) <= known.until }
     }
+}
+
+// The reading allows for just the loss that this does.
+pub spec fn Allowance.is_applied_to(self, reading: Reading) -> Bool {
+  reading.share_left == @sure_share_without_thaws(reading.span)
+    and @is_thawed(reading.thawed, reading.span)
 }
 
 // A board that holds this much of what fell in the span has lost no more than is allowed.
@@ -96,7 +103,7 @@ pub spec fn Allowance.is_between_thaws(self, earlier: Span, later: Span) -> Bool
 }
 
 pub proof fn permitted_loss_fits(allowance: Allowance, reading: Reading, fallen: Int, held: Int) {
-  require reading.share_left == allowance.sure_share(reading.span)
+  require allowance.is_applied_to(reading)
   require allowance.permits(reading.span, fallen, held), held <= reading.depth + reading.tolerance
   claim if reading.most_fallen() is some(most) { fallen <= most }
 }
@@ -118,5 +125,8 @@ pub proof fn share_never_grows(
   longer: Span,
 ) {
   require looser.covers(stricter), shorter.is_inside(longer)
-  claim looser.sure_share(longer) <= stricter.sure_share(shorter) <= whole_share
+  claim looser.sure_share_without_thaws(longer)
+    <= stricter.sure_share_without_thaws(shorter)
+    <= whole_share
+  claim if stricter.has_thaw_in(shorter) { looser.has_thaw_in(longer) }
 }

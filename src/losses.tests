@@ -25,17 +25,33 @@ test "nothing is lost with no allowance, or with a rate or a limit of 0" {
     == whole_share
 }
 
+// The most that could have fallen on a board that holds 120 mm.
+fn most_in(allowance: Allowance, span: Span) -> Int? { allowance.reading("a", span, 120, 0).most() }
+
 test "a thaw may take everything, unless it only touches the span or has no length" {
   allowance = Allowance { thaws: [hours(30, 40), hours(5, 5), hours(10, 20)] }
-  expect allowance.share_left(each(hours(0, 11), hours(12, 13), hours(39, 50), hours(0, 50))) == 0
-  expect allowance.share_left(each(hours(0, 10), hours(20, 30), hours(40, 50))) == whole_share
-  expect Allowance { ..settling(10, 30), thaws: allowance.thaws }.share_left(hours(0, 11)) == 0
+  expect most_in(allowance, each(hours(0, 11), hours(12, 13), hours(39, 50), hours(0, 50))) is none
+  expect most_in(allowance, each(hours(0, 10), hours(20, 30), hours(40, 50))) == 120
+  expect most_in(Allowance { ..settling(10, 30), thaws: allowance.thaws }, hours(0, 11)) is none
 }
 
 test "a thawed span keeps the end of its last thaw, and what settling alone would leave" {
   allowance = Allowance { ..settling(24, 30), thaws: [hours(14, 18), hours(19, 19), hours(2, 4)] }
-  expect allowance.thawed(hours(0, 20)) == Thawed { until: hour(18), share_left: 80 * 24 }
-  expect allowance.thawed(hours(0, 15)) == Thawed { until: hour(15), share_left: 85 * 24 }
-  expect allowance.thawed(hours(0, 14)) == Thawed { until: hour(4), share_left: 86 * 24 }
+  (to, until, percent_left) = each((20, 18, 80), (15, 15, 85), (14, 4, 86))
+  expect allowance.thawed(hours(0, to)) == Thawed { until: hour(until) }
+  expect allowance.share_left(hours(0, to)) == percent_left * 24
   expect allowance.thawed(hours(4, 14)) is none
+}
+
+test "a reading is the same whether the allowance makes it or gives its fields" {
+  allowance = Allowance { ..settling(10, 30), thaws: [hours(2, 4)] }
+  span = each(hours(0, 20), hours(4, 20))
+  expect allowance.reading("a", span, 120, 5) == Reading {
+    span,
+    depth: 120,
+    tolerance: 5,
+    share_left: allowance.share_left(span),
+    thawed: allowance.thawed(span),
+    board: "a",
+  }
 }

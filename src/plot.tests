@@ -1,5 +1,5 @@
 import ./model { Drawn, hour_count }
-import ./samples { hours, losing, on_board, reading }
+import ./samples { hours, reading, thawed }
 
 test "a dispute holds back the windows that overlap it, and no others" {
   plot = Plot([reading(0, 10, 30), reading(10, 20, 100), reading(10, 20, 20), reading(20, 30, 5)])
@@ -73,7 +73,7 @@ test "a sound reading beside a dispute narrows its window's bounds, and one that
 }
 
 test "no figure uses a rise whose readings overlap a dispute, even if the rise itself doesn't" {
-  rise = [reading(0, 20, 500), reading(0, 30, 650)][..].map(one => on_board("a", losing(100, one)))
+  rise: List<Reading> = [thawed(20, 500), thawed(30, 650)]
   expect Plot(rise).bounds(hours(20, 30)) == Bounds { least: 150, most: none }
   expect Plot(rise + [reading(0, 10, 100), reading(0, 10, 20)]).bounds(hours(20, 30))
     == Bounds { least: 0, most: none }

@@ -19,22 +19,20 @@ pub fn Span.contains(self, inner: Span) -> Bool { @from <= inner.from and inner.
 // Shares count 24ths of a percent, so that an hour of a whole percent a day isn't rounded.
 pub const whole_share = 2400
 
-pub type Share = Int where 0 <= it <= whole_share
+pub type Share = Int where 0 < it <= whole_share
 
-// What's still known of a reading whose span overlaps a thaw.
-pub data Thawed {
-  until: Moment,      // When the last of those thaws ended, or the span did if that's sooner.
-  share_left: Share,  // How much would be sure to be left without thaws.
-} where share_left > 0
+// Thaws overlap a reading's span. The last of them ended at `until`, or the span did if that's
+// sooner.
+pub data Thawed { until: Moment }
 
 // Says that a board held `depth` of the snow that fell in `span`, give or take `tolerance`.
 pub data Reading {
   span: Span,
   depth: Millimeters,
   tolerance: Millimeters,
-  share_left: Share = whole_share,  // How much of what fell is sure to be left. After a thaw, none.
+  share_left: Share = whole_share,  // How much of what fell is sure to be left after settling.
   board: Text? = none,              // Without it, the reading takes part in no rise or drop.
-  thawed: Thawed? = none,           // Without it, the reading takes part in no drop.
+  thawed: Thawed? = none,           // With it, the board may have lost any amount.
 } where span.from < span.to
 
 pub fn Reading.least(self) -> Int { max(@depth - @tolerance, 0) }
@@ -45,17 +43,18 @@ pub fn Reading.most_on_board(self) -> Int { @depth + @tolerance }
 pub fn Reading.most(self) -> Int? {
   claim result == @most_fallen()
 
-  if @share_left == 0 { return none }
-  (@most_on_board() * whole_share).ceil_div(@share_left)
+  if @thawed is not none { return none }
+  @most_without_thaws()
 }
 
 // The most that the reading would have if there had been no thaws.
-pub fn Reading.most_without_thaws(self) -> Int? {
+pub fn Reading.most_without_thaws(self) -> Int {
   claim result == @most_fallen_without_thaws()
 
-  thawed = @thawed else return @most()
-  (@most_on_board() * whole_share).ceil_div(thawed.share_left)
+  (@most_on_board() * whole_share).ceil_div(@share_left)
 }
+
+pub fn Reading.may_have_lost_snow(self) -> Bool { @share_left < whole_share or @thawed is not none }
 
 pub fn Reading.board_name(self) -> Str {
   if @board is some(name) { name } else { "" }
@@ -101,17 +100,16 @@ pub spec fn Weather.only_adds(self) -> Bool {
   every fall in @falls { fall.depth >= 0 }
 }
 
-// The depth and tolerance, divided by the share that's sure to be left, and rounded up.
 pub spec fn Reading.most_fallen(self) -> Int? {
   opaque
-  if @share_left == 0 { return none }
-  ((@depth + @tolerance) * whole_share + @share_left - 1) / @share_left
+  if @thawed is not none { return none }
+  @most_fallen_without_thaws()
 }
 
-pub spec fn Reading.most_fallen_without_thaws(self) -> Int? {
+// The depth and tolerance, divided by the share that's sure to be left, and rounded up.
+pub spec fn Reading.most_fallen_without_thaws(self) -> Int {
   opaque
-  thawed = @thawed else return @most_fallen()
-  ((@depth + @tolerance) * whole_share + thawed.share_left - 1) / thawed.share_left
+  ((@depth + @tolerance) * whole_share + @share_left - 1) / @share_left
 }
 
 pub spec fn Weather.allows(self, reading: Reading) -> Bool {
@@ -151,8 +149,7 @@ pub spec fn in_same_spell(a: Reading, b: Reading) -> Bool {
 pub spec fn is_drop(earlier: Reading, later: Reading) -> Bool {
   in_same_spell(earlier, later)
     and earlier.span.to < later.span.to
-    and later.most_fallen_without_thaws() is some(most)
-    and max(earlier.depth - earlier.tolerance, 0) > most
+    and max(earlier.depth - earlier.tolerance, 0) > later.most_fallen_without_thaws()
 }
 
 pub spec fn has_no_drop(readings: [Reading]) -> Bool {
@@ -264,7 +261,7 @@ pub proof fn smaller_share_allows_more(weather: Weather, strict: Reading, loose:
   require loose.span == strict.span,
     loose.depth == strict.depth,
     loose.tolerance == strict.tolerance
-  require loose.share_left <= strict.share_left
+  require loose.share_left <= strict.share_left, strict.thawed is none or loose.thawed is not none
   claim if weather.allows(strict) { weather.allows(loose) }
 }
 

@@ -106,8 +106,8 @@ pub fn Contradiction.allowed(self, readings: [Reading]) -> Int {
 
 // The most snow that one of the shallow readings allows.
 pub fn Contradiction.room_in(self, reading: Reading) -> Int {
-  most = if @is_drop { reading.most_without_thaws() } else { reading.most() }
-  most else panic("a shallow reading has a most")
+  if @is_drop { return reading.most_without_thaws() }
+  reading.most() else panic("a shallow reading has a most")
 }
 
 pub spec fn Contradiction.is_real(self, readings: [Reading]) -> Bool {

@@ -1,5 +1,5 @@
 import ./model { Drawn, hour_count }
-import ./samples { hours, losing, on_board, reading }
+import ./samples { hours, losing, reading, thawed }
 
 fn bounds_of(take readings: List<Reading>, from: Int, to: Int) -> (Int, Int?) {
   bounds = Timeline.new(readings).bounds(hours(from, to))
@@ -60,9 +60,9 @@ test "snow that may have been lost raises a reading's most, rounded up, and leav
 }
 
 test "a board that may have lost everything keeps its least, and has no most" {
-  expect bounds_of([losing(100, reading(0, 10, 40, 5))], 0, 10) == (35, none)
-  expect bounds_of([losing(100, reading(0, 10, 0))], 0, 10) == (0, none)
-  expect bounds_of([losing(100, reading(0, 10, 40, 5)), reading(2, 4, 900)], 0, 10) == (900, none)
+  expect bounds_of([thawed(10, 40, 5)], 0, 10) == (35, none)
+  expect bounds_of([thawed(10, 0)], 0, 10) == (0, none)
+  expect bounds_of([thawed(10, 40, 5), reading(2, 4, 900)], 0, 10) == (900, none)
 }
 
 test "a part can't be deeper than the whole was before it settled" {
@@ -71,11 +71,6 @@ test "a part can't be deeper than the whole was before it settled" {
   found = Contradiction { deep: [1], shallow: [0] }
   expect contradictions_in([whole, reading(2, 4, 401)]) == [found]
   expect found.allowed([whole]) == 400
-}
-
-// A reading of board a, which was swept at hour 0 and may have lost everything.
-fn thawed(at: Int, depth: Int, tolerance: Int = 0) -> Reading {
-  on_board("a", losing(100, reading(0, at, depth, tolerance)))
 }
 
 test "a rise proves snow whatever the board lost, even across a rougher reading" {

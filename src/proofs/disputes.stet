@@ -67,6 +67,7 @@ spec fn are_without_boards(alone: [Reading], all: [Reading]) -> Bool {
       and reading.depth == all[at].depth
       and reading.tolerance == all[at].tolerance
       and reading.share_left == all[at].share_left
+      and reading.thawed == all[at].thawed
   }
 }
 

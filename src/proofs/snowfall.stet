@@ -58,9 +58,7 @@ proof fn still_fits(
 
 proof fn drop_never_fits(allowance: Allowance, earlier: Reading, later: Reading) {
   require earlier.span.from == later.span.from, earlier.span.to < later.span.to
-  require allowance.is_thawed(earlier.thawed, earlier.span),
-    allowance.is_thawed(later.thawed, later.span)
-  require later.share_left == allowance.sure_share(later.span)
+  require allowance.is_applied_to(earlier), allowance.is_applied_to(later)
   require if allowance.has_thaw_in(earlier.span) { in_same_pile(earlier, later) }
   require not allowance.has_thaw_in(Span { from: earlier.span.to, to: later.span.to })
   require (earlier.depth - earlier.tolerance - 1) * allowance.sure_share_without_thaws(later.span)
@@ -71,7 +69,7 @@ proof fn drop_never_fits(allowance: Allowance, earlier: Reading, later: Reading)
       or is_drop(earlier, later)
   }
 
-  prove later.most_fallen_without_thaws() is some(most) and earlier.depth - earlier.tolerance > most
+  prove earlier.depth - earlier.tolerance > later.most_fallen_without_thaws()
 
   // After a thaw that's a drop. With no thaw at all, the later reading's own most rules it out.
   prove if allowance.has_thaw_in(earlier.span) {
