@@ -59,12 +59,9 @@ pub spec fn are_readings_of(
       and found[position].depth == measurement.depth
       and found[position].tolerance == measurement.tolerance
       and allowance.is_applied_to(found[position])
-      and found[position].board
-        == if found[position].share_left < whole_share or found[position].thawed is not none {
-          measurement.board
-        } else {
-          none
-        }
+      and found[position].board == measurement.board
+      and found[position].counts_rises
+        == (found[position].share_left < whole_share or found[position].thawed is not none)
   }
 }
 
@@ -87,8 +84,9 @@ pub fn to_readings(
     var reading =
       allowance.reading(measurement.board, span, measurement.depth, measurement.tolerance)
 
-    // If the board can't have lost anything, its rises follow from its readings.
-    if not reading.may_have_lost_snow() { reading.board = none }
+    // If the board can't have lost anything, its rises follow from its readings, and counting them
+    // would only take time.
+    reading.counts_rises = reading.may_have_lost_snow()
     found.push(reading)
   }
 
@@ -101,7 +99,7 @@ pub fn to_readings(
 }
 
 // The rise between any two measurements of a board since the same sweep counts, even where their
-// readings don't name the board.
+// readings leave it out.
 pub proof fn every_rise_counts(
   found: [Reading],
   sweeps: [Sweep],
@@ -124,7 +122,7 @@ pub proof fn every_rise_counts(
 
   claim weather.snow_between(a, b) >= least_rise(a, b)
 
-  // If the earlier one may have lost snow, so may the later, and both name the board.
+  // If the earlier one may have lost snow, so may the later, and both count their rises.
   share_never_grows(allowance, a.span, allowance, b.span)
 }
 

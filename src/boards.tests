@@ -1,4 +1,4 @@
-import ./samples { hour, reading }
+import ./samples { hour, on_board, reading }
 
 fn swept(board: Str, at: Int) -> Sweep { Sweep { board, at: hour(at) } }
 
@@ -6,21 +6,26 @@ fn measured(board: Str, at: Int, depth: Int) -> Measurement {
   Measurement { board, at: hour(at), depth, tolerance: 2 }
 }
 
+// What `measured` gives if nothing can be lost.
+fn read(board: Str, from: Int, to: Int, depth: Int) -> Reading {
+  on_board(board, reading(from, to, depth, 2)).without_rises()
+}
+
 test "a measurement counts from its own board's last sweep, in whatever order they're listed" {
   sweeps = [swept("a", 20), swept("b", 5), swept("a", 0), swept("a", 40)]
   measurements = [measured("a", 30, 7), measured("b", 30, 50), measured("a", 10, 20)]
   expect to_readings(sweeps, measurements)
-    == [reading(20, 30, 7, 2), reading(5, 30, 50, 2), reading(0, 10, 20, 2)]
+    == [read("a", 20, 30, 7), read("b", 5, 30, 50), read("a", 0, 10, 20)]
 }
 
 test "measuring a board doesn't clear it" {
   expect to_readings([swept("a", 0)], [measured("a", 5, 10), measured("a", 9, 30)])
-    == [reading(0, 5, 10, 2), reading(0, 9, 30, 2)]
+    == [read("a", 0, 5, 10), read("a", 0, 9, 30)]
 }
 
 test "a board is measured before it's swept at the same moment" {
   expect to_readings([swept("a", 0), swept("a", 5)], [measured("a", 5, 10)])
-    == [reading(0, 5, 10, 2)]
+    == [read("a", 0, 5, 10)]
 }
 
 test "a measurement needs an earlier sweep of its board" {

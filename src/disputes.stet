@@ -126,7 +126,9 @@ fn joined(parts: [Span]) -> List<Span> {
   spans
 }
 
-// Sorts by time, and breaks every tie, so that the order of the log doesn't decide who is named.
+// Sorts by time, and breaks ties, so that the order of the log doesn't decide who is named.
+// Readings that differ only in their boards, and count no rises, say the same thing and keep their
+// order.
 fn in_fixed_order(readings: [Reading], positions: [Size]) -> List<Size> {
   proved require are_positions(positions, readings)
   claim is_permutation(result, positions), are_positions(result, readings)
@@ -138,7 +140,8 @@ fn in_fixed_order(readings: [Reading], positions: [Size]) -> List<Size> {
 
   positions.sorted_by(position => {
     reading = readings[position]
-    (reading.span.from, reading.span.to, reading.depth, reading.tolerance, reading.board_name())
+    board = if reading.counts_rises { reading.board_name() } else { "" }
+    (reading.span.from, reading.span.to, reading.depth, reading.tolerance, board)
   })
 }
 
@@ -282,7 +285,7 @@ fn plainest(readings: [Reading], take found: Contradiction) -> Contradiction {
   alone = readings.map(reading => reading.without_rises())
   chosen = in_fixed_order(readings, found.positions())
   if contradictions_among(alone, chosen).first() is some(plain) {
-    proof holds_with_boards(plain, alone, readings)
+    proof holds_with_rises(plain, alone, readings)
     prove every spare in plain.named() { plain.needs(spare, readings) } by {
       still_needs(found, plain, spare, readings)
     }
@@ -290,7 +293,7 @@ fn plainest(readings: [Reading], take found: Contradiction) -> Contradiction {
     return plain
   }
 
-  proof agree_without_boards(found.named(), chosen, alone, readings)
+  proof agree_without_their_rises(found.named(), chosen, alone, readings)
   found
 }
 

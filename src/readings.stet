@@ -33,6 +33,7 @@ pub data Reading {
   share_left: Share = whole_share,  // How much of what fell is sure to be left after settling.
   board: Text? = none,              // Without it, the reading takes part in no rise or drop.
   thawed: Thawed? = none,           // With it, the board may have lost any amount.
+  counts_rises: Bool = true,        // False leaves it out of rises, and changes nothing else.
 } where span.from < span.to
 
 pub fn Reading.least(self) -> Int { max(@depth - @tolerance, 0) }
@@ -60,7 +61,9 @@ pub fn Reading.board_name(self) -> Str {
   if @board is some(name) { name } else { "" }
 }
 
-pub fn Reading.without_rises(self) -> Reading { Reading { ..self, board: none } }
+pub fn Reading.can_rise(self) -> Bool { @counts_rises and @board is not none }
+
+pub fn Reading.without_rises(self) -> Reading { Reading { ..self, counts_rises: false } }
 
 // A pile is the snow on one board from one sweep to the next.
 pub fn Reading.shares_pile(self, other: Reading) -> Bool {
@@ -123,7 +126,7 @@ pub spec fn in_same_pile(a: Reading, b: Reading) -> Bool {
 }
 
 pub spec fn Reading.leads_to(self, later: Reading) -> Bool {
-  in_same_pile(self, later) and @span.to <= later.span.to
+  in_same_pile(self, later) and @counts_rises and later.counts_rises and @span.to <= later.span.to
 }
 
 pub spec fn least_rise(earlier: Reading, later: Reading) -> Int {
@@ -191,10 +194,18 @@ pub spec fn takes_part_in_contradiction(reading: Reading, all: [Reading]) -> Boo
   }
 }
 
-// `more` has all of the readings, and each that it adds is consistent.
+// It's one of the readings, or a copy from another board that takes part in no rise or drop.
+pub spec fn Reading.repeats_one_of(self, readings: [Reading]) -> Bool {
+  readings.has(self)
+    or (not @counts_rises
+      and @thawed is none
+      and any other in readings { other == Reading { ..self, board: other.board } })
+}
+
+// `more` has all of the readings, and each that it adds is a repeat or is consistent.
 pub spec fn adds_no_contradiction(more: [Reading], readings: [Reading]) -> Bool {
   (every reading in readings { more.has(reading) }) and every reading in more {
-    readings.has(reading) or not takes_part_in_contradiction(reading, more)
+    reading.repeats_one_of(readings) or not takes_part_in_contradiction(reading, more)
   }
 }
 
@@ -268,6 +279,15 @@ pub proof fn smaller_share_allows_more(weather: Weather, strict: Reading, loose:
 pub proof fn fewer_agree(more: [Reading], fewer: [Reading]) {
   require every reading in fewer { more.has(reading) }
   claim if agree(more) { agree(fewer) }
+}
+
+pub proof fn repeats_agree(readings: [Reading], repeats: [Reading]) {
+  require agree(readings), every reading in repeats { reading.repeats_one_of(readings) }
+  claim agree(repeats)
+
+  prove every weather: Weather {
+    if weather.fits(readings) { weather.fits(repeats) }
+  }
 }
 
 pub proof fn consistent_readings_fit_in(kept: [Reading], added: [Reading], all: [Reading]) {

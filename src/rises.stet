@@ -19,18 +19,16 @@ pub fn Rise.least(self, readings: [Reading]) -> Int {
   readings[@later].least() - readings[@earlier].most_on_board()
 }
 
-// The positions of the readings that name their board, a pile at a time, and earliest first.
+// The positions of the readings that can take part in a rise, a pile at a time, and earliest first.
 pub fn in_piles(readings: [Reading]) -> List<Size> {
   claim are_piled(result, readings)
 
   var order = List<Size>()
   for position, reading in readings {
-    invariant every done in 0..position { readings[done].board is none or order.has(done) }
-    invariant every member in order {
-      member < readings.size and readings[member].board is not none
-    }
+    invariant every done in 0..position { not readings[done].can_rise() or order.has(done) }
+    invariant every member in order { member < readings.size and readings[member].can_rise() }
 
-    if reading.board is not none { order.push(position) }
+    if reading.can_rise() { order.push(position) }
   }
 
   order.sort_by(position => {
@@ -38,7 +36,7 @@ pub fn in_piles(readings: [Reading]) -> List<Size> {
     (reading.span.from, reading.board_name(), reading.span.to, reading.depth)
   })
 
-  prove every position, reading in readings { reading.board is none or order.has(position) }
+  prove every position, reading in readings { not reading.can_rise() or order.has(position) }
   order
 }
 
@@ -54,7 +52,7 @@ pub spec fn paired(readings: [Reading], rises: [Rise]) -> [Pair] {
 
 // Each pile's readings come together, in order of time and then of depth.
 pub spec fn is_in_pile_order(piled: [Reading]) -> Bool {
-  (every reading in piled { reading.board is not none }) and every later in 0..piled.size {
+  (every reading in piled { reading.can_rise() }) and every later in 0..piled.size {
     every earlier in 0..later {
       (a, b) = (piled[earlier], piled[later])
       if in_same_pile(a, b) {
@@ -69,7 +67,7 @@ pub spec fn are_piled(positions: [Size], readings: [Reading]) -> Bool {
   are_positions(positions, readings)
     and is_in_pile_order(picked(readings, positions))
     and every reading in readings {
-      reading.board is none or picked(readings, positions).has(reading)
+      not reading.can_rise() or picked(readings, positions).has(reading)
     }
 }
 

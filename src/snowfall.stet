@@ -195,7 +195,7 @@ pub proof fn more_measurements_never_widen(earlier: Records, later: Records, win
     // Consistent measurements neither widen a figure nor take it away.
     if old_figure is :bounded(span, wide)
         and (agree(after.plot.readings) or every reading in after.plot.readings {
-          before.plot.readings.has(reading)
+          reading.repeats_one_of(before.plot.readings)
             or not takes_part_in_contradiction(reading, after.plot.readings)
         }) {
       new_figure is :bounded(new_span, narrow) and new_span == span and narrow.is_within(wide)

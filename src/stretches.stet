@@ -3,6 +3,7 @@ part proofs/stretches, proofs/consistent
 
 import ./readings {
   Reading, Span, adds_no_contradiction, agree, consistent_readings_fit_in, fewer_agree,
+  repeats_agree,
 }
 import ./timeline { Timeline }
 

@@ -96,6 +96,12 @@ test "a rise needs the same board and the same sweep" {
   ) == (0, none)
 }
 
+test "leaving out a reading's rises leaves its drops" {
+  expect bounds_of([thawed(16, 500), thawed(30, 650).without_rises()], 16, 30) == (0, none)
+  expect contradictions_in([thawed(16, 500, until: 5), thawed(30, 50, until: 5).without_rises()])
+    == [Contradiction { deep: [0], shallow: [1], is_drop: true }]
+}
+
 test "rises can't add up to more than another board has room for" {
   readings: List<Reading> = [
     thawed(3, 20),

@@ -10,8 +10,10 @@ proof fn same_verdict(span: Span, taken: [Span], readings: [Reading], more: [Rea
   many = left_in(span, more, taken)
   fewer_agree(many, few)
   if agree(few) {
-    added = many.filter(reading => not readings.has(reading))
-    consistent_readings_fit_in(few, added, more)
+    kept = many.filter(reading => reading.repeats_one_of(readings))
+    added = many.filter(reading => not reading.repeats_one_of(readings))
+    repeats_agree(few, kept)
+    consistent_readings_fit_in(kept, added, more)
   }
 }
 

@@ -60,19 +60,13 @@ proof fn still_needs(larger: Contradiction, smaller: Contradiction, spare: Int, 
   )
 }
 
-spec fn are_without_boards(alone: [Reading], all: [Reading]) -> Bool {
-  alone.size == all.size and every at, reading in alone {
-    reading.board is none
-      and reading.span == all[at].span
-      and reading.depth == all[at].depth
-      and reading.tolerance == all[at].tolerance
-      and reading.share_left == all[at].share_left
-      and reading.thawed == all[at].thawed
-  }
+spec fn are_without_rises(alone: [Reading], all: [Reading]) -> Bool {
+  alone.size == all.size
+    and every at, reading in alone { reading == Reading { ..all[at], counts_rises: false } }
 }
 
-proof fn totals_ignore_boards(positions: [Size], alone: [Reading], all: [Reading]) {
-  require are_without_boards(alone, all), are_positions(positions, all)
+proof fn totals_ignore_rises(positions: [Size], alone: [Reading], all: [Reading]) {
+  require are_without_rises(alone, all), are_positions(positions, all)
   claim total_least(picked(alone, positions)) == total_least(picked(all, positions))
   claim total_most(picked(alone, positions)) == total_most(picked(all, positions))
   claim every weather: Weather {
@@ -80,18 +74,23 @@ proof fn totals_ignore_boards(positions: [Size], alone: [Reading], all: [Reading
   }
 }
 
-proof fn holds_with_boards(found: Contradiction, alone: [Reading], all: [Reading]) {
-  require are_without_boards(alone, all), found.is_real(alone)
+proof fn holds_with_rises(found: Contradiction, alone: [Reading], all: [Reading]) {
+  require are_without_rises(alone, all), found.is_real(alone)
   claim found.is_real(all), found.rises.is_empty()
 
   prove every at, reading in alone { reading.most_fallen() == all[at].most_fallen() }
 
-  totals_ignore_boards(found.deep, alone, all)
-  totals_ignore_boards(found.shallow, alone, all)
+  totals_ignore_rises(found.deep, alone, all)
+  totals_ignore_rises(found.shallow, alone, all)
 }
 
-proof fn agree_without_boards(named: [Size], chosen: [Size], alone: [Reading], all: [Reading]) {
-  require are_without_boards(alone, all), are_positions(chosen, all), agree(picked(alone, chosen))
+proof fn agree_without_their_rises(
+  named: [Size],
+  chosen: [Size],
+  alone: [Reading],
+  all: [Reading],
+) {
+  require are_without_rises(alone, all), are_positions(chosen, all), agree(picked(alone, chosen))
   require every position in named { chosen.has(position) }
   claim are_positions(named, all), agree_without_rises(picked(all, named))
 

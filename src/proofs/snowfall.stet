@@ -44,7 +44,7 @@ proof fn still_fits(
     smaller_share_allows_more(weather, before[position], reading)
   }
 
-  // More readings may name their board now, but their rises counted all along.
+  // More readings may count their rises now, but those held all along.
   prove every earlier in 0..after.size {
     every later in 0..after.size { weather.allows_rise(after[earlier], after[later]) }
   } by {
