@@ -2,8 +2,8 @@
 // It knows nothing of snow. Levels are numbered from 0, and are called nodes.
 part proofs/differences, proofs/cycles
 
-// Says that `levels[to] - levels[from] <= rise`.
-pub data Limit { from: Size, to: Size, rise: Int }
+// Says that `levels[to] - levels[from] <= gap`.
+pub data Limit { from: Size, to: Size, gap: Int }
 
 // Any levels at all, and any number, however large.
 pub spec data Levels { values: List<Int> }
@@ -12,7 +12,7 @@ pub spec data Goal { value: Int }
 pub spec fn meets(levels: [Int], limit: Limit) -> Bool {
   limit.from < levels.size
     and limit.to < levels.size
-    and levels[limit.to] - levels[limit.from] <= limit.rise
+    and levels[limit.to] - levels[limit.from] <= limit.gap
 }
 
 // Limits that can all be met, with levels that meet them.
@@ -29,23 +29,23 @@ pub spec fn System.allows(self, levels: [Int]) -> Bool {
   levels.size == @levels.size and every limit in @limits { meets(levels, limit) }
 }
 
-pub spec fn System.can_rise(self, from: Int, to: Int, rise: Int) -> Bool {
+pub spec fn System.can_have_gap(self, from: Int, to: Int, gap: Int) -> Bool {
   0 <= from < @levels.size and 0 <= to < @levels.size and any other: Levels {
-    @allows(other.values) and other.values[to] - other.values[from] >= rise
+    @allows(other.values) and other.values[to] - other.values[from] >= gap
   }
 }
 
-// No solution rises by more, and some solution reaches any goal that isn't more.
-pub spec fn System.is_greatest_rise(self, from: Int, to: Int, rise: Int?) -> Bool {
+// No solution has a greater gap, and some solution reaches any goal that isn't greater.
+pub spec fn System.is_greatest_gap(self, from: Int, to: Int, gap: Int?) -> Bool {
   0 <= from < @levels.size
     and 0 <= to < @levels.size
     and (every other: Levels {
-      if @allows(other.values) and rise is some(most) {
+      if @allows(other.values) and gap is some(most) {
         other.values[to] - other.values[from] <= most
       }
     })
     and every goal: Goal {
-      if not (rise is some(most) and most < goal.value) { @can_rise(from, to, goal.value) }
+      if not (gap is some(most) and most < goal.value) { @can_have_gap(from, to, goal.value) }
     }
 }
 
@@ -63,7 +63,7 @@ spec fn is_listed_by_origin(outgoing: [List<Limit>], limits: [Limit]) -> Bool {
 pub data Unsolvable { cycles: List<List<Size>> }
 
 pub spec fn limit_at(limits: [Limit], position: Int) -> Limit {
-  limits.get(position) else Limit { from: 0, to: 0, rise: 0 }
+  limits.get(position) else Limit { from: 0, to: 0, gap: 0 }
 }
 
 // Leads backward: each limit starts where the next one ends.
@@ -80,8 +80,8 @@ pub spec fn is_loop(cycle: [Size], limits: [Limit]) -> Bool {
     and limit_at(limits, cycle[cycle.size - 1]).from == limit_at(limits, cycle[0]).to
 }
 
-pub spec fn total_rise(path: [Size], limits: [Limit]) -> Int {
-  path.sum(position => limit_at(limits, position).rise)
+pub spec fn total_gap(path: [Size], limits: [Limit]) -> Int {
+  path.sum(position => limit_at(limits, position).gap)
 }
 
 // Finds levels that meet all the limits, by the method of Bellman and Ford.
@@ -94,7 +94,7 @@ pub fn System.solve(node_count: Size, take limits: List<Limit>) -> System fails 
 
   claim if fails Unsolvable { cycles } {
     cycles.size > 0 and every cycle in cycles {
-      is_loop(cycle, old limits) and total_rise(cycle, old limits) < 0
+      is_loop(cycle, old limits) and total_gap(cycle, old limits) < 0
     }
   }
 
@@ -113,7 +113,7 @@ pub fn System.solve(node_count: Size, take limits: List<Limit>) -> System fails 
       for position in outgoing[node] {
         limit = limits[position]
         if slack(limit, levels) < 0 {
-          levels[limit.to] = levels[limit.from] + limit.rise
+          levels[limit.to] = levels[limit.from] + limit.gap
           lowered_by[limit.to] = position
           spec history = history.after_lowering(limit.to)
           agenda.add(limit.to, limits, outgoing, lowered_by)
@@ -122,7 +122,7 @@ pub fn System.solve(node_count: Size, take limits: List<Limit>) -> System fails 
     }
 
     cycles = find_cycles(limits, lowered_by)
-    prove every cycle in cycles { total_rise(cycle, limits) < 0 } by {
+    prove every cycle in cycles { total_gap(cycle, limits) < 0 } by {
       lowering_path_falls(history, limits, levels, lowered_by, cycle)
     }
 
@@ -134,12 +134,12 @@ pub fn System.solve(node_count: Size, take limits: List<Limit>) -> System fails 
 
 // Returns the most that `to` can be above `from` with every limit met, or none if there's no most.
 //
-// That's the length of the shortest path between them. A rise may be negative, but a limit's slack
+// That's the length of the shortest path between them. A gap may be negative, but a limit's slack
 // at the known levels never is, so this is Dijkstra's search on the slacks.
-pub fn System.greatest_rise(self, from: Size, to: Size) -> Int? {
+pub fn System.greatest_gap(self, from: Size, to: Size) -> Int? {
   require from < @levels.size and to < @levels.size
 
-  claim @is_greatest_rise(from, to, result)
+  claim @is_greatest_gap(from, to, result)
 
   // How far each node can be raised while `from` stays where it is.
   var room: List<Int?> = List.filled(@levels.size, none)
@@ -182,7 +182,7 @@ pub fn System.greatest_rise(self, from: Size, to: Size) -> Int? {
 
   prove every goal: Goal {
     if not (room[to] is some(known) and @levels[to] - @levels[from] + known < goal.value) {
-      @can_rise(from, to, goal.value)
+      @can_have_gap(from, to, goal.value)
     }
   } by {
     raising_reaches(self, room, from, to, goal.value)
@@ -199,9 +199,7 @@ fn has_less_room(a: Visit, b: Visit) -> Bool { a.room < b.room }
 fn is_at_most(room: Int?, bound: Int) -> Bool { room is some(known) and known <= bound }
 
 // How much further the levels could move apart. It's negative if they break the limit.
-fn slack(limit: Limit, levels: [Int]) -> Int {
-  limit.rise - (levels[limit.to] - levels[limit.from])
-}
+fn slack(limit: Limit, levels: [Int]) -> Int { limit.gap - (levels[limit.to] - levels[limit.from]) }
 
 fn list_by_origin(node_count: Size, limits: [Limit]) -> List<List<Limit>> {
   claim result.size == node_count and is_listed_by_origin(result, limits)

@@ -1,10 +1,10 @@
 const node_count = 5
 
 type Node = Int where 0 <= it < node_count
-type Rise = Int where -4 <= it <= 12
+type Gap = Int where -4 <= it <= 12
 
-fn limits_of(drawn: [(Node, Node, Rise)]) -> List<Limit> {
-  drawn.map(((from, to, rise)) => Limit { from, to, rise })
+fn limits_of(drawn: [(Node, Node, Gap)]) -> List<Limit> {
+  drawn.map(((from, to, gap)) => Limit { from, to, gap })
 }
 
 fn is_negative_loop(cycle: [Limit]) -> Bool {
@@ -12,11 +12,11 @@ fn is_negative_loop(cycle: [Limit]) -> Bool {
     if limit.from != cycle[(at + 1) % cycle.size].to { return false }
   }
 
-  cycle.sum(limit => limit.rise) < 0
+  cycle.sum(limit => limit.gap) < 0
 }
 
 test "either the levels meet every limit, or a loop shows that none can" (
-  drawn: List<(Node, Node, Rise)>,
+  drawn: List<(Node, Node, Gap)>,
 ) {
   limits = limits_of(drawn)
   system = System.solve(node_count, limits) catch unsolvable {
@@ -26,7 +26,7 @@ test "either the levels meet every limit, or a loop shows that none can" (
   }
 
   for limit in limits {
-    expect system.levels[limit.to] - system.levels[limit.from] <= limit.rise
+    expect system.levels[limit.to] - system.levels[limit.from] <= limit.gap
   }
 }
 
@@ -48,25 +48,25 @@ fn shortest_path(limits: [Limit], from: Int, to: Int, steps: Int) -> Int? {
         and limit.from == from
         and limit.to != from
         and shortest_path(limits, limit.to, to, steps - 1) is some(rest) {
-      lengths.push(limit.rise + rest)
+      lengths.push(limit.gap + rest)
     }
   }
 
   lengths.min()
 }
 
-test "the greatest rise is the length of the shortest path" (
-  drawn: List<(Node, Node, Rise)>,
+test "the greatest gap is the length of the shortest path" (
+  drawn: List<(Node, Node, Gap)>,
   from: Node,
   to: Node,
 ) {
   limits = limits_of(drawn)
   system = System.solve(node_count, limits) catch _ { return }
-  expect system.greatest_rise(from, to) == shortest_path(limits, from, to, node_count - 1)
+  expect system.greatest_gap(from, to) == shortest_path(limits, from, to, node_count - 1)
 }
 
-test "a detour can be shorter, and a node that no path reaches can rise without limit" {
+test "a detour can be shorter, and a node that no path reaches has no greatest gap" {
   system = System.solve(3, limits_of([(0, 1, 5), (0, 2, 7), (2, 1, -4)]))
-  expect system.greatest_rise(0, 1) == 3
-  expect system.greatest_rise(1, 0) is none
+  expect system.greatest_gap(0, 1) == 3
+  expect system.greatest_gap(1, 0) is none
 }

@@ -10,7 +10,7 @@
 // below the one before it in the pile. That says just what the rises do.
 part proofs/timeline, proofs/contradictions, proofs/floors
 
-import ./differences { Goal, Levels, Limit, System, is_loop, is_path, limit_at, total_rise }
+import ./differences { Goal, Levels, Limit, System, is_loop, is_path, limit_at, total_gap }
 import ./drops
 import ./readings {
   Fall, Pair, Reading, Span, Weather, agree, agree_without_rises, all_have_a_most, are_positions,
@@ -220,9 +220,9 @@ fn Timeline.least(self, window: Span) -> Int {
     return 0
   }
 
-  drop = @system.greatest_rise(last, first) else panic("no level is above a later one")
-  proof drop_gives_least(self, window, first, last, drop)
-  -drop
+  gap = @system.greatest_gap(last, first) else panic("no level is above a later one")
+  proof gap_gives_least(self, window, first, last, gap)
+  -gap
 }
 
 // Snow that may have fallen inside the window counts, so this uses the nodes around it.
@@ -244,9 +244,9 @@ fn Timeline.most(self, window: Span) -> Int? {
 
   first = node_at_or_before(@times, window.from)
   last = node_at_or_after(@times, window.to)
-  rise = @system.greatest_rise(first, last)
-  proof rise_gives_most(self, window, first, last, rise)
-  rise
+  gap = @system.greatest_gap(first, last)
+  proof gap_gives_most(self, window, first, last, gap)
+  gap
 }
 
 // The first and last nodes are beyond every Moment, so that any window has nodes around it.
@@ -280,7 +280,7 @@ fn node_at_or_before(times: [Int], moment: Moment) -> Size {
   times.partition_point(time => time <= moment.micros()) - 1
 }
 
-const no_limit = Limit { from: 0, to: 0, rise: 0 }
+const no_limit = Limit { from: 0, to: 0, gap: 0 }
 
 // Lists each reading's most, then each reading's least, and then the limits that keep the levels
 // from falling. After those come the limits up from each floor, those down to each, and those that
@@ -292,7 +292,7 @@ fn limits_of(readings: [Reading], times: [Int], piled: [Size]) -> List<Limit> {
 
   readings.map(reading => upper_limit(reading, times))
     + readings.map(reading => lower_limit(reading, times))
-    + List.filled_by(times.size - 1, node => Limit { from: node + 1, to: node, rise: 0 })
+    + List.filled_by(times.size - 1, node => Limit { from: node + 1, to: node, gap: 0 })
     + List.filled_by(piled.size, at => up_limit(readings[piled[at]], at, times))
     + List.filled_by(piled.size, at => down_limit(readings[piled[at]], at, times))
     + List.filled_by(piled.size, at => floor_step(readings, piled, at, times))
@@ -307,7 +307,7 @@ fn upper_limit(reading: Reading, times: [Int]) -> Limit {
   Limit {
     from: node_at_or_after(times, reading.span.from),
     to: node_at_or_after(times, reading.span.to),
-    rise: most,
+    gap: most,
   }
 }
 
@@ -318,7 +318,7 @@ fn lower_limit(reading: Reading, times: [Int]) -> Limit {
   Limit {
     from: node_at_or_after(times, reading.span.to),
     to: node_at_or_after(times, reading.span.from),
-    rise: -reading.least(),
+    gap: -reading.least(),
   }
 }
 
@@ -330,7 +330,7 @@ fn up_limit(reading: Reading, at: Size, times: [Int]) -> Limit {
   Limit {
     from: times.size + at,
     to: node_at_or_after(times, reading.span.to),
-    rise: reading.most_on_board(),
+    gap: reading.most_on_board(),
   }
 }
 
@@ -341,7 +341,7 @@ fn down_limit(reading: Reading, at: Size, times: [Int]) -> Limit {
   Limit {
     from: node_at_or_after(times, reading.span.to),
     to: times.size + at,
-    rise: -reading.least(),
+    gap: -reading.least(),
   }
 }
 
@@ -350,7 +350,7 @@ fn floor_step(readings: [Reading], piled: [Size], at: Size, times: [Int]) -> Lim
   claim is_floor_step(result, picked(readings, piled), at, times)
 
   if at == 0 or not readings[piled[at - 1]].shares_pile(readings[piled[at]]) { return no_limit }
-  Limit { from: times.size + at, to: times.size + at - 1, rise: 0 }
+  Limit { from: times.size + at, to: times.size + at - 1, gap: 0 }
 }
 
 fn contradiction_of(

@@ -1,6 +1,6 @@
 // Why a loop of limits that adds up to less than 0 is a contradiction. In any weather, the levels
-// end the loop where they began. They climb along its shallow readings, and drop along its deep
-// ones, its rises and the steps between.
+// end the loop where they began. They climb along its shallow readings, and come down along its
+// deep ones, its rises and the steps between.
 part of timeline
 
 spec fn shallow_of(path: [Size], readings: [Reading]) -> [Size] {
@@ -60,8 +60,8 @@ proof fn sides_add_up(
 
   spec first = first_floor_limit(readings, times)
 
-  claim total_rise(path, limits)
-    == total_most(shallow) - total_least(deep) + floor_rise(path, limits, first)
+  claim total_gap(path, limits)
+    == total_most(shallow) - total_least(deep) + floor_gap(path, limits, first)
   claim if weather.only_adds() {
     total_climb(weather, times, path, limits)
       <= weather.total_snow(shallow)
@@ -107,7 +107,7 @@ proof fn loop_is_contradiction(
   require are_nodes(times), are_piled(piled, readings), readings.size <= 1 << 48
   require are_limits_of(limits, readings, times, piled)
   require are_rises_of(found.rises, cycle, first_floor_limit(readings, times), piled)
-  require is_loop(cycle, limits), total_rise(cycle, limits) < 0
+  require is_loop(cycle, limits), total_gap(cycle, limits) < 0
   require found.deep == deep_of(cycle.sorted(), readings.size)
   require found.shallow == shallow_of(cycle.sorted(), readings), not found.is_drop
   claim found.is_real(readings)
@@ -117,7 +117,7 @@ proof fn loop_is_contradiction(
   first = first_floor_limit(readings, times)
   sides_add_up(Weather { falls: [] }, sorted, limits, readings, readings.size, times, piled)
   loop_gives_rises(found.rises, Weather { falls: [] }, cycle, limits, readings, times, piled)
-  prove floor_rise(sorted, limits, first) == floor_rise(cycle, limits, first)
+  prove floor_gap(sorted, limits, first) == floor_gap(cycle, limits, first)
   prove every weather: Weather {
     if weather.only_adds() {
       weather.total_snow(picked(readings, found.deep))

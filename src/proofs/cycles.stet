@@ -21,18 +21,18 @@ spec fn History.explains(self, limits: [Limit], levels: [Int], lowered_by: [Size
     and every node in 0..levels.size {
       if lowered_by[node] is some(position) {
         limit = limit_at(limits, position)
-        @is_used_up(levels, limit.from, node, limit.rise)
+        @is_used_up(levels, limit.from, node, limit.gap)
       }
     }
 }
 
-// The levels differ by more than `rise`, or by just that much with `to` lowered later than `from`.
-spec fn History.is_used_up(self, levels: [Int], from: Int, to: Int, rise: Int) -> Bool {
+// The levels differ by more than `gap`, or by just that much with `to` lowered later than `from`.
+spec fn History.is_used_up(self, levels: [Int], from: Int, to: Int, gap: Int) -> Bool {
   @lowered_in.size == levels.size
     and 0 <= from < levels.size
     and 0 <= to < levels.size
-    and (rise < levels[to] - levels[from]
-      or (rise == levels[to] - levels[from] and @lowered_in[from] < @lowered_in[to]))
+    and (gap < levels[to] - levels[from]
+      or (gap == levels[to] - levels[from] and @lowered_in[from] < @lowered_in[to]))
 }
 
 spec fn lead_to_their_nodes(limits: [Limit], lowered_by: [Size?]) -> Bool {
@@ -61,7 +61,7 @@ proof fn lowering_path_falls(
     levels,
     limit_at(limits, path[path.size - 1]).from,
     limit_at(limits, path[0]).to,
-    total_rise(path, limits),
+    total_gap(path, limits),
   )
 
   if path.size > 1 {

@@ -1,4 +1,4 @@
-// Why the search in `greatest_rise` is exact. The argument doesn't depend on the heap's order,
+// Why the search in `greatest_gap` is exact. The argument doesn't depend on the heap's order,
 // which only makes the search fast.
 part of differences
 
@@ -23,7 +23,7 @@ spec fn is_followed(limit: Limit, levels: [Int], room: [Int?], target: Int) -> B
     and if room[limit.from] is some(start) {
       (room[target] is some(enough) and enough <= start)
         or (room[limit.to] is some(end)
-          and end <= start + limit.rise - (levels[limit.to] - levels[limit.from]))
+          and end <= start + limit.gap - (levels[limit.to] - levels[limit.from]))
     }
 }
 
@@ -36,19 +36,19 @@ spec fn capped(room: Int?, cap: Int) -> Int {
 }
 
 // Raising each node by its room, but by no more than the goal needs, gives a solution.
-proof fn raising_reaches(system: System, room: [Int?], from: Size, to: Size, rise: Int) {
+proof fn raising_reaches(system: System, room: [Int?], from: Size, to: Size, gap: Int) {
   require room.size == system.levels.size, from < room.size, to < room.size
   require room[from] is some(start) and start <= 0
   require every limit in system.limits { is_followed(limit, system.levels, room, to) }
-  require not (room[to] is some(known) and system.levels[to] - system.levels[from] + known < rise)
+  require not (room[to] is some(known) and system.levels[to] - system.levels[from] + known < gap)
 
-  claim system.can_rise(from, to, rise)
+  claim system.can_have_gap(from, to, gap)
 
-  cap = rise - (system.levels[to] - system.levels[from])
+  cap = gap - (system.levels[to] - system.levels[from])
   raised = Levels {
     values: range_list(0, room.size).map(node => system.levels[node] + capped(room[node], cap)),
   }
 
   prove system.allows(raised.values)
-  prove raised.values[to] - raised.values[from] >= rise
+  prove raised.values[to] - raised.values[from] >= gap
 }

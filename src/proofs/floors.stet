@@ -25,8 +25,8 @@ spec fn rises_of(path: [Size], first: Int, piled: [Size]) -> [Rise] {
   }
 }
 
-spec fn floor_rise(path: [Size], limits: [Limit], first: Int) -> Int {
-  path.sum(position => if position >= first { limit_at(limits, position).rise } else { 0 })
+spec fn floor_gap(path: [Size], limits: [Limit], first: Int) -> Int {
+  path.sum(position => if position >= first { limit_at(limits, position).gap } else { 0 })
 }
 
 spec fn floor_climb(
@@ -57,17 +57,17 @@ spec fn accounts_for_floors(
   if not (are_among(rises, readings) and are_positions(piled, readings)) { return false }
   pairs = paired(readings, rises)
   first = first_floor_limit(readings, times)
-  rise = floor_rise(path, limits, first) + total_least_rise(pairs)
+  gaps = floor_gap(path, limits, first) + total_least_rise(pairs)
   climbed = floor_climb(weather, times, path, limits, first) + weather.total_between(pairs)
   at = if path.last() is some(last) { limit_at(limits, last).from - times.size } else { -1 }
   (every pair in pairs { pair.earlier.leads_to(pair.later) })
     and if at < 0 {
-      rise == 0 and climbed == 0
+      gaps == 0 and climbed == 0
     } else {
       at < piled.size
         and earlier < readings.size
         and readings[earlier].leads_to(readings[piled[at]])
-        and rise == readings[earlier].depth + readings[earlier].tolerance
+        and gaps == readings[earlier].depth + readings[earlier].tolerance
         and climbed == weather.fallen_before(readings[earlier].span.to.micros())
     }
 }
@@ -153,8 +153,8 @@ proof fn one_more_limit(
   rises = rises_of(before, first, piled)
   earlier = last_earlier(before, first, piled)
   prove path[..path.size - 1] == before
-  prove floor_rise(path, limits, first)
-    == floor_rise(before, limits, first) + if last >= first { limit.rise } else { 0 }
+  prove floor_gap(path, limits, first)
+    == floor_gap(before, limits, first) + if last >= first { limit.gap } else { 0 }
   prove floor_climb(weather, times, path, limits, first)
     == floor_climb(weather, times, before, limits, first)
       + if last >= first { climb(weather, times, limit) } else { 0 }
@@ -230,7 +230,7 @@ spec fn are_floors_of_loop(
   pairs = paired(readings, rises)
   first = first_floor_limit(readings, times)
   (every pair in pairs { pair.earlier.leads_to(pair.later) })
-    and floor_rise(cycle, limits, first) == -total_least_rise(pairs)
+    and floor_gap(cycle, limits, first) == -total_least_rise(pairs)
     and floor_climb(weather, times, cycle, limits, first) == -weather.total_between(pairs)
 }
 

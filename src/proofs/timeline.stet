@@ -24,28 +24,28 @@ spec fn joins(limit: Limit, times: [Int], from: Moment, to: Moment) -> Bool {
 
 spec fn is_upper_limit(limit: Limit, reading: Reading, times: [Int]) -> Bool {
   most = reading.most_fallen() else return limit == no_limit
-  joins(limit, times, reading.span.from, reading.span.to) and limit.rise == most
+  joins(limit, times, reading.span.from, reading.span.to) and limit.gap == most
 }
 
 spec fn is_lower_limit(limit: Limit, reading: Reading, times: [Int]) -> Bool {
   joins(limit, times, reading.span.to, reading.span.from)
-    and limit.rise == min(reading.tolerance - reading.depth, 0)
+    and limit.gap == min(reading.tolerance - reading.depth, 0)
 }
 
 spec fn is_step_limit(limit: Limit, node: Int) -> Bool {
-  limit.from == node + 1 and limit.to == node and limit.rise == 0
+  limit.from == node + 1 and limit.to == node and limit.gap == 0
 }
 
 spec fn is_up_limit(limit: Limit, reading: Reading, at: Int, times: [Int]) -> Bool {
   limit.from == times.size + at
     and times.get(limit.to) == reading.span.to.micros()
-    and limit.rise == reading.depth + reading.tolerance
+    and limit.gap == reading.depth + reading.tolerance
 }
 
 spec fn is_down_limit(limit: Limit, reading: Reading, at: Int, times: [Int]) -> Bool {
   times.get(limit.from) == reading.span.to.micros()
     and limit.to == times.size + at
-    and limit.rise == min(reading.tolerance - reading.depth, 0)
+    and limit.gap == min(reading.tolerance - reading.depth, 0)
 }
 
 spec fn is_floor_step(limit: Limit, piled: [Reading], at: Int, times: [Int]) -> Bool {
@@ -222,38 +222,38 @@ proof fn snow_can_hit(
   falls_add_up_to_level(levels, places, window.to.micros(), last)
 }
 
-proof fn drop_gives_least(timeline: Timeline, window: Span, first: Int, last: Int, drop: Int) {
+proof fn gap_gives_least(timeline: Timeline, window: Span, first: Int, last: Int, gap: Int) {
   require are_inside(timeline.times, window, first, last), first < last
-  require timeline.system.is_greatest_rise(last, first, drop)
+  require timeline.system.is_greatest_gap(last, first, gap)
   claim every weather: Weather {
-    if weather.fits(timeline.readings) { -drop <= weather.snow_in(window) }
+    if weather.fits(timeline.readings) { -gap <= weather.snow_in(window) }
   } by {
     weather_gives_levels(timeline, weather)
   }
 
-  claim could_be_as_little(timeline.readings, window, -drop)
+  claim could_be_as_little(timeline.readings, window, -gap)
 
-  prove timeline.system.can_rise(last, first, Goal { value: drop }.value)
+  prove timeline.system.can_have_gap(last, first, Goal { value: gap }.value)
   prove every other: Levels {
-    if timeline.system.allows(other.values) and other.values[first] - other.values[last] >= drop {
-      could_be_as_little(timeline.readings, window, -drop)
+    if timeline.system.allows(other.values) and other.values[first] - other.values[last] >= gap {
+      could_be_as_little(timeline.readings, window, -gap)
     }
   } by {
     snow_can_miss(timeline, other.values, window, first, last)
   }
 }
 
-proof fn rise_gives_most(timeline: Timeline, window: Span, first: Int, last: Int, rise: Int?) {
+proof fn gap_gives_most(timeline: Timeline, window: Span, first: Int, last: Int, gap: Int?) {
   require are_around(timeline.times, window, first, last), window.from < window.to
-  require timeline.system.is_greatest_rise(first, last, rise)
+  require timeline.system.is_greatest_gap(first, last, gap)
   claim every weather: Weather {
-    if weather.fits(timeline.readings) and rise is some(most) { weather.snow_in(window) <= most }
+    if weather.fits(timeline.readings) and gap is some(most) { weather.snow_in(window) <= most }
   } by {
     weather_gives_levels(timeline, weather)
   }
 
   claim every goal: Goal {
-    if timeline.system.can_rise(first, last, goal.value) {
+    if timeline.system.can_have_gap(first, last, goal.value) {
       could_be_as_much(timeline.readings, window, goal.value)
     }
   } by {
