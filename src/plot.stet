@@ -7,14 +7,40 @@ part proofs/plot
 import ./differences { Goal }
 import ./disputes { Contradiction, Dispute, are_disputes_of, are_joined, is_named, is_unbroken }
 import ./readings {
-  Reading, Span, Weather, adds_no_contradiction, agree, contradiction_rules_out, could_be_as_much,
-  fewer_agree, is_drop, picked, share_time,
+  Reading, Span, Weather, adds_no_contradiction, agree, contradiction_rules_out, could_be_as_little,
+  could_be_as_much, fewer_agree, is_drop, picked, share_time,
 }
 import ./rises { paired }
 import ./stretches { Stretches, are_stretches, consistent_readings_change_none, is_set_aside }
 import ./timeline { Timeline }
 
-pub type Bounds = timeline.Bounds
+// The least and the most that could have fallen, in millimeters. There's no most if a part of the
+// window is outside every reading that has one.
+pub data Bounds { least: Int, most: Int? }
+
+pub spec fn Bounds.reaches(self, amount: Int) -> Bool {
+  if @most is some(most) { amount <= most } else { true }
+}
+
+pub spec fn Bounds.is_within(self, wider: Bounds) -> Bool {
+  @least >= wider.least and if wider.most is some(limit) { @most is some(most) and most <= limit }
+}
+
+// Whatever the weather was, the snow in the window is within the bounds.
+pub spec fn Bounds.are_safe(self, readings: [Reading], window: Span) -> Bool {
+  every weather: Weather {
+    if weather.fits(readings) {
+      @least <= weather.snow_in(window) and @reaches(weather.snow_in(window))
+    }
+  }
+}
+
+// No narrower bounds would be safe.
+pub spec fn Bounds.are_tight(self, readings: [Reading], window: Span) -> Bool {
+  could_be_as_little(readings, window, @least) and every goal: Goal {
+    if @reaches(goal.value) { could_be_as_much(readings, window, goal.value) }
+  }
+}
 
 pub type Plot {
   pub readonly readings: List<Reading>,
@@ -63,7 +89,7 @@ pub fn Plot.bounds(self, window: Span) -> Bounds? {
   }
 
   if is_disputed(@disputes, window) { return none }
-  @undisputed.bounds(window)
+  Bounds { least: @undisputed.least(window), most: @undisputed.most(window) }
 }
 
 pub proof fn more_readings_never_widen(before: Plot, after: Plot, window: Span) {

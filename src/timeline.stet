@@ -22,34 +22,6 @@ import ./rises {
   paired, rises_give_floors,
 }
 
-// The least and the most that could have fallen, in millimeters. There's no most if a part of the
-// window is outside every reading that has one.
-pub data Bounds { least: Int, most: Int? }
-
-pub spec fn Bounds.reaches(self, amount: Int) -> Bool {
-  if @most is some(most) { amount <= most } else { true }
-}
-
-pub spec fn Bounds.is_within(self, wider: Bounds) -> Bool {
-  @least >= wider.least and if wider.most is some(limit) { @most is some(most) and most <= limit }
-}
-
-// Whatever the weather was, the snow in the window is within the bounds.
-pub spec fn Bounds.are_safe(self, readings: [Reading], window: Span) -> Bool {
-  every weather: Weather {
-    if weather.fits(readings) {
-      @least <= weather.snow_in(window) and @reaches(weather.snow_in(window))
-    }
-  }
-}
-
-// No narrower bounds would be safe.
-pub spec fn Bounds.are_tight(self, readings: [Reading], window: Span) -> Bool {
-  could_be_as_little(readings, window, @least) and every goal: Goal {
-    if @reaches(goal.value) { could_be_as_much(readings, window, goal.value) }
-  }
-}
-
 // Readings that can't all be right, by their positions. The spans of the shallow ones cover those
 // of the deep ones and the rises, which need more snow than the shallow ones allow.
 //
@@ -198,15 +170,8 @@ pub fn Timeline.new(take readings: List<Reading>) -> Timeline fails Inconsistent
   timeline
 }
 
-pub fn Timeline.bounds(self, window: Span) -> Bounds {
-  claim result.are_safe(@readings, window)
-  claim result.are_tight(@readings, window)
-
-  Bounds { least: @least(window), most: @most(window) }
-}
-
 // Snow that may have fallen outside the window doesn't count, so this uses the nodes inside it.
-fn Timeline.least(self, window: Span) -> Int {
+pub fn Timeline.least(self, window: Span) -> Int {
   claim every weather: Weather {
     if weather.fits(@readings) { result <= weather.snow_in(window) }
   }
@@ -226,7 +191,7 @@ fn Timeline.least(self, window: Span) -> Int {
 }
 
 // Snow that may have fallen inside the window counts, so this uses the nodes around it.
-fn Timeline.most(self, window: Span) -> Int? {
+pub fn Timeline.most(self, window: Span) -> Int? {
   claim every weather: Weather {
     if weather.fits(@readings) and result is some(most) { weather.snow_in(window) <= most }
   }

@@ -2,8 +2,8 @@ import ./model { Drawn, hour_count }
 import ./samples { hours, losing, reading, thawed }
 
 fn bounds_of(take readings: List<Reading>, from: Int, to: Int) -> (Int, Int?) {
-  bounds = Timeline.new(readings).bounds(hours(from, to))
-  (bounds.least, bounds.most)
+  timeline = Timeline.new(readings)
+  (timeline.least(hours(from, to)), timeline.most(hours(from, to)))
 }
 
 fn contradictions_in(take readings: List<Reading>) -> List<Contradiction> {
