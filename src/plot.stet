@@ -5,12 +5,13 @@ pub module
 part proofs/plot
 
 import ./differences { Goal }
-import ./disputes { Contradiction, Dispute, are_disputes_of, are_joined, is_named, is_unbroken }
+import ./disputes { Contradiction, Dispute, is_named }
 import ./readings {
   Reading, Span, Weather, adds_no_contradiction, agree, contradiction_rules_out, could_be_as_little,
   could_be_as_much, fewer_agree, is_drop, picked, share_time,
 }
 import ./rises { paired }
+import ./search { are_disputes_of, are_joined }
 import ./stretches { Stretches, are_stretches, consistent_readings_change_none, is_set_aside }
 import ./timeline { Timeline }
 
@@ -70,7 +71,7 @@ pub spec fn overlaps_any(found: [Dispute], span: Span) -> Bool {
 pub fn Plot.new(take readings: List<Reading>) -> Plot {
   claim result.readings == old readings
 
-  found = disputes.find(readings)
+  found = search.find_disputes(readings)
   trusted = readings.filter(reading => not is_disputed(found, reading.span))
   proof disputes_are_exact(readings, found, trusted)
   undisputed = Timeline.new(trusted) catch _ {

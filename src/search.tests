@@ -11,7 +11,7 @@ test "only the readings that a contradiction needs are named, and only their str
     reading(40, 50, 10),
   ]
   contradictions: List<Contradiction> = [Contradiction { deep: [1, 3], shallow: [2] }]
-  expect find(readings) == [Dispute { span: hours(10, 30), contradictions }]
+  expect find_disputes(readings) == [Dispute { span: hours(10, 30), contradictions }]
 }
 
 test "separate mistakes under one long reading are all named" {
@@ -22,21 +22,21 @@ test "separate mistakes under one long reading are all named" {
     reading(0, 10, 30),
     reading(0, 10, 20),
   ]
-  expect find(readings).flat_map(dispute => dispute.contradictions)
+  expect find_disputes(readings).flat_map(dispute => dispute.contradictions)
     == [Contradiction { deep: [3], shallow: [4] }, Contradiction { deep: [2], shallow: [1] }]
 }
 
 test "stretches that overlap are joined, and those that only touch aren't" {
   pair = [reading(0, 10, 100), reading(0, 10, 20)]
-  expect find(pair + [reading(9, 20, 100), reading(9, 20, 20)]).map(one => one.span)
+  expect find_disputes(pair + [reading(9, 20, 100), reading(9, 20, 20)]).map(one => one.span)
     == [hours(0, 20)]
-  expect find(pair + [reading(10, 20, 100), reading(10, 20, 20)]).map(one => one.span)
+  expect find_disputes(pair + [reading(10, 20, 100), reading(10, 20, 20)]).map(one => one.span)
     == [hours(0, 10), hours(10, 20)]
 }
 
 test "readings whose tolerances just touch agree" {
-  expect find([reading(0, 10, 20, 5), reading(0, 10, 30, 5)]).is_empty()
-  expect find([reading(0, 10, 20, 5), reading(0, 10, 31, 5)]).size == 1
+  expect find_disputes([reading(0, 10, 20, 5), reading(0, 10, 30, 5)]).is_empty()
+  expect find_disputes([reading(0, 10, 20, 5), reading(0, 10, 31, 5)]).size == 1
 }
 
 // A reading of a board that may have lost half of what fell on it.
@@ -47,7 +47,7 @@ fn settled(board: Str, from: Int, to: Int, depth: Int) -> Reading {
 test "a rise is inside a stretch only if both of its readings are" {
   readings = [reading(10, 20, 60), settled("a", 0, 20, 600), settled("a", 0, 10, 500)]
   found = Contradiction { deep: [], shallow: [0], rises: [Rise { earlier: 2, later: 1 }] }
-  expect find(readings) == [Dispute { span: hours(0, 20), contradictions: [found] }]
+  expect find_disputes(readings) == [Dispute { span: hours(0, 20), contradictions: [found] }]
 }
 
 test "a rise is cited only if its readings would agree without it" {
@@ -56,14 +56,15 @@ test "a rise is cited only if its readings would agree without it" {
     (201, Contradiction { deep: [1], shallow: [0] }),
   )
 
-  expect find([settled("a", 0, 10, 100), settled("a", 0, 10, depth)])[0].contradictions == [found]
+  expect find_disputes([settled("a", 0, 10, 100), settled("a", 0, 10, depth)])[0].contradictions
+    == [found]
 }
 
 test "a contradiction with no deep reading is listed by the start of its first rise" {
   rise = [settled("a", 0, 10, 500), settled("a", 0, 20, 600), reading(10, 20, 60)]
   (from, is_rise_first) = each((5, false), (12, true))
-  [dispute] =
-    find(rise + [reading(from, from + 1, 9), reading(from, from + 1, 1)]) else panic("one dispute")
+  [dispute] = find_disputes(rise + [reading(from, from + 1, 9), reading(from, from + 1, 1)])
+    else panic("one dispute")
   expect dispute.contradictions.map(found => found.deep.is_empty())
     == [is_rise_first, not is_rise_first]
 }
@@ -80,7 +81,7 @@ test "each contradiction is real and has no spare reading, and the rest of its d
   drawn: [Drawn; 6],
 ) {
   all: List<Size> = [0, 1, 2, 3, 4, 5]
-  for dispute in find(drawn.map(one => one.reading())) {
+  for dispute in find_disputes(drawn.map(one => one.reading())) {
     var unnamed = all.filter(
       at => dispute.span.from <= samples.hour(drawn[at].from)
         and samples.hour(drawn[at].to) <= dispute.span.to
@@ -107,7 +108,7 @@ test "each contradiction is real and has no spare reading, and the rest of its d
 }
 
 fn named_readings(readings: [Reading]) -> List<Reading> {
-  find(readings)
+  find_disputes(readings)
     .flat_map(dispute => dispute.contradictions)
     .flat_map(found => found.positions().map(at => readings[at]))
 }
@@ -121,8 +122,9 @@ test "a dispute that's searched in groups names no reading twice, whatever the o
   drawn: [Drawn; 100],
 ) {
   readings = drawn[..].map(one => one.reading())
-  named =
-    find(readings).flat_map(dispute => dispute.contradictions).flat_map(found => found.positions())
+  named = find_disputes(readings)
+    .flat_map(dispute => dispute.contradictions)
+    .flat_map(found => found.positions())
   expect Set.of(named).size == named.size
   expect named_readings(readings) == named_readings(readings.reversed())
 }

@@ -1,5 +1,5 @@
 // Why the contradictions that are named have no spare reading, and leave none behind.
-part of disputes
+part of search
 
 spec fn is_among(found: Contradiction, positions: [Size]) -> Bool {
   every position in found.named() { positions.has(position) }
