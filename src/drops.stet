@@ -1,17 +1,13 @@
 // A reading whose span overlaps a thaw has no most, so it can't check other boards. But until the
 // next thaw its board only settles, so it can still check that board's earlier readings.
 
+import ./disputes { Contradiction }
 import ./readings { Reading, are_positions, has_no_drop, in_same_spell, is_drop }
 
-// Two readings by their positions. The later has no room for what the earlier found on the board.
-pub data Drop { earlier: Size, later: Size }
-
 // Returns one of the drops among the readings, if there are any.
-pub fn find(readings: [Reading]) -> Drop? {
+pub fn find(readings: [Reading]) -> Contradiction? {
   claim if result is some(drop) {
-    drop.earlier < readings.size
-      and drop.later < readings.size
-      and is_drop(readings[drop.earlier], readings[drop.later])
+    drop.is_drop and drop.is_real(readings)
   } else {
     has_no_drop(readings)
   }
@@ -34,7 +30,10 @@ pub fn find(readings: [Reading]) -> Drop? {
     reading = readings[position]
     if deepest is some(earlier) and readings[earlier].shares_spell(reading) {
       least = readings[earlier].least()
-      if least > reading.most_without_thaws() { return Drop { earlier, later: position } }
+      if least > reading.most_without_thaws() {
+        return Contradiction { deep: [earlier], shallow: [position], is_drop: true }
+      }
+
       if least > reading.least() { continue }
     }
 

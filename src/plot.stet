@@ -8,7 +8,7 @@ import ./differences { Goal }
 import ./disputes { Contradiction, Dispute, is_named }
 import ./readings {
   Reading, Span, Weather, adds_no_contradiction, agree, contradiction_rules_out, could_be_as_little,
-  could_be_as_much, fewer_agree, is_drop, picked, share_time,
+  could_be_as_much, is_drop, picked, share_time,
 }
 import ./rises { paired }
 import ./search { are_disputes_of, are_joined }

@@ -5,7 +5,7 @@ import ./disputes { Contradiction, Dispute }
 import ./groups
 import ./readings {
   Reading, Span, Weather, agree, agree_without_rises, total_least, total_most, are_positions,
-  fewer_agree, picked,
+  picked,
 }
 import ./rises { Rise, paired }
 import ./stretches { Stretches, are_stretches, stretch_disagrees }
