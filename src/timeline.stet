@@ -149,20 +149,53 @@ fn node_at_or_before(times: [Int], moment: Moment) -> Size {
 
 const no_limit = Limit { from: 0, to: 0, gap: 0 }
 
-// Lists each reading's most, then each reading's least, and then the limits that keep the levels
-// from falling. After those come the limits up from each floor, those down to each, and those that
-// keep the floors from falling. `contradiction_of` relies on that order.
+// What a limit stands for. Each case holds the position of its reading, time or floor.
+type Role =
+  | most(Size)        // A reading's most.
+  | least(Size)       // A reading's least.
+  | step(Size)        // The level doesn't fall from a time to the next.
+  | up(Size)          // From a floor up to its reading's time.
+  | down(Size)        // From that time down to the floor.
+  | floor_step(Size)  // A floor isn't below the one before it in its pile.
+
+// The order of the limits, which is that of the roles. Both building the limits and reading a loop
+// of them go by it.
+data Layout { readings: Size, steps: Size, floors: Size }
+
+fn Layout.new(readings: [Reading], times: [Int], piled: [Size]) -> Layout {
+  Layout { readings: readings.size, steps: times.size - 1, floors: piled.size }
+}
+
+fn Layout.size(self) -> Size { 2 * @readings + @steps + 3 * @floors }
+
+fn Layout.role(self, position: Size) -> Role {
+  var at = position
+  if at < @readings { return :most(at) }
+  at -= @readings
+  if at < @readings { return :least(at) }
+  at -= @readings
+  if at < @steps { return :step(at) }
+  at -= @steps
+  if at < @floors { return :up(at) }
+  at -= @floors
+  if at < @floors { return :down(at) }
+  :floor_step(at - @floors)
+}
+
 fn limits_of(readings: [Reading], times: [Int], piled: [Size]) -> List<Limit> {
   proved require are_nodes(times), every reading in readings { has_ends(times, reading) }
   proved require are_positions(piled, readings)
   claim are_limits_of(result, readings, times, piled)
 
-  readings.map(reading => upper_limit(reading, times))
-    + readings.map(reading => lower_limit(reading, times))
-    + List.filled_by(times.size - 1, node => Limit { from: node + 1, to: node, gap: 0 })
-    + List.filled_by(piled.size, at => up_limit(readings[piled[at]], at, times))
-    + List.filled_by(piled.size, at => down_limit(readings[piled[at]], at, times))
-    + List.filled_by(piled.size, at => floor_step(readings, piled, at, times))
+  layout = Layout(readings, times, piled)
+  List.filled_by(layout.size(), position => match layout.role(position) {
+    :most(at) => upper_limit(readings[at], times)
+    :least(at) => lower_limit(readings[at], times)
+    :step(node) => Limit { from: node + 1, to: node, gap: 0 }
+    :up(at) => up_limit(readings[piled[at]], at, times)
+    :down(at) => down_limit(readings[piled[at]], at, times)
+    :floor_step(at) => floor_step(readings, piled, at, times)
+  })
 }
 
 // A reading with no most keeps its place in the list, with a limit that says nothing.
@@ -231,25 +264,29 @@ fn contradiction_of(
   claim are_rises_of(result.rises, cycle, first_floor_limit(readings, times), piled)
   claim not result.is_drop
 
+  layout = Layout(readings, times, piled)
   var deep = List<Size>(), shallow = List<Size>()
   for position in cycle.sorted() {
-    if position < readings.size {
-      if readings[position].most() is not none { shallow.push(position) }
-    } else if position < 2 * readings.size {
-      deep.push(position - readings.size)
+    match layout.role(position) {
+      :most(at) => if readings[at].most() is not none { shallow.push(at) }
+      :least(at) => deep.push(at)
+      :step(_) | :up(_) | :down(_) | :floor_step(_) => {}
     }
   }
 
-  rises = rises_in(cycle, 2 * readings.size + times.size - 1, piled)
+  rises = rises_in(cycle, layout, piled)
   Contradiction { deep, shallow, rises: rises.sorted_by(rise => readings[rise.earlier].span.to) }
 }
 
-// Each run of floors in a loop is a rise. The floors' limits start at position `first`.
-fn rises_in(cycle: [Size], first: Int, piled: [Size]) -> List<Rise> {
+// Each run of floors in a loop is a rise.
+fn rises_in(cycle: [Size], layout: Layout, piled: [Size]) -> List<Rise> {
+  spec first = layout.first_floor_limit()
+
+  proved require layout.floors == piled.size
   claim are_rises_of(result, cycle, first, piled)
 
   // Starting at a limit that leads to a time keeps each run in one piece.
-  start = cycle.find_where(position => position < first + piled.size)
+  start = cycle.find_where(position => layout.role(position) is not :down(_) | :floor_step(_))
     else panic("floors alone make no loop")
   path = cycle[start..] + cycle[..start]
   var found = List<Rise>(), earlier: Size = 0
@@ -257,11 +294,10 @@ fn rises_in(cycle: [Size], first: Int, piled: [Size]) -> List<Rise> {
     invariant found == rises_of(path[..done], first, piled)
       and earlier == last_earlier(path[..done], first, piled)
 
-    at = position - first
-    if 0 <= at < piled.size {
-      earlier = piled[at]
-    } else if piled.size <= at < 2 * piled.size {
-      found.push(Rise { earlier, later: piled[at - piled.size] })
+    match layout.role(position) {
+      :up(at) => earlier = piled[at]
+      :down(at) => found.push(Rise { earlier, later: piled[at] })
+      :most(_) | :least(_) | :step(_) | :floor_step(_) => {}
     }
   }
 

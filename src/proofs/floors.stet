@@ -6,6 +6,8 @@ spec fn first_floor_limit(readings: [Reading], times: [Int]) -> Int {
   2 * readings.size + times.size - 1
 }
 
+spec fn Layout.first_floor_limit(self) -> Int { 2 * @readings + @steps }
+
 // The reading of the path's last limit that goes up from a floor.
 spec fn last_earlier(path: [Size], first: Int, piled: [Size]) -> Size {
   last = path.last() else return 0
