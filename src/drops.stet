@@ -3,6 +3,7 @@
 
 import ./disputes { Contradiction }
 import ./readings { Reading, are_positions, has_no_drop, in_same_spell, is_drop }
+import ./series { Series }
 
 // Returns one of the drops among the readings, if there are any.
 pub fn find(readings: [Reading]) -> Contradiction? {
@@ -12,7 +13,7 @@ pub fn find(readings: [Reading]) -> Contradiction? {
     has_no_drop(readings)
   }
 
-  order = in_spells(readings)
+  order = Series.spell.positions_in(readings)
   var deepest: Size? = none
   for done, position in order {
     invariant if deepest is some(at) {
@@ -41,47 +42,6 @@ pub fn find(readings: [Reading]) -> Contradiction? {
   }
 
   none
-}
-
-// The positions of the thawed readings, a spell at a time, and earliest first. Of two at the same
-// moment the shallower comes first, so that they never look like a drop.
-fn in_spells(readings: [Reading]) -> List<Size> {
-  claim are_positions(result, readings), is_in_spell_order(result, readings)
-  claim every position, reading in readings {
-    not in_same_spell(reading, reading) or result.has(position)
-  }
-
-  var order = List<Size>()
-  for position, reading in readings {
-    invariant every done in 0..position {
-      not in_same_spell(readings[done], readings[done]) or order.has(done)
-    }
-
-    invariant every member in order {
-      member < readings.size and in_same_spell(readings[member], readings[member])
-    }
-
-    if reading.board is not none and reading.thawed is not none { order.push(position) }
-  }
-
-  order.sort_by(position => {
-    reading = readings[position]
-    (reading.span.from, reading.board_name(), reading.spell_start(), reading.span.to, reading.depth)
-  })
-
-  order
-}
-
-spec fn is_in_spell_order(order: [Size], readings: [Reading]) -> Bool {
-  are_positions(order, readings) and every later in 0..order.size {
-    every earlier in 0..later {
-      (a, b) = (readings[order[earlier]], readings[order[later]])
-      if in_same_spell(a, b) {
-        in_same_spell(readings[order[later - 1]], b)
-          and (a.span.to < b.span.to or (a.span.to == b.span.to and a.depth <= b.depth))
-      }
-    }
-  }
 }
 
 // It's in the spell of the last reading that's done, and none that's done there has a higher least.

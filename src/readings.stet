@@ -61,8 +61,6 @@ pub fn Reading.board_name(self) -> Str {
   if @board is some(name) { name } else { "" }
 }
 
-pub fn Reading.can_rise(self) -> Bool { @counts_rises and @board is not none }
-
 pub fn Reading.without_rises(self) -> Reading { Reading { ..self, counts_rises: false } }
 
 // A pile is the snow on one board from one sweep to the next.
@@ -77,8 +75,6 @@ pub fn Reading.shares_spell(self, other: Reading) -> Bool {
     and other.thawed is some(theirs)
     and mine.until == theirs.until
 }
-
-pub fn Reading.spell_start(self) -> Moment { @thawed?.until else @span.from }
 
 // The rest defines the words of the claims. A Weather is any way at all that snow could fall: any
 // number of falls, each of some millimeters at some microsecond.
@@ -124,6 +120,8 @@ pub spec fn Weather.allows(self, reading: Reading) -> Bool {
 pub spec fn in_same_pile(a: Reading, b: Reading) -> Bool {
   a.board is not none and a.board == b.board and a.span.from == b.span.from
 }
+
+pub spec fn Reading.can_rise(self) -> Bool { @counts_rises and @board is not none }
 
 pub spec fn Reading.leads_to(self, later: Reading) -> Bool {
   in_same_pile(self, later) and @counts_rises and later.counts_rises and @span.to <= later.span.to

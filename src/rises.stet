@@ -6,6 +6,7 @@ pub module
 part proofs/rises
 
 import ./readings { Pair, Reading, Span, Weather, are_positions, in_same_pile, picked }
+import ./series { Series }
 
 // Two readings of one pile, by their positions. Of two at the same moment, the deeper is the later.
 pub data Rise { earlier: Size, later: Size }
@@ -23,21 +24,7 @@ pub fn Rise.least(self, readings: [Reading]) -> Int {
 pub fn in_piles(readings: [Reading]) -> List<Size> {
   claim are_piled(result, readings)
 
-  var order = List<Size>()
-  for position, reading in readings {
-    invariant every done in 0..position { not readings[done].can_rise() or order.has(done) }
-    invariant every member in order { member < readings.size and readings[member].can_rise() }
-
-    if reading.can_rise() { order.push(position) }
-  }
-
-  order.sort_by(position => {
-    reading = readings[position]
-    (reading.span.from, reading.board_name(), reading.span.to, reading.depth)
-  })
-
-  prove every position, reading in readings { not reading.can_rise() or order.has(position) }
-  order
+  Series.pile.positions_in(readings)
 }
 
 pub spec fn are_among(rises: [Rise], readings: [Reading]) -> Bool {
