@@ -39,17 +39,32 @@ pub spec fn Lifts.never_closed_by(self, at: Moment) -> Bool {
   }
 }
 
-// Every date from `from` up to the day before `until` is known.
-pub spec fn Lifts.knows_days(self, from: Date, until: Date) -> Bool {
+// A window from `closing` to `at` needs to know what the lifts did on each date before its last,
+// and on that one too from noon on.
+pub spec fn is_needed(date: Date, closing: Moment, at: Moment, resort: Zone) -> Bool {
+  end = resort.to_local(at)
+  resort.to_local(closing).date.day_number() <= date.day_number() < end.date.day_number()
+    or (date == end.date and end.time.hour >= 12)
+}
+
+pub spec fn Lifts.knows_days(self, closing: Moment, at: Moment, resort: Zone) -> Bool {
   every date: Date {
-    if from.day_number() <= date.day_number() < until.day_number() { @known_days.has(date) }
+    if is_needed(date, closing, at, resort) { @known_days.has(date) }
   }
 }
 
-pub spec fn Lifts.is_first_unknown_day(self, date: Date, from: Date, until: Date) -> Bool {
-  from.day_number() <= date.day_number() < until.day_number()
-    and not @known_days.has(date)
-    and @knows_days(from, date)
+pub spec fn Lifts.is_first_unknown_day(
+  self,
+  date: Date,
+  closing: Moment,
+  at: Moment,
+  resort: Zone,
+) -> Bool {
+  is_needed(date, closing, at, resort) and not @known_days.has(date) and every earlier: Date {
+    if earlier.day_number() < date.day_number() and is_needed(earlier, closing, at, resort) {
+      @known_days.has(earlier)
+    }
+  }
 }
 
 // The hours may be in any order, and may overlap, as those of several lifts do. A shut day cancels
@@ -103,20 +118,29 @@ pub fn Lifts.last_closing(self, at: Moment) -> Moment? {
   @closings.filter(closing => closing <= at).max()
 }
 
-// Returns the earliest date with no opening and no shut mark, from `from` up to the day before
-// `until`.
-pub fn Lifts.first_unknown_day(self, from: Date, until: Date) -> Date? {
+const noon = 12
+
+// Returns the earliest date that an overnight window needs lift hours or a shut mark for, and has
+// neither. A morning's figure doesn't wait for the hours of its own day.
+pub fn Lifts.first_unknown_day(self, window: Span, resort: Zone) -> Date? {
   claim if result is some(date) {
-    @is_first_unknown_day(date, from, until)
+    @is_first_unknown_day(date, window.from, window.to, resort)
   } else {
-    @knows_days(from, until)
+    @knows_days(window.from, window.to, resort)
   }
 
-  for number in from.day_number()..until.day_number() {
+  end = resort.to_local(window.to)
+  first = resort.to_local(window.from).date.day_number()
+  for number in first..end.date.day_number() {
+    invariant every earlier: Date {
+      if first <= earlier.day_number() < number { @known_days.has(earlier) }
+    }
+
     date = Date.from_day_number(number)
     if not @known_days.has(date) { return date }
   }
 
+  if end.time.hour >= noon and not @known_days.has(end.date) { return end.date }
   none
 }
 

@@ -39,12 +39,23 @@ test "night skiing past midnight still closes on a shut day" {
   expect closing_before(40, [hours(18, 25)], [day(1)]) == hour(25)
 }
 
+// The window runs from the start of one day to the start of the other.
+fn unknown_between(lifts: Lifts, from: Int, until: Int) -> Date? {
+  lifts.first_unknown_day(hours(24 * from, 24 * until), Zone.new_utc())
+}
+
 test "a day is known if hours of some length open on it, or it's marked shut" {
   lifts = Lifts([hours(9, 16), hours(57, 73), hours(81, 81)], [day(1), day(4)], Zone.new_utc())
-  expect lifts.first_unknown_day(day(0), day(3)) is none
-  expect lifts.first_unknown_day(day(each(0, 3)), day(each(4, 9))) == day(3)
-  expect lifts.first_unknown_day(day(4), day(9)) == day(5)
-  expect lifts.first_unknown_day(day(7), day(7)) is none
+  expect unknown_between(lifts, 0, 3) is none
+  expect unknown_between(lifts, each(0, 3), each(4, 9)) == day(3)
+  expect unknown_between(lifts, 4, 9) == day(5)
+  expect unknown_between(lifts, 7, 7) is none
+}
+
+test "a window needs its own last day from noon on" {
+  lifts = Lifts([hours(9, 16)], [], Zone.new_utc())
+  expect lifts.first_unknown_day(hours(16, 35), Zone.new_utc()) is none
+  expect lifts.first_unknown_day(hours(16, each(36, 47)), Zone.new_utc()) == day(1)
 }
 
 test "hours may last 24 hours and no longer, even on a shut day" {

@@ -90,7 +90,8 @@ pub fn Season.figure(self, window: Window) -> Figure {
     :disputed(span) => @is_span_of(span, window) and @plot.bounds(span) is none
     :no_closing => window is :overnight(at) and @lifts.never_closed_by(at)
     :no_lift_hours(date) => window is :overnight(at) and any closing: Moment {
-      @lifts.is_last_closing(closing, at) and @is_first_missing_day(date, closing, at)
+      @lifts.is_last_closing(closing, at)
+        and @lifts.is_first_unknown_day(date, closing, at, @resort)
     }
   }
 
@@ -108,7 +109,7 @@ pub fn Season.figure(self, window: Window) -> Figure {
   }
 
   span = @span_of(window) else return :no_closing
-  if window is :overnight(_) and @first_missing_day(span) is some(date) {
+  if window is :overnight(_) and @lifts.first_unknown_day(span, @resort) is some(date) {
     return :no_lift_hours(date)
   }
 
@@ -129,34 +130,11 @@ pub spec fn Season.is_span_of(self, span: Span, window: Window) -> Bool {
   match window {
     :overnight(at) => span.to == at
       and @lifts.is_last_closing(span.from, at)
-      and @lifts.knows_days(@date_of(span.from), @date_of(at))
-      and not @misses_last_day(at)
+      and @lifts.knows_days(span.from, at, @resort)
     :daily(at) => span.to == at
       and if days.has_ordinary_clocks(@resort, at) { days.is_day_before(span.from, at, @resort) }
     :storm(given) => span == given
   }
-}
-
-// It's noon or later, on a date that has no opening and no shut mark.
-pub spec fn Season.misses_last_day(self, at: Moment) -> Bool {
-  @resort.to_local(at).time.hour >= 12 and not @lifts.known_days.has(@date_of(at))
-}
-
-pub spec fn Season.is_first_missing_day(self, date: Date, closing: Moment, at: Moment) -> Bool {
-  (first, last) = (@date_of(closing), @date_of(at))
-  @lifts.is_first_unknown_day(date, first, last)
-    or (@lifts.knows_days(first, last) and date == last and @misses_last_day(at))
-}
-
-const noon = 12
-
-// The earliest date that an overnight window needs lift hours for, and has none. A morning's figure
-// doesn't wait for the hours of its own day.
-fn Season.first_missing_day(self, span: Span) -> Date? {
-  end = @resort.to_local(span.to)
-  if @lifts.first_unknown_day(@date_of(span.from), end.date) is some(date) { return date }
-  if end.time.hour >= noon and not @lifts.known_days.has(end.date) { return end.date }
-  none
 }
 
 fn Season.span_of(self, window: Window) -> Span? {
@@ -166,8 +144,6 @@ fn Season.span_of(self, window: Window) -> Span? {
     :storm(span) => span
   }
 }
-
-fn Season.date_of(self, at: Moment) -> Date { @resort.to_local(at).date }
 
 // These records are the earlier ones with measurements added, anywhere in the list. Sweeps may be
 // added too, if each earlier measurement still counts from the same one.
