@@ -10,6 +10,27 @@ fn with_tool(scene: fn()) {
   scenarios.run(main, autostart: false, files: [("january.log", january)], scene)
 }
 
+// Runs the command once, with this logbook as its standard input.
+pub fn run_on(logbook: Str) -> CommandResult {
+  var ended = CommandResult {}
+  with_tool(() => { ended = run_command("", input: logbook) })
+  ended
+}
+
+// The three ways that a run can end.
+pub fn agreed(stdout: Str) -> CommandResult { CommandResult { stdout } }
+
+pub fn disputed(stdout: Str) -> CommandResult {
+  CommandResult { exit_code: 1, stdout, stderr: "snowfall: some readings contradict each other\n" }
+}
+
+pub fn refusal(message: Str) -> CommandResult {
+  CommandResult { exit_code: 2, stderr: "snowfall: {message}\n" }
+}
+
+// What the command prints below its table.
+pub fn disputes_in(logbook: Str) -> Text { run_on(logbook).stdout.cut_text("\n\n").1 else "" }
+
 test "the example's figures, as worked out by hand" with scenarios {
   stdout = """
     window     from              to                advertise  could have fallen
@@ -22,8 +43,8 @@ test "the example's figures, as worked out by hand" with scenarios {
     """
 
   with_tool(() => {
-    expect run_command("january.log") == CommandResult { stdout }
-    expect run_command("", input: january) == CommandResult { stdout }
+    expect run_command("january.log") == agreed(stdout)
+    expect run_command("", input: january) == agreed(stdout)
   })
 }
 
@@ -55,10 +76,7 @@ test "contradictory readings are named, and other windows still get figures" wit
 
     """
 
-  stderr = "snowfall: some readings contradict each other\n"
-  with_tool(() => {
-    expect run_command("", input: input) == CommandResult { exit_code: 1, stdout, stderr }
-  })
+  expect run_on(input) == disputed(stdout)
 }
 
 test "a contradiction's totals add up every reading on each side" with scenarios {
@@ -85,9 +103,7 @@ test "a contradiction's totals add up every reading on each side" with scenarios
 
     """
 
-  with_tool(() => {
-    expect run_command("", input: input).stdout.cut_text("\n\n").1 == explanation
-  })
+  expect disputes_in(input) == explanation
 }
 
 test "every dispute is reported, earliest first and in the resort's time" with scenarios {
@@ -116,13 +132,7 @@ test "every dispute is reported, earliest first and in the resort's time" with s
 
     """
 
-  with_tool(() => {
-    expect run_command("", input: input).stdout.cut_text("\n\n").1 == explanations
-  })
-}
-
-fn disputed(stdout: Str) -> CommandResult {
-  CommandResult { exit_code: 1, stdout, stderr: "snowfall: some readings contradict each other\n" }
+  expect disputes_in(input) == explanations
 }
 
 test "a correct reading that overlaps a dispute takes no figure away" with scenarios {
@@ -155,7 +165,7 @@ test "a correct reading that overlaps a dispute takes no figure away" with scena
 
     """
 
-  with_tool(() => { expect run_command("", input: input) == disputed(stdout) })
+  expect run_on(input) == disputed(stdout)
 }
 
 test "a typo holds back only its own day, though the boards are swept in turn" with scenarios {
@@ -200,7 +210,7 @@ test "a typo holds back only its own day, though the boards are swept in turn" w
 
     """
 
-  with_tool(() => { expect run_command("", input: input) == disputed(stdout) })
+  expect run_on(input) == disputed(stdout)
 }
 
 test "the earlier of two equal stretches is disputed, and those that touch stay apart"
@@ -244,7 +254,7 @@ test "the earlier of two equal stretches is disputed, and those that touch stay 
 
     """
 
-  with_tool(() => { expect run_command("", input: input) == disputed(stdout) })
+  expect run_on(input) == disputed(stdout)
 }
 
 test "stretches that overlap join into one dispute" with scenarios {
@@ -284,7 +294,7 @@ test "stretches that overlap join into one dispute" with scenarios {
 
     """
 
-  with_tool(() => { expect run_command("", input: input) == disputed(stdout) })
+  expect run_on(input) == disputed(stdout)
 }
 
 test "each of several shut days is passed over, even as the clocks change" with scenarios {
@@ -310,9 +320,7 @@ test "each of several shut days is passed over, even as the clocks change" with 
 
     """
 
-  with_tool(() => {
-    expect run_command("", input: input) == CommandResult { stdout }
-  })
+  expect run_on(input) == agreed(stdout)
 }
 
 test "an overnight window gives no figure across a day with no hours and no shut mark"
@@ -343,9 +351,7 @@ test "an overnight window gives no figure across a day with no hours and no shut
 
     """
 
-  with_tool(() => {
-    expect run_command("", input: input) == CommandResult { stdout }
-  })
+  expect run_on(input) == agreed(stdout)
 }
 
 test "an overnight window that ends at noon or later needs that day's lift hours" with scenarios {
@@ -373,9 +379,7 @@ test "an overnight window that ends at noon or later needs that day's lift hours
 
     """
 
-  with_tool(() => {
-    expect run_command("", input: input) == CommandResult { stdout }
-  })
+  expect run_on(input) == agreed(stdout)
 }
 
 test "an evening has a figure once its day has lift hours or a shut mark" with scenarios {
@@ -402,9 +406,7 @@ test "an evening has a figure once its day has lift hours or a shut mark" with s
 
     """
 
-  with_tool(() => {
-    expect run_command("", input: input) == CommandResult { stdout }
-  })
+  expect run_on(input) == agreed(stdout)
 }
 
 test "night skiing past midnight doesn't count as the next day's hours" with scenarios {
@@ -433,29 +435,10 @@ test "night skiing past midnight doesn't count as the next day's hours" with sce
 
     """
 
-  with_tool(() => {
-    expect run_command("", input: input) == CommandResult { stdout }
-  })
+  expect run_on(input) == agreed(stdout)
 }
 
 test "a storm board that has settled agrees with the daily boards" with scenarios {
-  input = """
-    zone America/Denver
-    settle 10 30
-    sweep new 2027-01-04T18:00
-    sweep storm 2027-01-04T18:00
-    read new 2027-01-05T06:00 150 5
-    sweep new 2027-01-05T06:00
-    read new 2027-01-05T16:00 100 5
-    sweep new 2027-01-05T16:00
-    read new 2027-01-06T06:00 130 5
-    read storm 2027-01-06T06:00 330 10
-    lifts 2027-01-05T09:00 2027-01-05T16:00
-    overnight 2027-01-06T06:00
-    daily 2027-01-06T06:00
-    storm 2027-01-04T18:00 2027-01-06T06:00
-    """
-
   stdout = """
     window     from              to                advertise  could have fallen
     overnight  2027-01-05T16:00  2027-01-06T06:00     125 mm  125 to 144 mm
@@ -464,10 +447,7 @@ test "a storm board that has settled agrees with the daily boards" with scenario
 
     """
 
-  with_tool(() => {
-    expect run_command("", input: input) == CommandResult { stdout }
-    expect run_command("", input: settling) == CommandResult { stdout }
-  })
+  expect run_on(settling) == agreed(stdout)
 }
 
 test "settling goes by elapsed hours, rounded up, wherever its entry stands" with scenarios {
@@ -501,9 +481,7 @@ test "settling goes by elapsed hours, rounded up, wherever its entry stands" wit
 
     """
 
-  with_tool(() => {
-    expect run_command("", input: input) == CommandResult { stdout }
-  })
+  expect run_on(input) == agreed(stdout)
 }
 
 test "a reading's room is what it was before settling" with scenarios {
@@ -536,7 +514,7 @@ test "a reading's room is what it was before settling" with scenarios {
 
     """
 
-  with_tool(() => { expect run_command("", input: input) == disputed(stdout) })
+  expect run_on(input) == disputed(stdout)
 }
 
 test "a reading whose most hasn't grown is cited as usual" with scenarios {
@@ -557,9 +535,7 @@ test "a reading whose most hasn't grown is cited as usual" with scenarios {
 
     """
 
-  with_tool(() => {
-    expect run_command("", input: input).stdout.cut_text("\n\n").1 == explanation
-  })
+  expect disputes_in(input) == explanation
 }
 
 test "a settling board's rise is advertised" with scenarios {
@@ -585,9 +561,7 @@ test "a settling board's rise is advertised" with scenarios {
 
     """
 
-  with_tool(() => {
-    expect run_command("", input: input) == CommandResult { stdout }
-  })
+  expect run_on(input) == agreed(stdout)
 }
 
 test "a thaw takes away a reading's most, and leaves its least and its rises" with scenarios {
@@ -622,9 +596,7 @@ test "a thaw takes away a reading's most, and leaves its least and its rises" wi
 
     """
 
-  with_tool(() => {
-    expect run_command("", input: input) == CommandResult { stdout }
-  })
+  expect run_on(input) == agreed(stdout)
 }
 
 test "a thaw doesn't excuse a drop that came after it" with scenarios {
@@ -651,7 +623,7 @@ test "a thaw doesn't excuse a drop that came after it" with scenarios {
 
     """
 
-  with_tool(() => { expect run_command("", input: input) == disputed(stdout) })
+  expect run_on(input) == disputed(stdout)
 }
 
 test "after a thaw, a board may still lose all that settling allows" with scenarios {
@@ -675,9 +647,7 @@ test "after a thaw, a board may still lose all that settling allows" with scenar
 
     """
 
-  with_tool(() => {
-    expect run_command("", input: input) == CommandResult { stdout }
-  })
+  expect run_on(input) == agreed(stdout)
 }
 
 test "a drop after a thaw is cited with its room before settling" with scenarios {
@@ -709,7 +679,7 @@ test "a drop after a thaw is cited with its room before settling" with scenarios
 
     """
 
-  with_tool(() => { expect run_command("", input: input) == disputed(stdout) })
+  expect run_on(input) == disputed(stdout)
 }
 
 test "a rise that another board has no room for is cited" with scenarios {
@@ -743,7 +713,7 @@ test "a rise that another board has no room for is cited" with scenarios {
 
     """
 
-  with_tool(() => { expect run_command("", input: input) == disputed(stdout) })
+  expect run_on(input) == disputed(stdout)
 }
 
 test "a rise between readings at the same moment is cited" with scenarios {
@@ -772,7 +742,7 @@ test "a rise between readings at the same moment is cited" with scenarios {
 
     """
 
-  with_tool(() => { expect run_command("", input: input) == disputed(stdout) })
+  expect run_on(input) == disputed(stdout)
 }
 
 test "rises come after the deep readings, in order of time" with scenarios {
@@ -802,9 +772,7 @@ test "rises come after the deep readings, in order of time" with scenarios {
 
     """
 
-  with_tool(() => {
-    expect run_command("", input: input).stdout.cut_text("\n\n").1 == explanation
-  })
+  expect disputes_in(input) == explanation
 }
 
 test "figures are advertised in centimeters" with scenarios {
@@ -829,9 +797,7 @@ test "figures are advertised in centimeters" with scenarios {
 
     """
 
-  with_tool(() => {
-    expect run_command("", input: input) == CommandResult { stdout }
-  })
+  expect run_on(input) == agreed(stdout)
 }
 
 test "the unit covers the windows before its entry too" with scenarios {
@@ -856,9 +822,7 @@ test "the unit covers the windows before its entry too" with scenarios {
 
     """
 
-  with_tool(() => {
-    expect run_command("", input: input) == CommandResult { stdout }
-  })
+  expect run_on(input) == agreed(stdout)
 }
 
 test "a trace, no snow and no figure are told apart" with scenarios {
@@ -892,9 +856,7 @@ test "a trace, no snow and no figure are told apart" with scenarios {
 
     """
 
-  with_tool(() => {
-    expect run_command("", input: input) == CommandResult { stdout }
-  })
+  expect run_on(input) == agreed(stdout)
 }
 
 test "a contradiction stays in millimeters" with scenarios {
@@ -931,7 +893,7 @@ test "a contradiction stays in millimeters" with scenarios {
 
     """
 
-  with_tool(() => { expect run_command("", input: input) == disputed(stdout) })
+  expect run_on(input) == disputed(stdout)
 }
 
 test "millimeters may be named as the unit" with scenarios {
@@ -953,9 +915,7 @@ test "millimeters may be named as the unit" with scenarios {
 
     """
 
-  with_tool(() => {
-    expect run_command("", input: input) == CommandResult { stdout }
-  })
+  expect run_on(input) == agreed(stdout)
 }
 
 test "the example in inches advertises no more than is proved" with scenarios {
@@ -967,9 +927,7 @@ test "the example in inches advertises no more than is proved" with scenarios {
 
     """
 
-  with_tool(() => {
-    expect run_command("", input: inches) == CommandResult { stdout }
-  })
+  expect run_on(inches) == agreed(stdout)
 }
 
 test "a lone carriage return ends a line and its comment, and is counted" with scenarios {
@@ -996,9 +954,7 @@ test "a lone carriage return ends a line and its comment, and is counted" with s
 
     """
 
-  with_tool(() => {
-    expect run_command("", input: lines.join("")) == disputed(stdout)
-  })
+  expect run_on(lines.join("")) == disputed(stdout)
 }
 
 table LineEnding  | text: Str {
@@ -1030,32 +986,19 @@ test "which line endings a logbook has never changes its report" (endings: [Line
 
 test "seconds and offsets are printed where they're needed" with scenarios {
   input = "zone America/Denver\nstorm 2026-11-01T01:30-07:00 2026-11-01T06:00:15.5"
-  with_tool(() => {
-    expect run_command("", input: input).stdout
-      .contains("2026-11-01T01:30-07:00  2026-11-01T06:00:15.500 ")
-    expect run_command(
-      "",
-      input: "zone UTC\nstorm 2027-01-01T06:00:00.5 2027-01-01T06:00:15",
-    ).stdout.contains("2027-01-01T06:00:00.500  2027-01-01T06:00:15 ")
-  })
+  expect run_on(input).stdout.contains("2026-11-01T01:30-07:00  2026-11-01T06:00:15.500 ")
+  expect run_on("zone UTC\nstorm 2027-01-01T06:00:00.5 2027-01-01T06:00:15").stdout
+    .contains("2027-01-01T06:00:00.500  2027-01-01T06:00:15 ")
 }
 
 test "the first and last dates work" with scenarios {
   input = "zone America/Denver\ndaily 0000-01-01T00:00\nstorm 0000-01-01T00:00 9999-12-31T23:59"
-  with_tool(() => {
-    expect run_command("", input: input).stdout.count("0 mm or more") == 2
-  })
+  expect run_on(input).stdout.count("0 mm or more") == 2
 }
 
 test "the last evening that there is needs its lift hours too" with scenarios {
   input = "zone UTC\nlifts 9999-12-30T09:00 9999-12-30T16:00\novernight 9999-12-31T23:59"
-  with_tool(() => {
-    expect run_command("", input: input).stdout.ends_with("no lift hours for 9999-12-31\n")
-  })
-}
-
-fn refusal(message: Str) -> CommandResult {
-  CommandResult { exit_code: 2, stderr: "snowfall: {message}\n" }
+  expect run_on(input).stdout.ends_with("no lift hours for 9999-12-31\n")
 }
 
 test "input that can't be used is refused, with nothing printed" with scenarios {
@@ -1086,10 +1029,7 @@ test "a hyphen for the colon is refused" with scenarios {
     overnight 2027-01-05T06:00
     """
 
-  with_tool(() => {
-    expect run_command("", input: input)
-      == refusal("line 2: 2027-01-04T16-00 has an hour with no minutes")
-  })
+  expect run_on(input) == refusal("line 2: 2027-01-04T16-00 has an hour with no minutes")
 }
 
 test "an offset with no minutes is refused" with scenarios {
@@ -1101,10 +1041,7 @@ test "an offset with no minutes is refused" with scenarios {
     overnight 2027-01-05T06:00
     """
 
-  with_tool(() => {
-    expect run_command("", input: input)
-      == refusal("line 4: 2027-01-05T06:00-00 has an hour with no minutes")
-  })
+  expect run_on(input) == refusal("line 4: 2027-01-05T06:00-00 has an hour with no minutes")
 }
 
 test "a sweep of a board that's never read is refused" with scenarios {
@@ -1119,9 +1056,7 @@ test "a sweep of a board that's never read is refused" with scenarios {
     overnight 2027-01-05T06:00
     """
 
-  with_tool(() => {
-    expect run_command("", input: input) == refusal("line 4: board New is swept but never read")
-  })
+  expect run_on(input) == refusal("line 4: board New is swept but never read")
 }
 
 test "a second settle is refused" with scenarios {
@@ -1134,9 +1069,7 @@ test "a second settle is refused" with scenarios {
     daily 2027-01-05T06:00
     """
 
-  with_tool(() => {
-    expect run_command("", input: input) == refusal("line 5: settling has been allowed for already")
-  })
+  expect run_on(input) == refusal("line 5: settling has been allowed for already")
 }
 
 test "a second advertise is refused, even with the same unit" with scenarios {
@@ -1149,10 +1082,7 @@ test "a second advertise is refused, even with the same unit" with scenarios {
     daily 2027-01-12T06:00
     """
 
-  with_tool(() => {
-    expect run_command("", input: input)
-      == refusal("line 5: the unit to advertise in has been named already")
-  })
+  expect run_on(input) == refusal("line 5: the unit to advertise in has been named already")
 }
 
 test "an unknown unit is refused" with scenarios {
@@ -1164,9 +1094,7 @@ test "an unknown unit is refused" with scenarios {
     daily 2027-01-12T06:00
     """
 
-  with_tool(() => {
-    expect run_command("", input: input) == refusal("line 4: ft isn't mm, cm or in")
-  })
+  expect run_on(input) == refusal("line 4: ft isn't mm, cm or in")
 }
 
 test "lift hours with a mistyped date are refused" with scenarios {
@@ -1182,20 +1110,14 @@ test "lift hours with a mistyped date are refused" with scenarios {
     overnight 2027-01-06T06:00
     """
 
-  with_tool(() => {
-    expect run_command("", input: input)
-      == refusal("line 7: the lift hours last more than 24 hours")
-  })
+  expect run_on(input) == refusal("line 7: the lift hours last more than 24 hours")
 }
 
 test "the length of lift hours is elapsed time, whatever the clocks do" with scenarios {
   spring = "zone America/Denver\nlifts 2027-03-13T09:00 2027-03-14T10:00"
   autumn = "zone America/Denver\nlifts 2026-10-31T09:00 2026-11-01T09:00"
-  with_tool(() => {
-    expect run_command("", input: spring).exit_code == 0
-    expect run_command("", input: autumn)
-      == refusal("line 2: the lift hours last more than 24 hours")
-  })
+  expect run_on(spring).exit_code == 0
+  expect run_on(autumn) == refusal("line 2: the lift hours last more than 24 hours")
 }
 
 // Changes one byte of a valid input, or truncates the input there.
