@@ -139,3 +139,36 @@ test "a reader that goes away ends the tool with 141" with scenarios {
     expect process.wait_for_exit(1m) == 141
   })
 }
+
+test "a file in a folder is read past its byte-order mark, with night hours and a wind hold"
+    with scenarios {
+  input = """
+    zone America/Denver
+    lifts 2027-01-04T09:00 2027-01-04T16:00
+    lifts 2027-01-04T15:00 2027-01-04T21:00  # The night chair.
+    lifts 2027-01-05T09:00 2027-01-05T11:00  # Then a wind hold.
+    lifts 2027-01-05T13:00 2027-01-05T16:00
+    sweep new 2027-01-04T16:00
+    read new 2027-01-04T21:00 40 5
+    read new 2027-01-05T10:00 150 5
+    read new 2027-01-05T11:00 160 5
+    read new 2027-01-05T14:00 220 5
+    overnight 2027-01-04T18:00
+    overnight 2027-01-04T21:00
+    overnight 2027-01-05T10:00
+    overnight 2027-01-05T14:00
+    """
+
+  stdout = """
+    window     from              to                advertise  could have fallen
+    overnight  -                 2027-01-04T18:00          -  unknown: the lifts hadn't closed yet
+    overnight  2027-01-04T21:00  2027-01-04T21:00       0 mm  0 to 0 mm
+    overnight  2027-01-04T21:00  2027-01-05T10:00     100 mm  100 to 120 mm
+    overnight  2027-01-05T11:00  2027-01-05T14:00      50 mm  50 to 70 mm
+
+    """
+
+  scenarios.run(main, autostart: false, files: [("logs/january.log", "\u{feff}{input}")], () => {
+    expect run_command("logs/january.log") == agreed(stdout)
+  })
+}

@@ -159,3 +159,51 @@ test "the last evening that there is needs its lift hours too" with scenarios {
   input = "zone UTC\nlifts 9999-12-30T09:00 9999-12-30T16:00\novernight 9999-12-31T23:59"
   expect run_on(input).stdout.ends_with("no lift hours for 9999-12-31\n")
 }
+
+test "windows go by the clock when it changes, and a repeated time has its offset" with scenarios {
+  input = """
+    zone America/Denver
+    sweep new 2026-10-31T06:00
+    read new 2026-11-01T01:30-06:00 50 0
+    read new 2026-11-01T01:30-07:00 60 0
+    read new 2026-11-01T06:00 100 0
+    sweep new 2027-03-13T06:00
+    read new 2027-03-14T06:00 230 5
+    daily 2026-11-01T06:00
+    storm 2026-11-01T01:30-06:00 2026-11-01T01:30-07:00
+    daily 2027-03-14T06:00
+    """
+
+  stdout = """
+    window  from                    to                      advertise  could have fallen
+    daily   2026-10-31T06:00        2026-11-01T06:00           100 mm  100 to 100 mm
+    storm   2026-11-01T01:30-06:00  2026-11-01T01:30-07:00      10 mm  10 to 10 mm
+    daily   2027-03-13T06:00        2027-03-14T06:00           225 mm  225 to 235 mm
+
+    """
+
+  expect run_on(input) == agreed(stdout)
+}
+
+test "a reading of 0 at a sweep says that nothing fell since the sweep before" with scenarios {
+  input = """
+    zone America/Denver
+    lifts 2027-01-04T09:00 2027-01-04T16:00
+    sweep new 2027-01-04T06:00
+    sweep storm 2027-01-04T06:00
+    sweep new 2027-01-04T16:00
+    read new 2027-01-04T16:00 0 0
+    read storm 2027-01-05T06:00 200 5
+    overnight 2027-01-05T06:00
+    storm 2027-01-04T06:00 2027-01-04T16:00
+    """
+
+  stdout = """
+    window     from              to                advertise  could have fallen
+    overnight  2027-01-04T16:00  2027-01-05T06:00     195 mm  195 to 205 mm
+    storm      2027-01-04T06:00  2027-01-04T16:00       0 mm  0 to 0 mm
+
+    """
+
+  expect run_on(input) == agreed(stdout)
+}

@@ -340,3 +340,92 @@ test "rises come after the deep readings, in order of time" with scenarios {
 
   expect disputes_in(input) == explanation
 }
+
+test "with settling, jitter beyond the tolerance adds up as snowfall" with scenarios {
+  input = """
+    zone America/Denver
+    settle 10 30
+    lifts 2027-01-04T09:00 2027-01-04T16:00
+    sweep stake 2027-01-01T06:00
+    read stake 2027-01-04T16:00 990 5
+    read stake 2027-01-04T20:00 1010 5
+    read stake 2027-01-05T00:00 990 5
+    read stake 2027-01-05T03:00 1010 5
+    read stake 2027-01-05T06:00 990 5
+    overnight 2027-01-05T06:00
+    """
+
+  stdout = """
+    window     from              to                advertise  could have fallen
+    overnight  2027-01-04T16:00  2027-01-05T06:00      20 mm  20 to 437 mm
+
+    """
+
+  expect run_on(input) == agreed(stdout)
+}
+
+test "a drop that comes in steps shares a dispute with another contradiction" with scenarios {
+  input = """
+    zone America/Denver
+    sweep storm 2027-01-01T06:00
+    thaw 2027-01-02T10:00 2027-01-02T14:00
+    read storm 2027-01-03T06:00 300 10
+    read storm 2027-01-03T16:00 285 10
+    read storm 2027-01-04T06:00 270 10
+    sweep a 2027-01-03T06:00
+    sweep b 2027-01-03T06:00
+    read a 2027-01-03T16:00 90 5
+    read b 2027-01-03T16:00 20 5
+    sweep a 2027-01-04T06:00
+    read a 2027-01-05T06:00 45 5
+    daily 2027-01-04T06:00
+    storm 2027-01-03T12:00 2027-01-03T12:00
+    daily 2027-01-05T06:00
+    """
+
+  stdout = """
+    window  from              to                advertise  could have fallen
+    daily   2027-01-03T06:00  2027-01-04T06:00          -  unknown: the readings contradict each other
+    storm   2027-01-03T12:00  2027-01-03T12:00       0 mm  0 to 0 mm
+    daily   2027-01-04T06:00  2027-01-05T06:00      40 mm  40 to 50 mm
+
+    No figure can use the readings from 2027-01-01T06:00 to 2027-01-04T06:00.
+      At least 290 mm lay on the board according to
+        line 4: board storm, 300 ± 10 mm from 2027-01-01T06:00 to 2027-01-03T06:00
+      but with no thaw since, there's room for at most 280 mm in
+        line 6: board storm, 270 ± 10 mm from 2027-01-01T06:00 to 2027-01-04T06:00
+      At least 85 mm fell according to
+        line 9: board a, 90 ± 5 mm from 2027-01-03T06:00 to 2027-01-03T16:00
+      but there's room for at most 25 mm in
+        line 10: board b, 20 ± 5 mm from 2027-01-03T06:00 to 2027-01-03T16:00
+
+    """
+
+  expect run_on(input) == disputed(stdout)
+}
+
+test "a second thaw excuses a drop, and a thawed board doesn't check another" with scenarios {
+  input = """
+    zone America/Denver
+    lifts 2027-01-04T09:00 2027-01-04T16:00
+    thaw 2027-01-02T10:00 2027-01-02T14:00
+    thaw 2027-01-04T10:00 2027-01-04T14:00
+    sweep storm 2027-01-01T06:00
+    read storm 2027-01-04T06:00 500 10
+    read storm 2027-01-04T16:00 50 10
+    read storm 2027-01-05T06:00 80 10
+    sweep new 2027-01-04T16:00
+    read new 2027-01-05T06:00 200 5
+    overnight 2027-01-05T06:00
+    daily 2027-01-05T06:00
+    """
+
+  stdout = """
+    window     from              to                advertise  could have fallen
+    overnight  2027-01-04T16:00  2027-01-05T06:00     195 mm  195 to 205 mm
+    daily      2027-01-04T06:00  2027-01-05T06:00     195 mm  195 mm or more
+
+    """
+
+  expect run_on(input) == agreed(stdout)
+}

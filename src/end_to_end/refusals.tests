@@ -103,3 +103,29 @@ test "the length of lift hours is elapsed time, whatever the clocks do" with sce
   expect run_on(spring).exit_code == 0
   expect run_on(autumn) == refusal("line 2: the lift hours last more than 24 hours")
 }
+
+test "a time that the clocks show twice needs its offset" with scenarios {
+  input = """
+    zone America/Denver
+    sweep new 2026-10-31T06:00
+    read new 2026-11-01T01:30 50 5
+    daily 2026-11-01T06:00
+    """
+
+  expect run_on(input)
+    == refusal("line 3: the clocks show 2026-11-01T01:30 twice, so add -06:00 or -07:00")
+}
+
+test "a reading at its board's first sweep is refused, before a board that's never read"
+    with scenarios {
+  input = """
+    zone America/Denver
+    sweep spare 2027-01-04T06:00
+    sweep new 2027-01-04T16:00
+    read new 2027-01-04T16:00 0 0
+    read new 2027-01-05T06:00 80 5
+    daily 2027-01-05T06:00
+    """
+
+  expect run_on(input) == refusal("line 4: board new has no sweep before this reading")
+}
