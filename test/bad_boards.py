@@ -5,20 +5,16 @@ A board that's swept at each visit reads true, and the stake beside it doesn't. 
 thousands of contradictions, which have to be named in good time and by the usual rules.
 """
 import itertools
-import os
 import random
 import re
-import resource
-import signal
-import subprocess
 from datetime import datetime, timedelta
+
+from harness import Clock, cited_lines, contradictions_in, run
 
 CPU_SECONDS = 10
 HOURS = 167 * 24
 
-
-def stamp(hour):
-    return (datetime(2026, 11, 15) + timedelta(hours=hour)).isoformat(timespec="minutes")
+stamp = Clock(datetime(2026, 11, 15), timedelta(hours=1)).stamp
 
 
 def logbook(fallen, stake, step, allowance):
@@ -30,29 +26,12 @@ def logbook(fallen, stake, step, allowance):
     return lines + [f"daily {stamp(hour)}" for hour in range(24, HOURS + 1, 24)]
 
 
-def run(name, lines):
-    def limit_cpu():
-        resource.setrlimit(resource.RLIMIT_CORE, (0, 0))
-        resource.setrlimit(resource.RLIMIT_CPU, (CPU_SECONDS, CPU_SECONDS + 1))
-
-    done = subprocess.run(
-        [os.environ["PROGRAM"]],
-        input="\n".join(lines),
-        capture_output=True,
-        encoding="utf-8",
-        preexec_fn=limit_cpu,
-    )
-    assert done.returncode != -signal.SIGXCPU, f"{name}: no answer in {CPU_SECONDS} s of CPU time"
-    assert done.returncode == 1, (name, done.returncode, done.stderr)
-    return done.stdout
-
-
 def checked_report(name, lines):
     """Checks that each contradiction needs more than it has room for, and shares no reading."""
-    report = run(name, lines)
-    for text in report.split("At least ")[1:]:
+    report = run(name, lines, 1, CPU_SECONDS)
+    for text in contradictions_in(report):
         assert int(text.split()[0]) > int(re.search(r"at most (\d+)", text)[1]), (name, text)
-    cited = re.findall(r"(?:lines?|and) (\d+)", report)
+    cited = cited_lines(report)
     assert cited and len(set(cited)) == len(cited), name
     return report
 
@@ -145,4 +124,4 @@ for fault, amounts in [
 
     # The order of the lines doesn't change which readings are named.
     shuffled = [lines[0], *rng.sample(lines[1:], len(lines) - 1)]
-    assert named_in(run(f"{name}, shuffled", shuffled)) == named_in(report), name
+    assert named_in(run(f"{name}, shuffled", shuffled, 1, CPU_SECONDS)) == named_in(report), name

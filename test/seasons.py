@@ -4,37 +4,26 @@
 The argument is the number of days, which is two years by default.
 """
 import itertools
-import os
 import random
 import re
-import resource
-import signal
-import subprocess
 import sys
-import time
 from collections import Counter
 from datetime import datetime, timedelta
 from fractions import Fraction
 
+from harness import Clock, cited_lines, contradictions_in, run
+
 DAYS = int(sys.argv[1]) if len(sys.argv) > 1 else 730
 STEPS_PER_DAY = 24 * 6
-START = datetime(2026, 1, 1)
-STEP = timedelta(minutes=10)
 SWEEP_CHANCES = {"new": 0.7, "day": 0.15, "storm": 0.03}
 CITATION = re.compile(r"line (\d+): board (\w+), (\d+) ± (\d+) mm from (\S+) to (\S+)")
 
 # For a logbook of 2,000 to 4,000 readings. It's several times what the slowest of them needs.
 CPU_SECONDS = 15
 
+clock = Clock(datetime(2026, 1, 1), timedelta(minutes=10))
+stamp, step_of = clock.stamp, clock.count_of
 rng = random.Random(1)
-
-
-def stamp(step):
-    return (START + step * STEP).isoformat(timespec="minutes")
-
-
-def step_of(text):
-    return (datetime.fromisoformat(text) - START) // STEP
 
 
 def weather():
@@ -69,26 +58,6 @@ def logbook():
     return lines
 
 
-def run(name, lines, exit_code, is_timed=False):
-    def limit_cpu():
-        resource.setrlimit(resource.RLIMIT_CORE, (0, 0))
-        resource.setrlimit(resource.RLIMIT_CPU, (CPU_SECONDS, CPU_SECONDS + 1))
-
-    began = time.monotonic()
-    done = subprocess.run(
-        [os.environ["PROGRAM"]],
-        input="\n".join(lines),
-        capture_output=True,
-        encoding="utf-8",
-        preexec_fn=limit_cpu if is_timed else None,
-    )
-    assert done.returncode != -signal.SIGXCPU, f"{name}: no answer in {CPU_SECONDS} s of CPU time"
-    assert done.returncode == exit_code, (name, done.returncode, done.stderr)
-    readings = sum(line.startswith("read") for line in lines)
-    print(f"{name}: {readings} readings in {time.monotonic() - began:.2f} s")
-    return done.stdout
-
-
 def checked_row(row):
     _, start, end, advertised, _, least, word, most, *_ = row.split()
     most = int(most) if word == "to" else float("inf")
@@ -116,7 +85,7 @@ def checked_side(text, lines, sign):
 
 def checked_contradictions(report, lines):
     """Checks each explanation as a forecaster would, against the logbook and by adding it up."""
-    contradictions = report.split("At least")[1:]
+    contradictions = contradictions_in(report)
     for text in contradictions:
         deep, shallow = text.split("at most")
         needed, deep_cover = checked_side(deep, lines, -1)
@@ -158,7 +127,7 @@ for at in mistakes:
 contradictions = checked_contradictions(run("a mistake a week", lines, 1), lines)
 assert len(contradictions) > 0.9 * len(mistakes)
 for text in contradictions:
-    assert mistakes & {int(number) - 1 for number in re.findall(r"line (\d+)", text)}, text
+    assert mistakes & {number - 1 for number in cited_lines(text)}, text
 
 # Two boards are swept ten minutes apart, so no moment of the season is clear of a reading. A few
 # typos hold back just the days that they touch, and the other figures are still true.
@@ -172,7 +141,7 @@ for at in typos:
     *head, depth, tolerance = lines[at].split()
     lines[at] = " ".join([*head, str(int(depth) + 900), tolerance])
 lines += [f"daily {stamp(day * STEPS_PER_DAY)}" for day in range(1, min(DAYS, 168))]
-report = run("a few typos", lines, 1, is_timed=True)
+report = run("a few typos", lines, 1, CPU_SECONDS)
 assert len(checked_contradictions(report, lines)) == len(typos)
 rows = report.split("\n\n")[0].splitlines()[1:]
 given = [checked_row(row) for row in rows if "unknown" not in row]
@@ -201,8 +170,8 @@ for board, at in zip(itertools.cycle(["odd", "even"]), visits):
     lines.append(f"read {board} {stamp(at + 23)} 10 0")
     lines.append(f"read {board} {stamp(at + 47)} 20 0")
 lines.append(f"read season {stamp(visits[-1] + 47)} {10 * len(visits) + 11} 0")
-[text] = checked_contradictions(run("boards swept in turn", lines, 1, is_timed=True), lines)
-assert f"line {len(lines)}:" in text
+[text] = checked_contradictions(run("boards swept in turn", lines, 1, CPU_SECONDS), lines)
+assert len(lines) in cited_lines(text)
 
 
 def settling_logbook(days_unswept, allowance):
@@ -234,9 +203,9 @@ def checked_rows(report):
 for days_unswept in [3, 28, 167]:
     name = f"settling, unswept for {days_unswept} days"
     lines = settling_logbook(days_unswept, "settle 20 60")
-    looser = checked_rows(run(f"{name}, allowing for more", lines, 0, is_timed=True))
+    looser = checked_rows(run(f"{name}, allowing for more", lines, 0, CPU_SECONDS))
     lines = settling_logbook(days_unswept, "settle 10 30")
-    bounds = checked_rows(run(name, lines, 0, is_timed=True))
+    bounds = checked_rows(run(name, lines, 0, CPU_SECONDS))
     assert bounds != looser
     for (least, most), (loose_least, loose_most) in zip(bounds, looser):
         assert loose_least <= least and most <= loose_most
@@ -246,11 +215,10 @@ for days_unswept in [3, 28, 167]:
         *head, depth, tolerance = lines[at].split()
         typo = int(depth) // 10 if at % 2 else int(depth) + 900
         lines[at] = " ".join([*head, str(typo), tolerance])
-    report = run(f"{name}, with a few typos", lines, 1, is_timed=True)
+    report = run(f"{name}, with a few typos", lines, 1, CPU_SECONDS)
     check_units(f"{name}, with a few typos", lines, 1)
-    for text in report.split("At least")[1:]:
-        cited = re.findall(r"(?:lines?|and) (\d+)", text)
-        assert set(typos) & {int(number) - 1 for number in cited}, text
+    for text in contradictions_in(report):
+        assert set(typos) & {number - 1 for number in cited_lines(text)}, text
 
 
 def routine(reading_count):
@@ -282,10 +250,10 @@ def routine(reading_count):
 # hardest kind to find, since it takes the whole season to show that it's wrong.
 for number in range(60):
     lines, start, end = routine(2000)
-    report = run(f"routine {number}", [*lines, f"storm {start} {end}"], 0, is_timed=True)
+    report = run(f"routine {number}", [*lines, f"storm {start} {end}"], 0, CPU_SECONDS)
     least, most = re.search(r"(\d+) (?:to (\d+) mm|mm or more)", report).groups()
     depth = int(most) + 1 if most and number % 2 else int(least) - 1
     lines += [f"sweep season {start}", f"read season {end} {depth} 0"]
-    report = run(f"routine {number}, with a mistake", lines, 1, is_timed=True)
+    report = run(f"routine {number}, with a mistake", lines, 1, CPU_SECONDS)
     [text] = checked_contradictions(report, lines)
-    assert f"line {len(lines)}:" in text
+    assert len(lines) in cited_lines(text)
