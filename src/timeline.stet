@@ -154,8 +154,8 @@ type Role =
   | most(Size)        // A reading's most.
   | least(Size)       // A reading's least.
   | step(Size)        // The level doesn't fall from a time to the next.
-  | up(Size)          // From a floor up to its reading's time.
-  | down(Size)        // From that time down to the floor.
+  | up(Size)          // From a floor up to its reading's time, there's at most what's on the board.
+  | down(Size)        // From that time down to the floor, there's at least the reading's least.
   | floor_step(Size)  // A floor isn't below the one before it in its pile.
 
 // The order of the limits, which is that of the roles. Both building the limits and reading a loop
@@ -188,61 +188,28 @@ fn limits_of(readings: [Reading], times: [Int], piled: [Size]) -> List<Limit> {
   claim are_limits_of(result, readings, times, piled)
 
   layout = Layout(readings, times, piled)
+  starts = readings.map(reading => node_at_or_after(times, reading.span.from))
+  ends = readings.map(reading => node_at_or_after(times, reading.span.to))
   List.filled_by(layout.size(), position => match layout.role(position) {
-    :most(at) => upper_limit(readings[at], times)
-    :least(at) => lower_limit(readings[at], times)
+    // A reading with no most keeps its place in the list, with a limit that says nothing.
+    :most(at) => match readings[at].most() {
+      some(most) => Limit { from: starts[at], to: ends[at], gap: most }
+      none => no_limit
+    }
+    :least(at) => Limit { from: ends[at], to: starts[at], gap: -readings[at].least() }
     :step(node) => Limit { from: node + 1, to: node, gap: 0 }
-    :up(at) => up_limit(readings[piled[at]], at, times)
-    :down(at) => down_limit(readings[piled[at]], at, times)
+    :up(at) => Limit {
+      from: times.size + at,
+      to: ends[piled[at]],
+      gap: readings[piled[at]].most_on_board(),
+    }
+    :down(at) => Limit {
+      from: ends[piled[at]],
+      to: times.size + at,
+      gap: -readings[piled[at]].least(),
+    }
     :floor_step(at) => floor_step(readings, piled, at, times)
   })
-}
-
-// A reading with no most keeps its place in the list, with a limit that says nothing.
-fn upper_limit(reading: Reading, times: [Int]) -> Limit {
-  proved require are_nodes(times), has_ends(times, reading)
-  claim is_upper_limit(result, reading, times)
-
-  most = reading.most() else return no_limit
-  Limit {
-    from: node_at_or_after(times, reading.span.from),
-    to: node_at_or_after(times, reading.span.to),
-    gap: most,
-  }
-}
-
-fn lower_limit(reading: Reading, times: [Int]) -> Limit {
-  proved require are_nodes(times), has_ends(times, reading)
-  claim is_lower_limit(result, reading, times)
-
-  Limit {
-    from: node_at_or_after(times, reading.span.to),
-    to: node_at_or_after(times, reading.span.from),
-    gap: -reading.least(),
-  }
-}
-
-// From a reading's floor up to its time, there's at most its depth and tolerance.
-fn up_limit(reading: Reading, at: Size, times: [Int]) -> Limit {
-  proved require are_nodes(times), has_ends(times, reading)
-  claim is_up_limit(result, reading, at, times)
-
-  Limit {
-    from: times.size + at,
-    to: node_at_or_after(times, reading.span.to),
-    gap: reading.most_on_board(),
-  }
-}
-
-fn down_limit(reading: Reading, at: Size, times: [Int]) -> Limit {
-  proved require are_nodes(times), has_ends(times, reading)
-  claim is_down_limit(result, reading, at, times)
-
-  Limit {
-    from: node_at_or_after(times, reading.span.to),
-    to: times.size + at,
-    gap: -reading.least(),
-  }
 }
 
 fn floor_step(readings: [Reading], piled: [Size], at: Size, times: [Int]) -> Limit {
