@@ -246,9 +246,9 @@ fn plainest(readings: [Reading], take found: Contradiction) -> Contradiction {
 
   if found.rises.is_empty() { return found }
 
-  alone = readings.map(reading => reading.without_rises())
+  spec alone = as_searched(readings, false)
   chosen = in_fixed_order(readings, found.positions())
-  if contradictions_among(alone, chosen).first() is some(plain) {
+  if contradictions_among(readings, chosen, with_rises: false).first() is some(plain) {
     proof holds_with_rises(plain, alone, readings)
     prove every spare in plain.named() { plain.needs(spare, readings) } by {
       still_needs(found, plain, spare, readings)
@@ -262,28 +262,41 @@ fn plainest(readings: [Reading], take found: Contradiction) -> Contradiction {
 }
 
 // Returns some of the contradictions among the chosen readings, or none if they all agree.
-fn contradictions_among(readings: [Reading], chosen: [Size]) -> List<Contradiction> {
-  proved require are_positions(chosen, readings)
-  claim result.is_empty() == agree(picked(readings, chosen))
-  claim every found in result { found.is_real(readings) and is_among(found, chosen) }
+fn contradictions_among(
+  readings: [Reading],
+  chosen: [Size],
+  with_rises: Bool = true,
+) -> List<Contradiction> {
+  spec searched = as_searched(readings, with_rises)
 
-  _ = Timeline.new(chosen.map(position => readings[position])) catch inconsistent {
+  proved require are_positions(chosen, readings)
+  claim result.is_empty() == agree(picked(searched, chosen))
+  claim every found in result { found.is_real(searched) and is_among(found, chosen) }
+
+  copies = chosen.map(position => if with_rises {
+    readings[position]
+  } else {
+    readings[position].without_rises()
+  })
+
+  prove copies == picked(searched, chosen)
+  _ = Timeline.new(copies) catch inconsistent {
     all = inconsistent.contradictions.map(found => renumbered(found, chosen))
-    prove every at, found in all { found.is_real(readings) and is_among(found, chosen) } by {
+    prove every at, found in all { found.is_real(searched) and is_among(found, chosen) } by {
       among_chosen = inconsistent.contradictions[at]
 
       // Each side has the same readings as before.
-      prove picked(readings, found.deep) == picked(picked(readings, chosen), among_chosen.deep)
-        and picked(readings, found.shallow)
-          == picked(picked(readings, chosen), among_chosen.shallow)
-        and paired(readings, found.rises) == paired(picked(readings, chosen), among_chosen.rises)
+      prove picked(searched, found.deep) == picked(picked(searched, chosen), among_chosen.deep)
+        and picked(searched, found.shallow)
+          == picked(picked(searched, chosen), among_chosen.shallow)
+        and paired(searched, found.rises) == paired(picked(searched, chosen), among_chosen.rises)
       prove found.is_drop == among_chosen.is_drop
       if found.is_drop {
-        prove readings[found.deep[0]] == picked(readings, chosen)[among_chosen.deep[0]]
-          and readings[found.shallow[0]] == picked(readings, chosen)[among_chosen.shallow[0]]
+        prove searched[found.deep[0]] == picked(searched, chosen)[among_chosen.deep[0]]
+          and searched[found.shallow[0]] == picked(searched, chosen)[among_chosen.shallow[0]]
       }
 
-      prove found.is_real(readings)
+      prove found.is_real(searched)
     }
 
     return all

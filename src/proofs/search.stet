@@ -60,6 +60,14 @@ proof fn still_needs(larger: Contradiction, smaller: Contradiction, spare: Int, 
   )
 }
 
+spec fn as_searched(readings: [Reading], with_rises: Bool) -> [Reading] {
+  if with_rises {
+    readings
+  } else {
+    readings.map(reading => Reading { ..reading, counts_rises: false })
+  }
+}
+
 spec fn are_without_rises(alone: [Reading], all: [Reading]) -> Bool {
   alone.size == all.size
     and every at, reading in alone { reading == Reading { ..all[at], counts_rises: false } }
