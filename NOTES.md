@@ -50,8 +50,6 @@
 - A dispute's contradictions are listed by the start of the first line on their "At least" side,
   which may be a rise.
 - Since no reading is named twice, mending one contradiction can bring another to light.
-- Among readings with the same span, depth and tolerance, the order of the lines may decide which is
-  named.
 
 ### Windows
 - A window of no length has exactly 0 mm, even in a dispute. So does an overnight window that ends

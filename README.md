@@ -1,33 +1,63 @@
 # Honest Snowfall Windows
 
-A Stet library, with a small command, that works out overnight, daily and storm snowfall from boards
-that were measured at irregular times. For each window it gives the least and the most that could
-have fallen, in whole millimeters. The least is the figure to advertise, which can be given in
-[centimeters or inches](#advertising-in-centimeters-or-inches). It assumes nothing about when the
-snow fell between two visits, and it names readings that contradict each other.
+A ski resort advertises the snow since its lifts closed, but its patrollers measure their snow
+boards whenever they can. This program takes their logbook, and works out the least and the most
+that could have fallen overnight, in a day or in a storm. The least is the figure to advertise,
+because the readings prove it. If some readings contradict each other, the program names them.
 
-Figures are for the snow as it fell. Boards are taken to lose none of it, unless the logbook allows
-for [settling or thaws](#snow-that-settles-or-thaws).
+It's a Stet library, with a small command that drives it.
 
-## The command
+## A first report
+
+This logbook is [examples/morning.log](examples/morning.log):
+
+    zone America/Denver
+    lifts 2027-01-04T09:00 2027-01-04T16:00
+
+    # One board is swept clean, and then read twice, give or take 5 mm.
+    sweep new 2027-01-04T14:30
+    read  new 2027-01-04T19:00  60 5
+    read  new 2027-01-05T06:00 210 5
+
+    overnight 2027-01-05T06:00
+
+Build the command, and run it on that file:
 
     stet build
-    tmp/main examples/january.log
+    tmp/main examples/morning.log
 
-prints
+It prints this report:
 
     window     from              to                advertise  could have fallen
     overnight  2027-01-04T16:00  2027-01-05T06:00     140 mm  140 to 215 mm
-    overnight  2027-01-04T16:00  2027-01-06T06:00     290 mm  290 to 370 mm
-    daily      2027-01-05T06:00  2027-01-06T06:00     145 mm  145 to 155 mm
-    storm      2027-01-04T06:00  2027-01-06T06:00     400 mm  400 to 415 mm
-    storm      2027-01-04T06:00  2027-01-06T12:00     400 mm  400 mm or more
 
-The last window has no most, because nothing measured its last six hours.
+The lifts closed at 16:00, and nobody read the board until 19:00. The snow that it had by then may
+all have fallen before closing, so the resort can advertise only what the board gained afterward.
+That's at least 205 mm less 65 mm. The program never guesses when snow fell between two visits.
 
-The command reads a logbook from the named file, or from standard input. Each line has one entry,
-and `#` starts a comment. The zone comes first, and the rest may be in any order. A line ends with
-a line feed, a carriage return, or a carriage return and then a line feed.
+[examples/january.log](examples/january.log) is a longer logbook, with two boards, a shut day and
+every kind of window. A row such as `400 mm or more` has no most, because part of its window wasn't
+measured.
+
+It's proved that the library never advertises more than fell, so long as the logbook is right and
+no board gains more than fell. Reading the logbook and writing the report are only tested. The
+[last section](#whats-proved-and-whats-only-tested) has the details. Read the [warnings](#warnings)
+before you publish a figure.
+
+## Running the command
+
+The command reads a logbook from the file that you name, or else from standard input. Its exit code
+is 0 if the readings agree, 1 if some don't, 2 if the input can't be used, 3 if output was lost, and
+141 if the output's pipe was closed.
+
+A season of 4,000 readings takes about a tenth of a second. It can take a few seconds if a board is
+wrong for months, and up to 20 if a single contradiction needs every reading. The time grows with
+the readings times the windows, so keep a separate logbook for each season.
+
+## Writing a logbook
+
+Each line has one entry, and `#` starts a comment. The zone comes first, and the rest may be in any
+order. A line may end with a line feed, a carriage return, or a carriage return and a line feed.
 
 | Entry | Meaning |
 |-|-|
@@ -47,10 +77,21 @@ A time is local, as in `2027-01-05T06:00`, unless it ends with an offset such as
 or `Z`. An hour with no minutes is refused, on the clock or in the offset, as in `T16`, `T16-00` or
 `T06:00-00`.
 
-Board names have to match exactly. A logbook in which a board is swept but never read is refused,
-since that's what a mistyped name looks like. So keep a new board's sweep under `#` until its first
-reading, and strike out its sweeps if you strike out its only reading. A sweep that was forgotten
-can't be noticed, and can make a figure too high.
+### Boards
+
+A reading counts the snow since its board was last swept. A board that's read and swept at the same
+moment was read first, whichever line comes first. A logbook is refused if a reading has no earlier
+sweep.
+
+Board names have to match exactly. A logbook in which a board is swept but never read is refused
+too, since that's what a mistyped name looks like. So keep a new board's sweep under `#` until its
+first reading, and strike out its sweeps if you strike out its only reading.
+
+### Windows
+
+An overnight window starts at the last real closing, which is the last moment when a lift stopped
+and no other ran on. That may be a stop in the middle of the day, and the lifts may be running again
+when the window ends.
 
 An overnight window needs to know what the lifts did. Every local date from that of the last closing
 through the day before the window ends must have a lift opening on it, or be marked shut. So must
@@ -58,17 +99,14 @@ the day on which it ends, if that's at noon or later by the resort's clocks. Oth
 no start and no figure, and says `unknown: no lift hours for 2027-01-07` with the earliest such
 date, even if the window is disputed too. That doesn't change the exit code.
 
-A window that ends before noon can't notice that its own day's hours are missing. Hours that open
-just after midnight count as that day's, so enter night skiing as one entry. If it's split at
-midnight, the second part would hide that the next day's hours are missing.
+A daily window is 23 or 25 hours long when the clocks change by an hour. If they skipped its clock
+time on the day before, it starts as much later as they jumped, so 02:30 becomes 03:30. If they
+showed that time twice, it starts at the second.
 
 ### Advertising in centimeters or inches
 
 [examples/inches.log](examples/inches.log) says `advertise in`, so
-
-    tmp/main examples/inches.log
-
-prints
+`tmp/main examples/inches.log` prints this report:
 
     window     from              to                advertise  could have fallen
     overnight  2027-01-11T16:00  2027-01-12T06:00       9 in  250 to 260 mm
@@ -84,13 +122,12 @@ millimeters.
 
 ### Snow that settles or thaws
 
+Figures are for the snow as it fell. Boards are taken to lose none of it, unless the logbook has a
+`settle` or a `thaw`.
+
 In [examples/settling.log](examples/settling.log), a board that's swept at each visit gathers 380 mm
 in 36 hours, and the storm board beside it reads 330 ± 10. That would be a contradiction, but the
-logbook says `settle 10 30`, so
-
-    tmp/main examples/settling.log
-
-prints
+logbook says `settle 10 30`, so `tmp/main examples/settling.log` prints this report:
 
     window     from              to                advertise  could have fallen
     overnight  2027-01-05T16:00  2027-01-06T06:00     125 mm  125 to 144 mm
@@ -110,25 +147,20 @@ two readings at the same moment, the deeper counts as the later.
 A thaw doesn't excuse a *drop* that comes after it. Take two readings of a board, at different times
 since the same sweep, where a thaw overlaps the earlier one's span and none overlaps the time
 between them. They contradict each other if the earlier one's least is above the most that the later
-would have without thaws. That narrows no bounds, and **a thawed board checks only its own
-readings**. It has no most until it's swept, so it can't show that another board reads too high.
+would have without thaws. That narrows no bounds.
 
-Allow for no more than the boards really lose, because **an allowance can hide a typo**: a wrong
-reading may then contradict nothing, and make a figure too high. **Snow that's blown onto a board
-isn't allowed for.** It counts as snowfall, unless the tolerance covers it.
-
-### Readings that contradict each other
+## When readings contradict each other
 
 The program takes the shortest stretch of time whose readings (those wholly inside it) can't all be
 right, and the earliest on a tie. It sets those readings aside, and repeats until the rest agree.
 Each stretch is a *dispute*. Stretches that overlap join into one, and those that only touch don't.
 
 A window that overlaps a dispute gets no figure, and no figure uses a reading that overlaps one,
-until the mistake is corrected or struck out with `#`. With a typing mistake in the example,
+until the mistake is corrected or struck out with `#`. This puts a typo in an example:
 
     sed 's/330 10/130 10/' examples/january.log | tmp/main
 
-ends with
+Its report ends with these lines:
 
     No figure can use the readings from 2027-01-04T06:00 to 2027-01-05T16:00.
       At least 205 mm fell according to
@@ -137,8 +169,8 @@ ends with
         line 11: board storm, 130 ± 10 mm from 2027-01-04T06:00 to 2027-01-05T16:00
 
 Where a board may have settled, its line on the "room for" side ends like `, or 400 mm before
-settling`, and the total uses that. Rises are cited only if the readings would agree without any, as
-in
+settling`, and the total uses that. Rises are cited only if the readings would agree without any,
+and look like this:
 
       At least 130 mm fell according to
         lines 5 and 8: board storm, up by at least 130 mm from 2027-01-05T16:00 to 2027-01-06T06:00
@@ -153,28 +185,44 @@ A drop after a thaw is named as a pair:
       but with no thaw since, there's room for at most 60 mm in
         line 6: board storm, 50 ± 10 mm from 2027-01-01T06:00 to 2027-01-04T16:00
 
-If there's a dispute and just one reading is wrong, no figure uses it. Where several readings are
-wrong, one can escape, since the readings that would show it up may have been set aside. A wrong
-reading that contradicts nothing can't be noticed at all.
+## Warnings
 
-### Exit codes and speed
+The program can only check readings against each other, so some mistakes give a wrong figure with no
+complaint.
 
-The exit code is 0 if the readings agree, 1 if some don't, 2 if the input can't be used, 3 if
-output was lost, and 141 if the output's pipe was closed.
+Each of these can go unnoticed:
+- A wrong reading that contradicts nothing can't be noticed. Where several readings are wrong, one
+  can escape, since the readings that would show it up may have been set aside.
+- A sweep that's missing from the logbook, or logged but not done, can make a figure too high.
+- A reading of `0 0` at the moment of a sweep says that nothing fell since the sweep before. Don't
+  log one for a board that has just been cleared.
+- A logbook that's cut short in its last number is accepted, so `110 25` can become `110 2`.
+- An overnight window that ends before noon can't notice that its own day's hours are missing.
+- Hours that open just after midnight count as that day's, and would hide that the day's real hours
+  are missing. So enter night skiing as one entry, and don't split it at midnight.
+- Snow that's blown onto a board counts as snowfall, unless the tolerance covers it.
 
-A season of 4,000 readings takes about a tenth of a second, even with a few typos, settling and a
-board that's never swept again. Time grows with the readings times the windows, so ten unbroken
-years in one logbook take about ten seconds. It also grows with the square of a contradiction's
-readings, so one that needs all 4,000 takes 5 to 10 seconds. Settling doubles that, and makes the
-ten years take two or three minutes, so keep a logbook for each season.
+Allowing for loss weakens the checks, so allow for no more than the boards really lose:
+- An allowance can hide a typo. The wrong reading may then contradict nothing, and make a figure too
+  high.
+- With settling or a thaw, a sensor's jitter beyond its tolerance adds up as snowfall, since each
+  rise counts and the dips between them pass as loss.
+- With settling, an old board hardly checks a new one, since it may have lost as much as the new one
+  gained.
+- A thawed board checks only its own readings. It has no most until it's swept, so it can't show
+  that another board reads too high.
+- A thaw may be any length, so a mistyped date turns checks off for all the time that it covers.
 
-A season of 8,000 readings in which one board is wrong for months, as when a sensor dies, a stake
-melts out or sweeps aren't logged, takes about a second or less, with settling or without. It can
-take a few seconds if some of its contradictions need hundreds of readings.
+A report may also say less than you expect:
+- A figure of 0 means that no snow is proved, and not that the night was dry. A reading that's a
+  minute late can cause it, since all of its snow may have fallen in that minute. The last column
+  shows how much could have fallen.
+- A dispute reaches back to the sweep, so one board that's never swept again can withhold the whole
+  season.
 
-## The library
+## Using the library
 
-The library is the folder src/, and not the whole project. From your own project, run
+The library is the folder src/, and not the whole project. Add it from your own project:
 
     stet add PATH/TO/THIS/PROJECT/src ski/snowfall
 
@@ -203,16 +251,17 @@ A contradiction has `deep` readings and `rises` on one side, and `shallow` readi
 `is_drop` is true, it has just the earlier reading of a drop as deep, and the later as shallow.
 
 If your readings already have their spans, use `Plot(readings).bounds(span)` from src/plot.stet. To
-allow for loss there, set each reading's `share_left` to `allowance.share_left(span)` and its
-`thawed` to `allowance.thawed(span)`, and name its `board` so that its rises and drops count.
+allow for loss there, make each with `allowance.reading(board, span, depth, tolerance)`. That's the
+same as naming its `board`, and setting its `share_left` to `allowance.share_left(span)` and its
+`thawed` to `allowance.thawed(span)`. If you set them yourself, set all three: `share_left` allows
+only for settling, `thawed` allows only for thaws, and rises and drops need the board.
 `reading.most()` is none after a thaw.
 
-## What's proved, and what's tested
+## What's proved, and what's only tested
 
 The proofs are about the library's answers, for any records, with snow counted in whole millimeters.
-They take the sweeps, times and lift hours as they were logged, so a mistake in those can still make
-a figure too high. That the command reads a logbook rightly and prints those answers is only tested.
-So is getting an answer at all, without a crash or a long wait.
+They take the sweeps, times and lift hours as they were logged. To check them, run `stet prove`, and
+to run the tests, run `stet test --scripts`.
 
 The rules below use four words:
 - A snowfall *fits* some readings if it could have given them all: each board got between its
@@ -223,7 +272,8 @@ The rules below use four words:
   name. So a true reading that shows up a wrong one isn't consistent.
 - A reading is *undisputed* if it overlaps no dispute.
 
-Proved about figures:
+### Proved about figures
+
 - If the snow that fell fits the undisputed readings, the advertised figure is never more than fell,
   however the snow was spread over time. In millimeters, it's all that those readings prove.
 - The bounds are exact. Every snowfall that fits the undisputed readings is within them, and no
@@ -235,7 +285,8 @@ Proved about figures:
   sweep. A reading that isn't consistent may widen figures, take them away or restore them.
 - If just one reading is wrong, and there's a dispute, no figure uses that reading.
 
-Proved about units:
+### Proved about units
+
 - In every unit, the advertised figure is never more than fell, on the same condition as above. A
   trace is advertised only if some snow fell.
 - A window has a figure in every unit or in none. It's the figure in millimeters, rounded down to a
@@ -245,7 +296,8 @@ Proved about units:
 - The unit changes nothing in a report but its "advertise" column. That's proved for the cells of
   each window's row, and only tested for the rest of the report and the exit code.
 
-Proved about loss:
+### Proved about loss
+
 - Each reading's most follows the rules above for settling and thaws, and the rise between any two
   readings of a board since the same sweep counts.
 - Take two readings of a board since the same sweep, with some time and no thaw between them. If the
@@ -258,7 +310,8 @@ Proved about loss:
 - Where readings agree, a higher rate or limit, or more or longer thaws, never make a dispute, take
   a figure away, raise an advertised figure or lower a most.
 
-Proved about disputes:
+### Proved about disputes
+
 - There's a dispute just when the readings don't agree.
 - The disputes are just the stretches that the rule above takes, joined where they overlap, and are
   listed in order of time.
@@ -271,7 +324,8 @@ Proved about disputes:
   would agree without any.
 - The undisputed readings agree, and no figure rests on a reading that's named.
 
-Proved about times:
+### Proved about times
+
 - Each reading counts from the last sweep of its own board.
 - Records are refused just when a measurement has no such sweep, a board is swept but never read, or
   some lift hours last more than 24 hours.
@@ -284,22 +338,24 @@ Proved about times:
   they skipped that time, it starts when they would have shown it. This is proved where the clocks
   changed at most once in the last two days, and by at most a day.
 
-Only tested:
-- That no reading is named twice, and that the order of the lines doesn't change which are named.
-- That a contradiction's rises are in order of time.
-- That an overnight figure takes in no whole day without lift hours or a shut mark, even as the
-  clocks change. The proof goes by dates alone.
-- That each real time zone meets the condition for daily windows, from 1800 to 2100.
-- The command: reading the logbook, the exit code and writing the report, including each amount and
-  its unit, and the totals and lines of a contradiction.
-- That an hour with no minutes is refused, and that line endings never change a report.
-- That the program finishes and doesn't crash, on damaged input and on two years of readings.
-- That it names a few typos in a season of 4,000 readings in good time, and a season-long
-  contradiction too, for patrol routines drawn at random. The typos are tried with settling and
-  thaws too, and a board that's left unswept for up to a season.
-- That an hourly season with one bad board takes ten seconds at most, for eight kinds of fault.
+### Only tested
+
+- The command reads the logbook, writes the report and chooses its exit code as this page says. That
+  includes each amount and its unit, and the totals and lines of a contradiction.
+- An hour with no minutes is refused, and line endings never change a report.
+- No reading is named twice, and the order of the lines doesn't change which are named, except among
+  readings with the same span, depth and tolerance.
+- A contradiction's rises are in order of time.
+- An overnight figure takes in no whole day without lift hours or a shut mark, even as the clocks
+  change. The proof goes by dates alone.
+- Each real time zone meets the condition for daily windows, from 1800 to 2100.
+- The program finishes and doesn't crash, on damaged input and on two years of readings.
+- It stays within a limit on CPU time for seasons with a few typos, with a season-long contradiction
+  in a patrol routine drawn at random, or with one board that has any of eight kinds of fault. The
+  typos are tried with settling and thaws too, and a board that's left unswept for up to a season.
 
 The bounds and the disputes are also compared with a model that tries every snowfall on a tiny plot,
 with loss and without, and the stretches with a search that tries every one.
 
-Checked at run time: overflow, indexes, and that no span ends before it starts.
+As it runs, the program checks for overflow, for an index out of range, and for a span that ends
+before it starts.

@@ -3,6 +3,8 @@
 import tasks
 import server/scenarios { CommandResult, run_command, start_command }
 
+const readme: Str = embed "../README.md"
+const morning: Str = embed "../examples/morning.log"
 const january: Str = embed "../examples/january.log"
 const settling: Str = embed "../examples/settling.log"
 const inches: Str = embed "../examples/inches.log"
@@ -42,6 +44,13 @@ table LineEnding  | text: Str {
   line_feed       | "\n"
   carriage_return | "\r"
   both            | "\r\n"
+}
+
+test "README.md's first logbook gives the report that it shows" with scenarios {
+  shown = readme.replace("\n    ", "\n")
+  ended = run_on(morning)
+  expect shown.contains(morning)
+  expect shown.contains("this report:\n\n{ended.stdout}\n") and ended.exit_code == 0
 }
 
 test "the example's figures, as worked out by hand" with scenarios {
