@@ -282,10 +282,6 @@ pub proof fn fewer_agree(more: [Reading], fewer: [Reading]) {
 pub proof fn repeats_agree(readings: [Reading], repeats: [Reading]) {
   require agree(readings), every reading in repeats { reading.repeats_one_of(readings) }
   claim agree(repeats)
-
-  prove every weather: Weather {
-    if weather.fits(readings) { weather.fits(repeats) }
-  }
 }
 
 pub proof fn consistent_readings_fit_in(kept: [Reading], added: [Reading], all: [Reading]) {

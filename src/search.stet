@@ -149,6 +149,7 @@ fn name_until_agreed(readings: [Reading], chosen: [Size]) -> List<Contradiction>
 
   var named = List<Contradiction>(), unnamed = copy chosen
   loop {
+    // Each chosen reading is either still to be searched, or in a fair contradiction.
     invariant every found in named { found.is_fair(readings) and is_among(found, chosen) }
     invariant every position in unnamed { chosen.has(position) }
     invariant every position in chosen {

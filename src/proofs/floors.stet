@@ -160,6 +160,8 @@ proof fn one_more_limit(
   prove floor_climb(weather, times, path, limits, first)
     == floor_climb(weather, times, before, limits, first)
       + if last >= first { climb(weather, times, limit) } else { 0 }
+
+  // The limit joins two times, leads up from a floor or down to one, or joins two floors.
   at = last - first
   if at < 0 {
     prove limit.from < times.size and limit.to < times.size

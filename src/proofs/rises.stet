@@ -1,6 +1,7 @@
 // Why a floor under each reading says just what all the rises of its pile do.
 part of rises
 
+// No floor is below the one before it, so none is below any earlier one in its pile.
 proof fn floors_never_fall(
   weather: Weather,
   piled: [Reading],
